@@ -1,0 +1,24 @@
+# Notes
+
+## Open questions
+SPEC.md is a short brief. These are the choices that its owner should confirm.
+
+- **What is the supplied limit?** Taken as one least purity in the file's settings: the main peak's
+  share of the area of all peaks. A batch that's exactly on the limit passes. Nothing is rounded up,
+  so 97.9999% fails a limit of 98%.
+- **What if a baseline is drawn above the signal?** The peak's area is then negative, and would
+  cancel real impurities. Counting it as zero would let a split change the total. So the area is
+  kept as it is, and the batch has no verdict until that's mended.
+- **How close must a saved result be?** Exact. The file's format defines the arithmetic, so there's
+  no tolerance for a changed number to hide in.
+
+## Rules that must always hold
+1. Splitting a peak never changes the total area, not even in the last digit.
+2. A saved result that the edits before it can't reproduce is always flagged, and one that they do
+   reproduce never is.
+3. Every edit that changes the verdict is shown to the reviewer, even if a later edit changes it
+   back.
+4. A batch never passes when its purity is below the limit, or because a negative area hides an
+   impurity.
+5. Adding a review note changes no raw sample, setting, edit, result or earlier note.
+6. A damaged file is refused, and never reported as if it were whole.
