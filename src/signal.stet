@@ -1,0 +1,131 @@
+// The detector's signal, and the area between it and a straight baseline. All of the arithmetic is
+// on whole numbers, so areas are the same on every machine and add up exactly.
+
+// The number of a sample. The first is 0.
+pub type Position = u32
+
+pub type Microvolts = i32
+
+// The time from one sample to the next.
+pub type IntervalMs = u16 where it >= 1
+
+pub type Samples = List<Microvolts> where 2 <= it.size <= 0xffff_ffff
+
+// An area in units of 0.0001 µV·s, in which every trapezoid between two samples is a whole number.
+pub type Area = i128
+
+// A trapezoid is half the sum of its two sides times its width, and half a µV·ms is 5 units.
+const units_per_half_microvolt_ms = 5
+
+// A straight line from one sample's position to a later one's.
+pub data Baseline { start: Position, end: Position, start_level: Microvolts, end_level: Microvolts }
+  where start < end
+
+pub fn Baseline.spans(self, start: Position, end: Position) -> Bool {
+  @start <= start <= end <= @end
+}
+
+// Returns true if `level` is at least `margin` above the line at a position.
+pub fn Baseline.is_cleared_by(self, at: Position, level: Microvolts, margin: u32) -> Bool {
+  width = i128(@end) - @start
+  rise = i128(@end_level) - @start_level
+  (i128(level) - margin - @start_level) * width >= rise * (i128(at) - @start)
+}
+
+// Returns the area under the line from its start up to a position, rounded down. It's measured from
+// the line's start, and not from a peak's, so that the peaks on both sides of a split share one
+// rounding, which cancels in their sum. At the line's own ends there's nothing to round.
+fn Baseline.area_up_to(self, at: Position, interval_ms: IntervalMs) -> Area {
+  claim result == rounded_area_up_to(self, at, interval_ms)
+
+  width = i128(@end) - @start
+  rise = i128(@end_level) - @start_level
+  run = i128(at) - @start
+  sides_times_width = 2 * width * @start_level + rise * run
+  (sides_times_width * run * interval_ms * units_per_half_microvolt_ms).floor_div(width)
+}
+
+// `sums[n]` is the sum of the first n samples, so a wide peak takes no longer than a narrow one.
+pub type Signal {
+  pub readonly samples: Samples,
+  pub readonly interval_ms: IntervalMs,
+  sums: List<Int>,
+}
+  claim @sums.size == @samples.size + 1
+  claim every n in 0..@sums.size { @sums[n] == @samples[..n].sum() }
+
+pub fn Signal.new(samples: Samples, interval_ms: IntervalMs) -> Signal {
+  claim result.samples == samples and result.interval_ms == interval_ms
+
+  var sums: List<Int> = [0]
+  for at, sample in samples {
+    invariant sums.size == at + 1 and every n in 0..=at { sums[n] == samples[..n].sum() }
+
+    sums.push(sums[at] + sample)
+  }
+
+  Signal { samples, interval_ms, sums }
+}
+
+pub fn Signal.last_position(self) -> Position { Position(@samples.size - 1) }
+
+// Returns the area between the signal and a baseline from `start` to `end`, by the trapezoid rule.
+// Where the signal is below the baseline, it counts as negative.
+pub fn Signal.area(self, start: Position, end: Position, baseline: Baseline) -> Area {
+  require baseline.spans(start, end) and end < @samples.size
+  claim result == exact_area(self, start, end, baseline)
+
+  left_sides = i128(@sums[end]) - @sums[start]
+  right_sides = i128(@sums[Int(end) + 1]) - @sums[Int(start) + 1]
+  under_signal = (left_sides + right_sides) * @interval_ms * units_per_half_microvolt_ms
+  under_baseline = baseline.area_up_to(end, @interval_ms) - baseline.area_up_to(start, @interval_ms)
+  under_signal - under_baseline
+}
+
+// ## What an area is
+
+// The trapezoids between the raw samples, less the area under the baseline.
+pub spec fn exact_area(signal: Signal, start: Position, end: Position, baseline: Baseline) -> Int {
+  under_baseline = rounded_area_up_to(baseline, end, signal.interval_ms)
+    - rounded_area_up_to(baseline, start, signal.interval_ms)
+  area_under_samples(signal, start, end) - under_baseline
+}
+
+spec fn area_under_samples(signal: Signal, start: Position, end: Position) -> Int {
+  if not (start <= end < signal.samples.size) { return 0 }
+
+  sides = signal.samples[start..end].sum() + signal.samples[start + 1..end + 1].sum()
+  sides * signal.interval_ms * 5
+}
+
+spec fn rounded_area_up_to(line: Baseline, at: Position, interval_ms: IntervalMs) -> Int {
+  scaled_area_under(line, line.start, at, interval_ms).floor_div(line.end - line.start)
+}
+
+// The true area under a line, which may be a fraction, times the line's width.
+spec fn scaled_area_under(line: Baseline, start: Int, end: Int, interval_ms: Int) -> Int {
+  left_side = line.start_level * (line.end - start) + line.end_level * (start - line.start)
+  right_side = line.start_level * (line.end - end) + line.end_level * (end - line.start)
+  (left_side + right_side) * (end - start) * interval_ms * 5
+}
+
+// Cutting an area in two anywhere loses nothing.
+pub proof fn areas_add_up(
+  signal: Signal,
+  start: Position,
+  cut: Position,
+  end: Position,
+  baseline: Baseline,
+) {
+  require start <= cut <= end < signal.samples.size
+  claim exact_area(signal, start, cut, baseline) + exact_area(signal, cut, end, baseline)
+    == exact_area(signal, start, end, baseline)
+}
+
+// Rounding moves an area by less than one unit from what geometry gives.
+pub proof fn area_is_close(signal: Signal, start: Position, end: Position, baseline: Baseline) {
+  spec width = baseline.end - baseline.start
+  spec scaled_true_area = area_under_samples(signal, start, end) * width
+    - scaled_area_under(baseline, start, end, signal.interval_ms)
+  claim -width < exact_area(signal, start, end, baseline) * width - scaled_true_area < width
+}
