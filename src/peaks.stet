@@ -72,7 +72,9 @@ pub table Obstacle | reason: Str {
   under_no_peak    | "there's no peak above it"
 }
 
-pub fn obstacle_to(change: Edit, peaks: [Peak], signal: Signal) -> Obstacle? {
+fn obstacle_to(change: Edit, peaks: [Peak], signal: Signal) -> Obstacle? {
+  claim (result is none) == is_possible(change, peaks, signal)
+
   match change {
     :split(at) => if peaks.any(peak => peak.is_cut_by(at)) { none } else { :outside_peaks }
     :redraw(line) => {
@@ -89,7 +91,7 @@ pub fn obstacle_to(change: Edit, peaks: [Peak], signal: Signal) -> Obstacle? {
 // Makes an edit, or else changes nothing and returns what's in its way.
 pub fn Integration.apply(edit self, change: Edit) -> Obstacle? {
   claim @signal == old @signal
-  claim result == obstacle_to(change, old @peaks, @signal)
+  claim (result is none) == is_possible(change, old @peaks, @signal)
   claim @peaks == edited(old @peaks, change, @signal)
 
   // Splitting a peak never changes the total area.
@@ -120,9 +122,22 @@ fn Integration.split(edit self, at: Position) {
   @peaks.insert(index + 1, Peak { ..whole, start: at })
 }
 
+// ## What an edit does
+
+pub spec fn is_possible(change: Edit, peaks: [Peak], signal: Signal) -> Bool {
+  match change {
+    :split(at) => any peak in peaks { peak.start < at < peak.end }
+    :redraw(line) => line.end < signal.samples.size
+      and (any peak in peaks { line.start <= peak.start and peak.end <= line.end })
+      and every peak in peaks {
+        not (peak.start < line.start < peak.end or peak.start < line.end < peak.end)
+      }
+  }
+}
+
 // The peaks after an edit.
 pub spec fn edited(peaks: [Peak], change: Edit, signal: Signal) -> [Peak] {
-  if obstacle_to(change, peaks, signal) is not none { return peaks }
+  if not is_possible(change, peaks, signal) { return peaks }
 
   match change {
     :split(at) => {

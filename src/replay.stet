@@ -1,0 +1,156 @@
+// Replays a run's history in order, and says what each entry did.
+import ./peaks { Integration, Obstacle, Peak, area_of, edited, is_possible }
+import ./purity { Criterion, Purity, is_purity_of, purity_of, verdict_of }
+import ./runs { Action, Entry, PeakArea, Result }
+import ./signal { Signal }
+
+pub data Shift { before: Purity, after: Purity }
+
+pub type Finding =
+  | kept_verdict(Shift)
+  | changed_verdict(Shift)
+  | impossible_edit(Obstacle)
+  | reproduced
+  | unexplained(recalculated: Result)
+  | note
+
+pub fn Finding.is_flag(self) -> Bool {
+  match self {
+    :changed_verdict(_) | :impossible_edit(_) | :unexplained(_) => true
+    :kept_verdict(_) | :reproduced | :note => false
+  }
+}
+
+// There's a finding for each entry of the history, in the same order.
+pub data Audit { automatic: Purity, findings: List<Finding>, final: Purity }
+
+pub fn audit(start: Integration, criterion: Criterion, history: [Entry]) -> Audit {
+  spec signal = start.signal
+  claim is_purity_of(result.automatic, criterion, signal, start.peaks)
+  claim is_purity_of(result.final, criterion, signal, peaks_after(start, history))
+  claim result.findings.size == history.size
+  claim every i, entry in history {
+    is_right(result.findings[i], entry.action, criterion, signal, peaks_after(start, history[..i]))
+  }
+
+  // A batch can't end up on the other side of its limit with no edit to show for it.
+  claim if criterion.verdict(result.automatic) != criterion.verdict(result.final) {
+    result.findings.any(finding => finding is :changed_verdict(_))
+  }
+
+  automatic = criterion.purity(start)
+  var integration = copy start, purity = automatic, findings = List<Finding>()
+  for done, entry in history {
+    invariant integration.signal == signal and findings.size == done
+    invariant integration.peaks == peaks_after(start, history[..done])
+    invariant is_purity_of(purity, criterion, signal, integration.peaks)
+    invariant every i in 0..done {
+      is_right(findings[i], history[i].action, criterion, signal, peaks_after(start, history[..i]))
+    }
+
+    invariant criterion.verdict(automatic) == criterion.verdict(purity)
+      or findings.any(finding => finding is :changed_verdict(_))
+
+    findings.push(replay_action(edit integration, edit purity, criterion, entry.action))
+  }
+
+  Audit { automatic, findings, final: purity }
+}
+
+// `purity` is the integration's, and is kept up to date.
+fn replay_action(
+  edit integration: Integration,
+  edit purity: Purity,
+  criterion: Criterion,
+  action: Action,
+) -> Finding {
+  proved require is_purity_of(purity, criterion, integration.signal, integration.peaks)
+  claim integration.signal == old integration.signal
+  claim integration.peaks == peaks_after_action(old integration.peaks, action, integration.signal)
+  claim is_purity_of(purity, criterion, integration.signal, integration.peaks)
+  claim is_right(result, action, criterion, integration.signal, old integration.peaks)
+
+  match action {
+    :changed(change) => {
+      if integration.apply(change) is some(obstacle) { return :impossible_edit(obstacle) }
+
+      shift = Shift { before: purity, after: criterion.purity(integration) }
+      purity = shift.after
+      is_same = criterion.verdict(shift.before) == criterion.verdict(shift.after)
+      if is_same { :kept_verdict(shift) } else { :changed_verdict(shift) }
+    }
+    :saved(saved) => {
+      recalculated = Result {
+        peaks: peak_areas(integration),
+        purity: purity.percent(),
+        verdict: criterion.verdict(purity),
+      }
+
+      if saved == recalculated { :reproduced } else { :unexplained(recalculated) }
+    }
+    :noted => :note
+  }
+}
+
+fn peak_areas(integration: Integration) -> List<PeakArea> {
+  claim lists_peaks(result, integration.signal, integration.peaks)
+
+  integration.peaks.map(peak => {
+    PeakArea { start: peak.start, end: peak.end, area: integration.area(peak) }
+  })
+}
+
+// ## What each finding has to be
+
+spec fn peaks_after(start: Integration, history: [Entry]) -> [Peak] {
+  latest = history.last() else return start.peaks
+  peaks_after_action(peaks_after(start, history[..history.size - 1]), latest.action, start.signal)
+}
+
+spec fn peaks_after_action(peaks: [Peak], action: Action, signal: Signal) -> [Peak] {
+  if action is :changed(change) { edited(peaks, change, signal) } else { peaks }
+}
+
+// `peaks` are the ones just before the action.
+spec fn is_right(
+  finding: Finding,
+  action: Action,
+  criterion: Criterion,
+  signal: Signal,
+  peaks: [Peak],
+) -> Bool {
+  next = peaks_after_action(peaks, action, signal)
+  keeps_verdict = verdict_of(criterion, signal, peaks) == verdict_of(criterion, signal, next)
+  match finding {
+    :kept_verdict(shift) | :changed_verdict(shift) => action is :changed(change)
+      and is_possible(change, peaks, signal)
+      and is_purity_of(shift.before, criterion, signal, peaks)
+      and is_purity_of(shift.after, criterion, signal, next)
+      and keeps_verdict == (finding is :kept_verdict(_))
+    :impossible_edit(_) => action is :changed(change) and not is_possible(change, peaks, signal)
+    :reproduced => action is :saved(saved) and is_result_of(saved, criterion, signal, peaks)
+    :unexplained(recalculated) => action is :saved(saved)
+      and not is_result_of(saved, criterion, signal, peaks)
+      and is_result_of(recalculated, criterion, signal, peaks)
+    :note => action is :noted
+  }
+}
+
+spec fn is_result_of(saved: Result, criterion: Criterion, signal: Signal, peaks: [Peak]) -> Bool {
+  has_purity = match purity_of(criterion, signal, peaks) {
+    some(thousandths) => saved.purity is some(percent) and percent.units == thousandths
+    none => saved.purity is none
+  }
+
+  lists_peaks(saved.peaks, signal, peaks)
+    and has_purity
+    and saved.verdict == verdict_of(criterion, signal, peaks)
+}
+
+spec fn lists_peaks(listed: [PeakArea], signal: Signal, peaks: [Peak]) -> Bool {
+  listed.size == peaks.size and every i, peak in peaks {
+    listed[i].start == peak.start
+      and listed[i].end == peak.end
+      and listed[i].area == area_of(signal, peak)
+  }
+}
