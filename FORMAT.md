@@ -54,3 +54,23 @@ to the whole exactly.
 0.001%. The main peak is the one with `a` ≤ the settings' position < `b`. The batch passes if that's
 at least the least purity. There's no purity and no verdict if there's no main peak, if any peak's
 area is negative, or if the total is zero.
+
+## Listings
+`recheck pack` makes a file from a text listing, such as an instrument's export. It copies saved
+results as they're given, and checks none of them. Blank lines and lines that begin with `#` are
+skipped. Each of the six settings is given once, and `samples` as often as it takes.
+
+    batch NAME
+    interval_ms MS
+    baseline START_LEVEL END_LEVEL
+    least_height MICROVOLTS
+    main_peak_at POSITION
+    least_purity PERCENT
+    samples LEVEL...
+    split  TIME AUTHOR POSITION
+    redraw TIME AUTHOR START END START_LEVEL END_LEVEL
+    result TIME AUTHOR pass|fail|none PERCENT|none [START END AREA]...
+    note   TIME AUTHOR
+
+A time is written as `2027-01-05T09:30:00Z`, in whole seconds. An author is one word, and an area is
+in µV·s with up to four places. The last four kinds of line may end with `|` and a comment.
