@@ -4,16 +4,20 @@ import io
 import system
 import ./lab_file
 import ./listing
+import ./replay
+import ./report
 
 // Rechecks a chromatogram's results from its raw signal and edit history.
 data Recheck { command: Command }
 
 type Command =
+  | report(file: cli.File)                   // replay the edits, and check each saved result
   | pack(listing: cli.File, file: cli.File)  // make a new laboratory file from a text listing
 
 Recheck is cli.Cli { command as "COMMAND" }
 
 const exit_ok: u8 = 0
+const exit_flagged: u8 = 1
 const exit_error: u8 = 2
 
 fn main() -> u8 {
@@ -21,6 +25,7 @@ fn main() -> u8 {
   perform(options.command) catch e {
     message = match e {
       io.Error(problem) => "{problem}"
+      lab_file.Damage(damage) => "at byte {damage.offset}: {damage.flaw.message}"
       listing.Mistake(mistake) => mistake.message
     }
 
@@ -30,8 +35,16 @@ fn main() -> u8 {
 
 fn perform(command: Command) -> u8 {
   match command {
+    :report(file) => print_report(file.path())
     :pack(source, file) => pack(source.path(), file.path())
   }
+}
+
+fn print_report(path: Path) -> u8 {
+  run = lab_file.decode(io.read(path))
+  audit = replay.audit(run.automatic_integration(), run.settings.criterion, run.history)
+  io.write_stdout(report.audit_report(run, audit))
+  if audit.findings.any(finding => finding.is_flag()) { exit_flagged } else { exit_ok }
 }
 
 // This never replaces a file, which might be the only copy of a run.

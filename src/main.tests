@@ -1,5 +1,6 @@
 // These tests run the real main on a simulated machine.
 import server/scenarios { CommandResult, read_file, read_file_bytes, run_command, write_file }
+import ./runs
 
 // A main peak of 97 µV·s and an impurity of 3, so the batch starts below its limit.
 const small_run = """
@@ -45,4 +46,109 @@ test "pack writes nothing from a listing with a mistake" with scenarios {
     expect run_command("pack listing new") == refusal(`line 2: unknown keyword "merge"`)
     expect read_file("new") is none
   })
+}
+
+const report_head = """
+  Batch B1
+  Limit: at least 98.000% of the area in the peak at 1 s
+  Before any edit: 97.000% FAIL
+  """
+
+test "a report with nothing to flag exits with 0, even if the batch fails" with scenarios {
+  history = """
+    split 2027-01-05T09:00:00Z ann 3 | two impurities
+    result 2027-01-05T09:01:00Z ann fail 97  0 2 97  2 3 1.5  3 4 1.5
+    """
+
+  with_history(
+    history,
+    () => expect run_command("report lab") == CommandResult {
+      stdout: """
+        {report_head}
+
+          1. 2027-01-05T09:00:00Z ann split a peak at 3 s
+             "two impurities"
+             97.000% FAIL -> 97.000% FAIL
+          2. 2027-01-05T09:01:00Z ann saved a result: 97.000% FAIL
+             reproduced
+
+        After all edits: 97.000% FAIL
+        Edits that changed the verdict: none
+        Edits that can't be replayed: none
+        Results that are unexplained: none
+        Results that were reproduced: entry 2
+
+        """,
+    },
+  )
+}
+
+test "a report shows each kind of flag" with scenarios {
+  history = """
+    redraw 2027-01-05T09:00:00Z ann 2 4 1 1
+    split 2027-01-05T09:01:00Z ann 2
+    result 2027-01-05T09:02:00Z bo pass 99  0 2 99  2 3 1
+    result 2027-01-05T09:03:00Z bo pass 98.979  2 4 1  0 2 97
+    redraw 2027-01-05T09:04:00Z ann 2 4 2 2
+    """
+
+  with_history(
+    history,
+    () => expect run_command("report lab") == CommandResult {
+      exit_code: 1,
+      stdout: """
+        {report_head}
+
+        ! 1. 2027-01-05T09:00:00Z ann drew a baseline from 2 s (1 µV) to 4 s (1 µV)
+             VERDICT CHANGED: 97.000% FAIL -> 98.979% PASS
+        ! 2. 2027-01-05T09:01:00Z ann split a peak at 2 s
+             CAN'T BE REPLAYED: it isn't inside a peak
+        ! 3. 2027-01-05T09:02:00Z bo saved a result: 99.000% PASS
+             UNEXPLAINED: the recorded edits give 98.979% PASS
+             peak from 0 to 2 s: saved 99.0000 µV·s, recalculated 97.0000
+             peak from 2 to 3 s: saved 1.0000 µV·s, but has no counterpart
+             peak from 2 to 4 s: not saved, recalculated 1.0000 µV·s
+        ! 4. 2027-01-05T09:03:00Z bo saved a result: 98.979% PASS
+             UNEXPLAINED: the recorded edits give 98.979% PASS
+             the saved peaks are out of order
+        ! 5. 2027-01-05T09:04:00Z ann drew a baseline from 2 s (2 µV) to 4 s (2 µV)
+             VERDICT CHANGED: 98.979% PASS -> NO VERDICT (a peak has a negative area)
+
+        After all edits: NO VERDICT (a peak has a negative area)
+        Edits that changed the verdict: entries 1, 5
+        Edits that can't be replayed: entry 2
+        Results that are unexplained: entries 3, 4
+        Results that were reproduced: none
+
+        """,
+    },
+  )
+}
+
+test "any one flag makes the report exit with 1" with scenarios {
+  history = each(
+    "redraw 2027-01-05T09:00:00Z ann 2 4 1 1",
+    "split 2027-01-05T09:00:00Z ann 2",
+    "result 2027-01-05T09:00:00Z ann pass 97  0 2 97  2 4 3",
+  )
+
+  with_history(history, () => expect run_command("report lab").exit_code == 1)
+}
+
+test "a damaged or missing file gets no report" with scenarios {
+  with_history("", () => {
+    file = read_file_bytes("lab") else panic("pack wrote it")
+    write_file("cut", file[..file.size - 13])
+    expect run_command("report cut") == refusal("at byte 90: the file is cut short")
+    expect run_command("report listing") == refusal("at byte 0: this isn't a laboratory file")
+    expect run_command("report gone") == refusal(`"gone": no such file or folder`)
+  })
+}
+
+test "whatever a file holds, it gets a report with no control characters" (run: runs.Run) {
+  audit = replay.audit(run.automatic_integration(), run.settings.criterion, run.history)
+  text = report.audit_report(run, audit)
+  expect text.bytes.all(byte => byte >= ' ' or byte == '\n')
+  expect text.lines().count(line => line.starts_with("!"))
+    == audit.findings.count(finding => finding.is_flag())
 }

@@ -1,0 +1,145 @@
+// What a reviewer reads.
+import printf
+import time
+import ./purity { Criterion, Purity, Thousandths, Verdict }
+import ./replay { Audit, Finding, Shift }
+import ./runs { Entry, PeakArea, Result, Run, Settings }
+import ./signal { Area, Position }
+
+pub fn audit_report(run: Run, audit: Audit) -> Text {
+  require audit.findings.size == run.history.size
+
+  settings = run.settings
+  criterion = settings.criterion
+  var lines: List<Text> = [
+    "Batch {settings.batch}",
+    "Limit: at least {criterion.least_purity}% of the area in the peak at "
+      + "{seconds(criterion.main_peak_at, settings)} s",
+    "Before any edit: {purity_text(audit.automatic, criterion)}",
+    "",
+  ]
+
+  for index, entry in run.history {
+    finding = audit.findings[index]
+    mark = if finding.is_flag() { "!" } else { " " }
+    lines.push("{mark} {index + 1}. {headline(entry, settings)}")
+    if not entry.comment.is_empty() { lines.push("     \"{entry.comment}\"") }
+    for detail in details(entry, finding, settings) { lines.push("     {detail}") }
+  }
+
+  if not run.history.is_empty() { lines.push("") }
+  lines.push("After all edits: {purity_text(audit.final, criterion)}")
+  lines.append(summary(audit.findings))
+
+  // Text from the file mustn't be able to forge a line, or to hide one on a terminal.
+  lines.map(line => "{printf.replace_control_chars(line)}\n").join("")
+}
+
+fn summary(findings: [Finding]) -> List<Text> {
+  [
+    "Edits that changed the verdict: {numbers_of(findings, each => each is :changed_verdict(_))}",
+    "Edits that can't be replayed: {numbers_of(findings, each => each is :impossible_edit(_))}",
+    "Results that are unexplained: {numbers_of(findings, each => each is :unexplained(_))}",
+    "Results that were reproduced: {numbers_of(findings, each => each is :reproduced)}",
+  ]
+}
+
+fn numbers_of(findings: [Finding], is_wanted: fn(Finding) -> Bool) -> Text {
+  var numbers = List<Text>()
+  for index, finding in findings {
+    if is_wanted(finding) { numbers.push("{index + 1}") }
+  }
+
+  match numbers {
+    [] => "none"
+    [number] => "entry {number}"
+    else => "entries {numbers.join(", ")}"
+  }
+}
+
+// ## One entry
+
+fn headline(entry: Entry, settings: Settings) -> Text {
+  deed = match entry.action {
+    :changed(:split(at)) => "split a peak at {seconds(at, settings)} s"
+    :changed(:redraw(line)) => "drew a baseline from {seconds(line.start, settings)} s "
+      + "({line.start_level} µV) to {seconds(line.end, settings)} s ({line.end_level} µV)"
+    :saved(saved) => "saved a result: {outcome_text(saved.purity, saved.verdict)}"
+    :noted => "added a note"
+  }
+
+  "{time.Timestamp.of(Moment.from_seconds(entry.time))} {entry.author} {deed}"
+}
+
+fn details(entry: Entry, finding: Finding, settings: Settings) -> List<Text> {
+  match finding {
+    :kept_verdict(shift) => [shift_text(shift, settings.criterion)]
+    :changed_verdict(shift) => ["VERDICT CHANGED: {shift_text(shift, settings.criterion)}"]
+    :impossible_edit(obstacle) => ["CAN'T BE REPLAYED: {obstacle.reason}"]
+    :reproduced => ["reproduced"]
+    :unexplained(recalculated) => {
+      :saved(saved) = entry.action else panic("only a saved result can be unexplained")
+      outcome = outcome_text(recalculated.purity, recalculated.verdict)
+      ["UNEXPLAINED: the recorded edits give {outcome}"]
+        + differences(saved, recalculated, settings)
+    }
+    :note => []
+  }
+}
+
+// Peaks are matched by their bounds, so that a missing one doesn't put all the later ones out.
+fn differences(saved: Result, recalculated: Result, settings: Settings) -> List<Text> {
+  var unmatched = Map.of(recalculated.peaks, peak => ((peak.start, peak.end), peak.area))
+  var rows = List<(PeakArea, Text)>()
+  for peak in saved.peaks {
+    found = unmatched.swap_remove((peak.start, peak.end))
+    if found == peak.area { continue }
+
+    counterpart = found.map(area => "recalculated {area_text(area)}") else "but has no counterpart"
+    rows.push((peak, "saved {area_text(peak.area)} µV·s, {counterpart}"))
+  }
+
+  for (start, end), area in unmatched {
+    rows.push((PeakArea { start, end, area }, "not saved, recalculated {area_text(area)} µV·s"))
+  }
+
+  if rows.is_empty() and saved.peaks != recalculated.peaks {
+    return ["the saved peaks are out of order"]
+  }
+
+  rows.sort_by(((peak, _)) => peak.start)
+  rows.map(((peak, difference)) => {
+    "peak from {seconds(peak.start, settings)} to {seconds(peak.end, settings)} s: {difference}"
+  })
+}
+
+// ## Numbers
+
+fn shift_text(shift: Shift, criterion: Criterion) -> Text {
+  "{purity_text(shift.before, criterion)} -> {purity_text(shift.after, criterion)}"
+}
+
+fn purity_text(purity: Purity, criterion: Criterion) -> Text {
+  verdict = criterion.verdict(purity)
+  match purity {
+    :measured(percent) => outcome_text(percent, verdict)
+    :unmeasurable(defect) => "{verdict.label} ({defect.reason})"
+  }
+}
+
+fn outcome_text(purity: Thousandths?, verdict: Verdict) -> Text {
+  if purity is some(percent) { "{percent}% {verdict.label}" } else { verdict.label }
+}
+
+fn seconds(at: Position, settings: Settings) -> Text {
+  Thousandths.units(Int(at) * settings.interval_ms).text().without_trailing_zeros()
+}
+
+// Shows every digit, in µV·s.
+fn area_text(area: Area) -> Text {
+  sign = if area < 0 { "-" } else { "" }
+  "{sign}{(area / 10_000).abs()}.{Int(area % 10_000).abs().zero_pad(4)}"
+}
+
+expect area_text(-5) == "-0.0005" and area_text(12_5000) == "12.5000"
+expect area_text(i128.min_value()) == "-17014118346046923173168730371588410.5728"
