@@ -12,9 +12,17 @@ data Recheck { command: Command }
 
 type Command =
   | report(file: cli.File)                   // replay the edits, and check each saved result
+  | peaks(file: cli.File, PeaksOptions)      // list the recalculated peaks and their areas
   | pack(listing: cli.File, file: cli.File)  // make a new laboratory file from a text listing
 
+data PeaksOptions {
+  after: Size?,  // stop after this entry of the report, or with 0 before any edit
+}
+
 Recheck is cli.Cli { command as "COMMAND" }
+PeaksOptions is cli.Cli { after as "--after ENTRY" }
+
+data NoSuchEntry { number: Int, count: Int }
 
 const exit_ok: u8 = 0
 const exit_flagged: u8 = 1
@@ -26,6 +34,7 @@ fn main() -> u8 {
     message = match e {
       io.Error(problem) => "{problem}"
       lab_file.Damage(damage) => "at byte {damage.offset}: {damage.flaw.message}"
+      NoSuchEntry(missing) => "there's no entry {missing.number}: the file has {missing.count}"
       listing.Mistake(mistake) => mistake.message
     }
 
@@ -36,6 +45,7 @@ fn main() -> u8 {
 fn perform(command: Command) -> u8 {
   match command {
     :report(file) => print_report(file.path())
+    :peaks(file, options) => print_peaks(file.path(), options.after)
     :pack(source, file) => pack(source.path(), file.path())
   }
 }
@@ -45,6 +55,16 @@ fn print_report(path: Path) -> u8 {
   audit = replay.audit(run.automatic_integration(), run.settings.criterion, run.history)
   io.write_stdout(report.audit_report(run, audit))
   if audit.findings.any(finding => finding.is_flag()) { exit_flagged } else { exit_ok }
+}
+
+fn print_peaks(path: Path, after: Size?) -> u8 {
+  run = lab_file.decode(io.read(path))
+  number = after else run.history.size
+  if number > run.history.size { fail NoSuchEntry { number, count: run.history.size } }
+
+  integration = replay.integration_after(run.automatic_integration(), run.history[..number])
+  io.write_stdout(report.peak_table(integration, run.settings))
+  exit_ok
 }
 
 // This never replaces a file, which might be the only copy of a run.

@@ -57,6 +57,21 @@ pub fn audit(start: Integration, criterion: Criterion, history: [Entry]) -> Audi
   Audit { automatic, findings, final: purity }
 }
 
+// Returns the peaks as the history leaves them.
+pub fn integration_after(start: Integration, history: [Entry]) -> Integration {
+  claim result.signal == start.signal and result.peaks == peaks_after(start, history)
+
+  var integration = copy start
+  for done, entry in history {
+    invariant integration.signal == start.signal
+    invariant integration.peaks == peaks_after(start, history[..done])
+
+    if entry.action is :changed(change) { _ = integration.apply(change) }
+  }
+
+  integration
+}
+
 // `purity` is the integration's, and is kept up to date.
 fn replay_action(
   edit integration: Integration,

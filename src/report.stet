@@ -1,6 +1,8 @@
 // What a reviewer reads.
 import printf
 import time
+import unicode
+import ./peaks { Integration }
 import ./purity { Criterion, Purity, Thousandths, Verdict }
 import ./replay { Audit, Finding, Shift }
 import ./runs { Entry, PeakArea, Result, Run, Settings }
@@ -55,6 +57,25 @@ fn numbers_of(findings: [Finding], is_wanted: fn(Finding) -> Bool) -> Text {
     [number] => "entry {number}"
     else => "entries {numbers.join(", ")}"
   }
+}
+
+pub fn peak_table(integration: Integration, settings: Settings) -> Text {
+  var rows: List<List<Text>> = [["From (s)", "To (s)", "Area (µV·s)"]], total: Area = 0
+  for peak in integration.peaks {
+    area = integration.area(peak)
+    total += area
+    var row: List<Text> = [
+      seconds(peak.start, settings),
+      seconds(peak.end, settings),
+      area_text(area),
+    ]
+    if settings.criterion.is_main(peak) { row.push("main peak") }
+    rows.push(row)
+  }
+
+  rows.push(["Total", "", area_text(total)])
+  purity = purity_text(settings.criterion.purity(integration), settings.criterion)
+  unicode.format_table(rows, [:right, :right, :right]) + "Purity: {purity}\n"
 }
 
 // ## One entry
