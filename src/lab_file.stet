@@ -39,8 +39,21 @@ pub fn encode(run: Run) -> List<u8> {
   file
 }
 
+// Returns the file with one more entry. A damaged file is refused, since a new close record could
+// make one that was cut short look whole.
+pub fn with_entry(file: [u8], entry: Entry) -> List<u8> fails Damage {
+  claim if succeeds { result.starts_with(file) and result.size > file.size }
+
+  _ = decode(file)
+  var longer = copy file
+  put_record(edit longer, kind_of(entry.action), entry_body(entry))
+  put_record(edit longer, :close, [])
+  longer
+}
+
 fn put_record(edit file: List<u8>, kind: Kind, body: [u8]) {
   require file.size >= checksum_size
+  claim file.starts_with(old file) and file.size > old file.size
 
   checked_from = file.size - checksum_size
   file.push(kind.code)

@@ -99,3 +99,7 @@ test "a value that's out of range is refused" {
   records[record].1[at] = u8(byte)
   expect decode(file_of(records)) fails Damage { flaw: :invalid_value, .. }
 }
+
+test "an added entry leaves all the rest as it was" (run: Run, added: Entry) {
+  expect decode(with_entry(encode(run), added)) == Run { ..run, history: run.history + [added] }
+}

@@ -2,27 +2,42 @@
 import cli
 import io
 import system
+import unicode
 import ./lab_file
 import ./listing
 import ./replay
 import ./report
+import ./runs { Entry, EntryTime }
+
+// A file is only ever written by making a new one, or by adding a note to the end of one.
+claim never uses files except [files.read, io.save_new, io.update]
+claim never uses io.update except [add_note]
 
 // Rechecks a chromatogram's results from its raw signal and edit history.
 data Recheck { command: Command }
 
 type Command =
-  | report(file: cli.File)                   // replay the edits, and check each saved result
-  | peaks(file: cli.File, PeaksOptions)      // list the recalculated peaks and their areas
+  | report(file: cli.File)  // replay the edits, and check each saved result
+  | peaks(file: cli.File, PeaksOptions)  // list the recalculated peaks and their areas
+  | note(file: cli.File, text: Words, NoteOptions)  // append a review note
   | pack(listing: cli.File, file: cli.File)  // make a new laboratory file from a text listing
 
 data PeaksOptions {
   after: Size?,  // stop after this entry of the report, or with 0 before any edit
 }
 
+data NoteOptions {
+  by: Words,  // the reviewer's name
+}
+
+type Words = Text where not unicode.trim(it).is_empty(), "can't be blank"
+
 Recheck is cli.Cli { command as "COMMAND" }
+NoteOptions is cli.Cli { by as "--by NAME" }
 PeaksOptions is cli.Cli { after as "--after ENTRY" }
 
 data NoSuchEntry { number: Int, count: Int }
+data WrongClock {}
 
 const exit_ok: u8 = 0
 const exit_flagged: u8 = 1
@@ -35,6 +50,7 @@ fn main() -> u8 {
       io.Error(problem) => "{problem}"
       lab_file.Damage(damage) => "at byte {damage.offset}: {damage.flaw.message}"
       NoSuchEntry(missing) => "there's no entry {missing.number}: the file has {missing.count}"
+      WrongClock(_) => "the clock isn't set to a year from 1970 to 9999"
       listing.Mistake(mistake) => mistake.message
     }
 
@@ -46,6 +62,7 @@ fn perform(command: Command) -> u8 {
   match command {
     :report(file) => print_report(file.path())
     :peaks(file, options) => print_peaks(file.path(), options.after)
+    :note(file, text, options) => add_note(file.path(), options.by, text)
     :pack(source, file) => pack(source.path(), file.path())
   }
 }
@@ -64,6 +81,20 @@ fn print_peaks(path: Path, after: Size?) -> u8 {
 
   integration = replay.integration_after(run.automatic_integration(), run.history[..number])
   io.write_stdout(report.peak_table(integration, run.settings))
+  exit_ok
+}
+
+// The file is replaced in one step, so a crash can't leave half a note in it. Reviewers who add
+// notes at the same time take turns.
+fn add_note(path: Path, author: Str, text: Str) -> u8 {
+  time = EntryTime.of(Clock.now().seconds()) else fail WrongClock {}
+  note = Entry { time, author, action: :noted, comment: text }
+  io.update(path, found => {
+    claim if succeeds { found is some(file) and result.starts_with(file) }
+
+    lab_file.with_entry(found else fail io.error(path, :missing), note)
+  })
+
   exit_ok
 }
 

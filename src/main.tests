@@ -1,5 +1,8 @@
 // These tests run the real main on a simulated machine.
-import server/scenarios { CommandResult, read_file, read_file_bytes, run_command, write_file }
+import server/scenarios {
+  CommandResult, check_all_or_nothing, check_concurrent, read_file, read_file_bytes, run_command,
+  write_file,
+}
 import ./runs
 
 // A main peak of 97 µV·s and an impurity of 3, so the batch starts below its limit.
@@ -182,4 +185,48 @@ test "peaks lists the areas after any entry" with scenarios {
     expect run_command("peaks lab --after 2") == run_command("peaks lab")
     expect run_command("peaks lab --after 3") == refusal("there's no entry 3: the file has 2")
   })
+}
+
+const crossing = "redraw 2027-01-05T09:00:00Z ann 2 4 1 1"
+
+fn lab_bytes() -> List<u8> { read_file_bytes("lab") else panic("pack wrote it") }
+
+test "a note is appended, and clears no flag" with scenarios {
+  with_history(crossing, () => {
+    before = lab_bytes()
+    expect run_command("note lab --by Zoë 'Entry 1 is justified'") == CommandResult {}
+    expect lab_bytes().starts_with(before)
+    expect lab_file.decode(lab_bytes()).history[1].time == Clock.now().seconds()
+
+    report = run_command("report lab")
+    expect report.exit_code == 1
+    expect report.stdout.contains("Z Zoë added a note\n     \"Entry 1 is justified\"\n")
+  })
+}
+
+test "a note needs an author, some text and a whole file" with scenarios {
+  with_history(crossing, () => {
+    before = lab_bytes()
+    expect run_command("note lab seen").exit_code == 2
+    expect run_command("note lab --by ' ' seen").exit_code == 2
+    expect run_command("note lab --by bo ''").exit_code == 2
+    expect lab_bytes() == before
+
+    expect run_command("note gone --by bo seen") == refusal(`"gone": no such file or folder`)
+    expect read_file("gone") is none
+
+    write_file("lab", before[..90])
+    expect run_command("note lab --by bo seen") == refusal("at byte 90: the file is cut short")
+    expect lab_bytes() == before[..90]
+  })
+}
+
+test "commands at the same time act as if one ran after the other" with scenarios {
+  other = each("note lab --by cy second", "report lab")
+  with_history(crossing, () => check_concurrent("note lab --by bo first", other))
+}
+
+test "whatever fails, a file is written wholly or not at all" with scenarios {
+  command = each("note lab --by bo seen", "pack listing new")
+  with_history(crossing, () => check_all_or_nothing(command))
 }
