@@ -68,6 +68,12 @@ fn perform(command: Command) -> u8 {
 }
 
 fn print_report(path: Path) -> u8 {
+  claim if succeeds {
+    any replay.audit(_, _, _) returned audit {
+      result == if audit.findings.any(finding => finding.is_flag()) { 1 } else { 0 }
+    }
+  }
+
   run = lab_file.decode(io.read(path))
   audit = replay.audit(run.automatic_integration(), run.settings.criterion, run.history)
   io.write_stdout(report.audit_report(run, audit))

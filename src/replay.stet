@@ -15,6 +15,8 @@ pub type Finding =
   | note
 
 pub fn Finding.is_flag(self) -> Bool {
+  claim if self is :changed_verdict(_) { result }
+
   match self {
     :changed_verdict(_) | :impossible_edit(_) | :unexplained(_) => true
     :kept_verdict(_) | :reproduced | :note => false
@@ -31,6 +33,14 @@ pub fn audit(start: Integration, criterion: Criterion, history: [Entry]) -> Audi
   claim result.findings.size == history.size
   claim every i, entry in history {
     is_right(result.findings[i], entry.action, criterion, signal, peaks_after(start, history[..i]))
+  }
+
+  // A result is flagged just when the edits before it don't give it.
+  claim every i, entry in history {
+    if entry.action is :saved(saved) {
+      result.findings[i].is_flag()
+        != is_result_of(saved, criterion, signal, peaks_after(start, history[..i]))
+    }
   }
 
   // A batch can't end up on the other side of its limit with no edit to show for it.
