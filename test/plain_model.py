@@ -1,0 +1,99 @@
+"""A slow, plain reading of FORMAT.md in exact fractions. It shares no code with the program."""
+import math
+import struct
+import zlib
+from collections import namedtuple
+from fractions import Fraction
+from itertools import groupby
+
+Settings = namedtuple("Settings", "ms start_level end_level least_height main_at least_purity")
+Line = namedtuple("Line", "start end start_level end_level")
+Peak = namedtuple("Peak", "start end line")
+Result = namedtuple("Result", "verdict purity peaks")
+PASS, FAIL, NO_VERDICT = range(3)
+
+
+def height(line, at):
+    rise = line.end_level - line.start_level
+    return line.start_level + Fraction(rise * (at - line.start), line.end - line.start)
+
+
+def automatic_peaks(settings, samples):
+    last = len(samples) - 1
+    line = Line(0, last, settings.start_level, settings.end_level)
+    heights = [sample - height(line, at) for at, sample in enumerate(samples)]
+    stretches = [list(positions) for is_raised, positions
+                 in groupby(range(len(samples)), lambda at: heights[at] >= 1) if is_raised]
+    return [Peak(max(stretch[0] - 1, 0), min(stretch[-1] + 1, last), line) for stretch in stretches
+            if max(heights[at] for at in stretch) >= settings.least_height]
+
+
+def split(peaks, at):
+    """Returns the new peaks, or None if the edit can't be made. So does redraw."""
+    parts = []
+    for peak in peaks:
+        is_cut = peak.start < at < peak.end
+        parts += [peak._replace(end=at), peak._replace(start=at)] if is_cut else [peak]
+    return parts if parts != peaks else None
+
+
+def redraw(peaks, line, samples):
+    above = [peak for peak in peaks if line.start <= peak.start and peak.end <= line.end]
+    if not above or line.end >= len(samples) or split(peaks, line.start) or split(peaks, line.end):
+        return None
+    return [peak._replace(line=line) if peak in above else peak for peak in peaks]
+
+
+def area(settings, samples, peak):
+    def trapezoids(level, start, end):
+        microvolt_samples = sum(Fraction(level(at) + level(at + 1), 2) for at in range(start, end))
+        return microvolt_samples * Fraction(settings.ms, 1000) * 10_000
+
+    def under_line(end):
+        return math.floor(trapezoids(lambda at: height(peak.line, at), peak.line.start, end))
+
+    under_signal = int(trapezoids(lambda at: samples[at], peak.start, peak.end))
+    return under_signal - (under_line(peak.end) - under_line(peak.start))
+
+
+def result(settings, samples, peaks):
+    rows = [(peak.start, peak.end, area(settings, samples, peak)) for peak in peaks]
+    areas = [size for _, _, size in rows]
+    main = [size for start, end, size in rows if start <= settings.main_at < end]
+    if not main or min(areas) < 0 or sum(areas) == 0:
+        return Result(NO_VERDICT, None, rows)
+    share = Fraction(main[0], sum(areas)) * 100_000
+    return Result(PASS if share >= settings.least_purity else FAIL, math.floor(share), rows)
+
+
+# The file. Each of the first three functions returns a record's kind and body.
+
+def split_record(at):
+    return 3, HEAD + struct.pack("<I", at)
+
+
+def baseline_record(line):
+    return 4, HEAD + struct.pack("<IIii", *line)
+
+
+def result_record(saved):
+    purity = b"\0" if saved.purity is None else struct.pack("<Bq", 1, saved.purity)
+    rows = [struct.pack("<II", start, end) + size.to_bytes(16, "little", signed=True)
+            for start, end, size in saved.peaks]
+    return 5, HEAD + bytes([saved.verdict]) + purity + b"".join(rows)
+
+
+def sized(data):
+    return struct.pack("<Q", len(data)) + data
+
+
+HEAD = struct.pack("<q", 1_800_000_000) + sized(b"ann") + sized(b"")
+
+
+def lab_file(settings, sample_bytes, history):
+    file = bytearray(b"CHROMAT1")
+    settings_body = sized(b"B1") + struct.pack("<HiiIIq", *settings)
+    for kind, body in [(1, settings_body), (2, sample_bytes), *history, (7, b"")]:
+        record = bytes([kind]) + sized(body)
+        file += record + struct.pack("<I", zlib.crc32(record, zlib.crc32(file[-4:])))
+    return file
