@@ -21,4 +21,19 @@ SPEC.md is a short brief. These are the choices that its owner should confirm.
 4. A batch never passes when its purity is below the limit, or because a negative area hides an
    impurity.
 5. Adding a review note changes no raw sample, setting, edit, result or earlier note.
-6. A damaged file is refused, and never reported as if it were whole.
+6. A damaged file is refused, and never reported as if it were whole. (One that's cut back exactly to
+   an earlier version of itself can't be told from that version.)
+
+## Other rules
+- Entries are replayed in the file's order. Their times are shown, but neither sorted nor checked.
+- An edit that can't be made, such as a split outside any peak, is flagged and changes nothing. Later
+  results are checked against the edits that could be made.
+- A change to or from "no verdict" counts as a change of verdict.
+- Each saved result stands alone: an unexplained one doesn't affect what later ones are compared with.
+- A file with no saved result, or with edits after its last one, isn't flagged for that.
+- A note needs an author and some text, takes the computer's time, and never clears a flag. The
+  author's name is taken on trust.
+- `note` replaces the file with a longer copy in one step, so it needs to be able to write in the
+  file's folder. It refuses a damaged file.
+- `pack` never replaces a file.
+- Control characters in a file's text are shown as U+FFFD.

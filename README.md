@@ -1,4 +1,70 @@
 # recheck
 
-Recalculates a chromatogram's peak areas from the raw signal and edit history in a binary laboratory
-file, and shows which manual changes altered the verdict.
+Recalculates a chromatogram's peak areas from the raw signal in a binary laboratory file. It replays
+the analysts' splits and redrawn baselines in order, shows which of them moved the batch across its
+purity limit, and flags each saved result that they don't explain.
+
+## Running it
+`stet build` writes the program to tmp/main. With that on your PATH as `recheck`:
+
+    recheck pack examples/batch.txt batch.lab    # make a laboratory file from a text listing
+    recheck report batch.lab                     # replay its history
+    recheck peaks batch.lab --after 1            # the areas after entry 1, or without it the latest
+    recheck note batch.lab --by "Cy Okafor" "Entry 4 needs an investigation"
+
+The report marks what needs attention with `!`:
+
+    Batch PCM-2701
+    Limit: at least 97.000% of the area in the peak at 25 s
+    Before any edit: 98.213% PASS
+
+    ! 1. 2027-01-05T09:12:00Z ann split a peak at 30.5 s
+         "Shoulder on the main peak"
+         VERDICT CHANGED: 98.213% PASS -> 96.743% FAIL
+      2. 2027-01-05T09:14:00Z ann saved a result: 96.743% FAIL
+         reproduced
+    ! 3. 2027-01-05T16:40:00Z bo drew a baseline from 30.5 s (600 µV) to 37.5 s (125 µV)
+         "Tail of the main peak"
+         VERDICT CHANGED: 96.743% FAIL -> 97.343% PASS
+    ! 4. 2027-01-05T16:45:00Z bo saved a result: 98.028% PASS
+         UNEXPLAINED: the recorded edits give 97.343% PASS
+         peak from 30.5 to 37.5 s: saved 431.5000 µV·s, recalculated 2321.5000
+
+    After all edits: 97.343% PASS
+    Edits that changed the verdict: entries 1, 3
+    Edits that can't be replayed: none
+    Results that are unexplained: entry 4
+    Results that were reproduced: entry 2
+
+`report` exits with 0 if nothing is flagged, and with 1 if anything is. That's about the history, and
+not about whether the batch passes. Every command exits with 2 for a damaged file or another error.
+
+[FORMAT.md](FORMAT.md) defines the file, the listing and the arithmetic. [NOTES.md](NOTES.md) has the
+choices that were made where the specification is silent.
+
+## What's proved
+These hold for any samples, any starting peaks and any history:
+- A split leaves the total area exactly as it was, and no two peaks ever overlap.
+- A peak's area is the trapezoid area between the raw samples and its baseline, to within
+  0.0001 µV·s.
+- A saved result is flagged exactly when its peaks, areas, purity or verdict differ from what the
+  edits before it give.
+- An edit is marked as changing the verdict exactly when it does. If the final verdict isn't the
+  automatic one, some edit is marked.
+- A batch passes only if no area is negative, and the main peak's unrounded share reaches the limit.
+- A finished report exits with 1 if anything is flagged, and otherwise with 0.
+- The bytes that `note` saves begin with every byte that it read from the file. The only other way
+  that the program writes a file is to make a new one.
+
+## What's only tested
+- Reading and writing the file and the listing, and that a flipped bit, a cut or a missing record is
+  refused.
+- Finding the automatic peaks, handing the file's contents to the replay, and the text that's printed.
+- That an added note reads back, and that crashes and simultaneous reviewers lose nothing.
+- The whole report's flags, against a separate model in exact fractions on 1,000 random files.
+- Size: a run of 5 million samples with 4,000 edits takes under a second and about 140 MB.
+
+Overflow is checked at run time, and would stop the program rather than give a wrong area.
+
+The checksums catch damage, not forgery. Someone who can rewrite the file can recalculate them, or
+put back an earlier version of it, so keep the originals where analysts can't.

@@ -230,3 +230,20 @@ test "whatever fails, a file is written wholly or not at all" with scenarios {
   command = each("note lab --by bo seen", "pack listing new")
   with_history(crossing, () => check_all_or_nothing(command))
 }
+
+const example: [u8] = embed "../examples/batch.txt"
+
+test "the example in the README" with scenarios {
+  scenarios.run(main, autostart: false, () => {
+    write_file("batch.txt", example)
+    expect run_command("pack batch.txt batch.lab") == CommandResult {}
+    expect run_command("report batch.lab").stdout.ends_with("""
+      After all edits: 97.343% PASS
+      Edits that changed the verdict: entries 1, 3
+      Edits that can't be replayed: none
+      Results that are unexplained: entry 4
+      Results that were reproduced: entry 2
+
+      """)
+  })
+}
