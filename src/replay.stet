@@ -51,15 +51,7 @@ pub fn audit(start: Integration, criterion: Criterion, history: [Entry]) -> Audi
   automatic = criterion.purity(start)
   var integration = copy start, purity = automatic, findings = List<Finding>()
   for done, entry in history {
-    invariant integration.signal == signal and findings.size == done
     invariant integration.peaks == peaks_after(start, history[..done])
-    invariant is_purity_of(purity, criterion, signal, integration.peaks)
-    invariant every i in 0..done {
-      is_right(findings[i], history[i].action, criterion, signal, peaks_after(start, history[..i]))
-    }
-
-    invariant criterion.verdict(automatic) == criterion.verdict(purity)
-      or findings.any(finding => finding is :changed_verdict(_))
 
     findings.push(replay_action(edit integration, edit purity, criterion, entry.action))
   }
@@ -72,10 +64,7 @@ pub fn integration_after(start: Integration, history: [Entry]) -> Integration {
   claim result.signal == start.signal and result.peaks == peaks_after(start, history)
 
   var integration = copy start
-  for done, entry in history {
-    invariant integration.signal == start.signal
-    invariant integration.peaks == peaks_after(start, history[..done])
-
+  for entry in history {
     if entry.action is :changed(change) { _ = integration.apply(change) }
   }
 

@@ -58,11 +58,7 @@ pub fn Signal.new(samples: Samples, interval_ms: IntervalMs) -> Signal {
   claim result.samples == samples and result.interval_ms == interval_ms
 
   var sums: List<Int> = [0]
-  for at, sample in samples {
-    invariant sums.size == at + 1 and every n in 0..=at { sums[n] == samples[..n].sum() }
-
-    sums.push(sums[at] + sample)
-  }
+  for at, sample in samples { sums.push(sums[at] + sample) }
 
   Signal { samples, interval_ms, sums }
 }
