@@ -25,15 +25,41 @@ pub type Integration { pub readonly signal: Signal, pub readonly peaks: List<Pea
 // reaches the least height. It also takes in the sample on each side, so that its tails are
 // counted.
 pub fn Integration.automatic(take signal: Signal, detection: Detection) -> Integration {
+  claim result.signal == old signal
+  claim are_automatic(result.peaks, result.signal.samples, detection)
+
   last = signal.last_position()
   Detection { start_level, end_level, least_height } = detection
   baseline = Baseline { start: 0, end: last, start_level, end_level }
 
   var peaks = List<Peak>(), start: Position = 0, is_tall_enough = false
+  spec samples = signal.samples
+  spec var tall_at = 0
   for index, sample in signal.samples {
+    invariant every peak in peaks { is_automatic(peak, samples, detection) }
+    invariant start == 0 or index == samples.size or not rises(samples, detection, start)
+    invariant every i in start + 1..index { rises(samples, detection, i) }
+    invariant if is_tall_enough {
+      start <= tall_at < index and is_tall(samples, detection, tall_at)
+    }
+
+    invariant if index == samples.size { not is_tall_enough }
+    invariant every i in 0..index {
+      if is_tall(samples, detection, i) {
+        (is_tall_enough and start <= i) or any peak in peaks { peak.start <= i <= peak.end }
+      }
+    }
+
     at = Position(index)
     is_raised = baseline.is_cleared_by(at, sample, 1)
-    if is_raised and baseline.is_cleared_by(at, sample, least_height) { is_tall_enough = true }
+    prove is_raised == rises(samples, detection, index)
+    prove (is_raised and baseline.is_cleared_by(at, sample, least_height))
+      == is_tall(samples, detection, index)
+    if is_raised and baseline.is_cleared_by(at, sample, least_height) {
+      is_tall_enough = true
+      spec tall_at = index
+    }
+
     if is_raised and at < last { continue }
 
     if is_tall_enough { peaks.push(Peak { start, end: at, baseline }) }
@@ -120,6 +146,59 @@ fn Integration.split(edit self, at: Position) {
   proof areas_add_up(@signal, whole.start, at, whole.end, whole.baseline)
   @peaks[index] = Peak { ..whole, end: at }
   @peaks.insert(index + 1, Peak { ..whole, start: at })
+}
+
+// ## Which peaks are found
+
+// Each of the peaks is one that the settings define, and no sample that's tall enough is left out.
+pub spec fn are_automatic(peaks: [Peak], samples: [Microvolts], detection: Detection) -> Bool {
+  (every peak in peaks { is_automatic(peak, samples, detection) }) and every at in 0..samples.size {
+    if is_tall(samples, detection, at) {
+      any peak in peaks { peak.start <= at <= peak.end }
+    }
+  }
+}
+
+// The peak is over the settings' baseline, and is tall enough. It ends on each side just where the
+// signal first comes down to that baseline, or else where the run does.
+spec fn is_automatic(peak: Peak, samples: [Microvolts], detection: Detection) -> Bool {
+  line = peak.baseline
+  last = samples.size - 1
+  (line.start == 0 and line.start_level == detection.start_level)
+    and (line.end == last and line.end_level == detection.end_level)
+    and (any at in peak.start..=peak.end { is_tall(samples, detection, at) })
+    and (every at in peak.start + 1..peak.end { rises(samples, detection, at) })
+    and (peak.start == 0 or not rises(samples, detection, peak.start))
+    and (peak.end == last or not rises(samples, detection, peak.end))
+}
+
+spec fn rises(samples: [Microvolts], detection: Detection, at: Int) -> Bool {
+  reaches(samples, detection, at, 1)
+}
+
+spec fn is_tall(samples: [Microvolts], detection: Detection, at: Int) -> Bool {
+  rises(samples, detection, at) and reaches(samples, detection, at, detection.least_height)
+}
+
+// The sample is at least `height` µV above the settings' baseline, whose level is the weighted mean
+// of its two ends.
+spec fn reaches(samples: [Microvolts], detection: Detection, at: Int, height: Int) -> Bool {
+  opaque
+  level = samples.get(at) else return false
+  last = samples.size - 1
+  (level - height) * last >= detection.start_level * (last - at) + detection.end_level * at
+}
+
+// An impurity can't raise the purity by being dropped, or by being joined to the main peak. If the
+// signal comes down to the baseline between two tall samples, they're in two different peaks.
+pub proof fn no_impurity_is_lost(signal: Signal, detection: Detection, a: Int, dip: Int, b: Int) {
+  require a < dip < b and not rises(signal.samples, detection, dip)
+  require is_tall(signal.samples, detection, a) and is_tall(signal.samples, detection, b)
+
+  claim if Integration.automatic(signal, detection) returns found {
+    (any peak in found.peaks { peak.start <= a < peak.end <= dip })
+      and any peak in found.peaks { dip <= peak.start < b <= peak.end }
+  }
 }
 
 // ## What an edit does

@@ -41,6 +41,14 @@ test "a drifting baseline isn't a peak" {
   expect found.bounds() == [(1, 3)] and found.areas() == [6_0000]
 }
 
+test "one sample on the baseline parts an impurity from the main peak, and one above it doesn't" {
+  expect found_in([0, 90, 0, 5, 0]).bounds() == [(0, 2), (2, 4)]
+  expect found_in([0, 90, 1, 5, 0]).bounds() == [(0, 4)]
+
+  // This baseline is at 0.5 µV in the middle, so the sample there is less than 1 µV above it.
+  expect found_in([0, 90, 1, 6, 1], Detection { ..flat, end_level: 1 }).bounds() == [(0, 2), (2, 4)]
+}
+
 test "a split shares out a peak's area" {
   var integration = two_peaks()
   expect integration.apply(:split(1)) is none

@@ -1,5 +1,5 @@
 // What a laboratory file holds: one run of the instrument, and all that people have done to it.
-import ./peaks { Detection, Edit, Integration }
+import ./peaks { Detection, Edit, Integration, are_automatic }
 import ./purity { Criterion, Thousandths, Verdict }
 import ./signal { Area, IntervalMs, Position, Samples, Signal }
 
@@ -27,5 +27,14 @@ pub data PeakArea { start: Position, end: Position, area: Area }
 
 // Returns the peaks as they were before any edit.
 pub fn Run.automatic_integration(self) -> Integration {
+  claim @starts_as(result)
+
   Integration.automatic(Signal(@samples, @settings.interval_ms), @settings.detection)
+}
+
+// The integration has this run's signal, and the peaks that its settings find there.
+pub spec fn Run.starts_as(self, integration: Integration) -> Bool {
+  integration.signal.samples == @samples
+    and integration.signal.interval_ms == @settings.interval_ms
+    and are_automatic(integration.peaks, @samples, @settings.detection)
 }
