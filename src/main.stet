@@ -44,6 +44,10 @@ const exit_flagged: u8 = 1
 const exit_error: u8 = 2
 
 fn main() -> u8 {
+  // An error can't pass for a file with nothing to flag, and nor can a flag be lost on the way out.
+  claim every perform(_) returned code { result == code }
+  claim if perform failed _ { result == 2 }
+
   options = cli.read<Recheck>("recheck") catch e { return cli.report(e) }
   perform(options.command) catch e {
     message = match e {
@@ -59,6 +63,10 @@ fn main() -> u8 {
 }
 
 fn perform(command: Command) -> u8 {
+  claim if succeeds and command is :report(file) {
+    any print_report(path) returned code { path == file.path() and result == code }
+  }
+
   match command {
     :report(file) => print_report(file.path())
     :peaks(file, options) => print_peaks(file.path(), options.after)
@@ -68,9 +76,18 @@ fn perform(command: Command) -> u8 {
 }
 
 fn print_report(path: Path) -> u8 {
+  // The whole history in this file is replayed, over its own signal and against its own limit.
   claim if succeeds {
-    any replay.audit(_, _, _) returned audit {
-      result == if audit.findings.any(finding => finding.is_flag()) { 1 } else { 0 }
+    any io.read(from, _) returned file {
+      from == path
+        and lab_file.decode(file) returns run
+        and any replay.audit(start, criterion, history) returned audit {
+          run.starts_as(start)
+            and criterion == run.settings.criterion
+            and history == run.history
+            and io.printed() == report.audit_report(run, audit).bytes
+            and result == if audit.findings.any(finding => finding.is_flag()) { 1 } else { 0 }
+        }
     }
   }
 
@@ -81,6 +98,19 @@ fn print_report(path: Path) -> u8 {
 }
 
 fn print_peaks(path: Path, after: Size?) -> u8 {
+  // The table is of this file's peaks, after just the entries that were asked for.
+  claim if succeeds {
+    any io.read(from, _) returned file {
+      from == path
+        and lab_file.decode(file) returns run
+        and any replay.integration_after(start, history) returned integration {
+          run.starts_as(start)
+            and history == run.history[..after else run.history.size]
+            and io.printed() == report.peak_table(integration, run.settings).bytes
+        }
+    }
+  }
+
   run = lab_file.decode(io.read(path))
   number = after else run.history.size
   if number > run.history.size { fail NoSuchEntry { number, count: run.history.size } }
