@@ -77,6 +77,7 @@ fn perform(command: Command) -> u8 {
 
 fn print_report(path: Path) -> u8 {
   // The whole history in this file is replayed, over its own signal and against its own limit.
+  // Each flag that's found is printed, and sets the exit code.
   claim if succeeds {
     any io.read(from, _) returned file {
       from == path
@@ -86,6 +87,8 @@ fn print_report(path: Path) -> u8 {
             and criterion == run.settings.criterion
             and history == run.history
             and io.printed() == report.audit_report(run, audit).bytes
+            and io.printed() is some(output)
+            and report.shows_flags(output.parts('\n'), audit.findings)
             and result == if audit.findings.any(finding => finding.is_flag()) { 1 } else { 0 }
         }
     }

@@ -1,8 +1,10 @@
 // What a reviewer reads.
-import printf
+part proofs/report
+
 import time
 import unicode
 import ./peaks { Integration }
+import ./printable
 import ./purity { Criterion, Purity, Thousandths, Verdict }
 import ./replay { Audit, Finding, Shift }
 import ./runs { Entry, PeakArea, Result, Run, Settings }
@@ -10,6 +12,18 @@ import ./signal { Area, Position }
 
 pub fn audit_report(run: Run, audit: Audit) -> Text {
   require audit.findings.size == run.history.size
+  claim shows_flags(result.bytes.parts('\n'), audit.findings)
+
+  lines = report_lines(run, audit)
+  text = printable.text_of(lines)
+  proof flags_survive(lines, text.bytes.parts('\n'), audit.findings)
+  text
+}
+
+fn report_lines(run: Run, audit: Audit) -> List<Text> {
+  require audit.findings.size == run.history.size
+  claim shows_flags(result, audit.findings)
+  claim every line in result { line.is_empty() or printable.is_plain(line.bytes[..1]) }
 
   settings = run.settings
   criterion = settings.criterion
@@ -22,19 +36,16 @@ pub fn audit_report(run: Run, audit: Audit) -> Text {
   ]
 
   for index, entry in run.history {
-    finding = audit.findings[index]
-    mark = if finding.is_flag() { "!" } else { " " }
-    lines.push("{mark} {index + 1}. {headline(entry, settings)}")
-    if not entry.comment.is_empty() { lines.push("     \"{entry.comment}\"") }
-    for detail in details(entry, finding, settings) { lines.push("     {detail}") }
+    invariant shows_flags(lines, audit.findings[..index])
+    invariant every line in lines { line.is_empty() or printable.is_plain(line.bytes[..1]) }
+
+    lines.append(entry_lines(index + 1, entry, audit.findings[index], settings))
   }
 
   if not run.history.is_empty() { lines.push("") }
   lines.push("After all edits: {purity_text(audit.final, criterion)}")
   lines.append(summary(audit.findings))
-
-  // Text from the file mustn't be able to forge a line, or to hide one on a terminal.
-  lines.map(line => "{printf.replace_control_chars(line)}\n").join("")
+  lines
 }
 
 fn summary(findings: [Finding]) -> List<Text> {
@@ -79,6 +90,22 @@ pub fn peak_table(integration: Integration, settings: Settings) -> Text {
 }
 
 // ## One entry
+
+fn entry_lines(number: Int, entry: Entry, finding: Finding, settings: Settings) -> List<Text> {
+  claim result.size > 0
+  claim if warning(finding) is some(words) {
+    is_flagged_at(result, 0, number, words)
+  } else {
+    result[0].bytes.starts_with(" ")
+  }
+
+  claim every i in 1..result.size { result[i].bytes.starts_with(" ") }
+
+  mark = if finding.is_flag() { "!" } else { " " }
+  var lines: List<Text> = ["{mark} {number}. {headline(entry, settings)}"]
+  if not entry.comment.is_empty() { lines.push("     \"{entry.comment}\"") }
+  lines + details(entry, finding, settings).map(detail => "     {detail}")
+}
 
 fn headline(entry: Entry, settings: Settings) -> Text {
   deed = match entry.action {
@@ -132,6 +159,46 @@ fn differences(saved: Result, recalculated: Result, settings: Settings) -> List<
   rows.map(((peak, difference)) => {
     "peak from {seconds(peak.start, settings)} to {seconds(peak.end, settings)} s: {difference}"
   })
+}
+
+// ## What a report has to show
+
+// Each finding that needs attention has a marked line, and no other line is marked.
+pub spec fn shows_flags(lines: [[u8]], findings: [Finding]) -> Bool {
+  (every i, finding in findings {
+    if warning(finding) is some(words) {
+      any at in 0..lines.size { is_flagged_at(lines, at, i + 1, words) }
+    }
+  })
+    and every line in lines {
+      if line.starts_with("!") {
+        any i, finding in findings {
+          warning(finding) is not none and line.starts_with(mark_of(i + 1))
+        }
+      }
+    }
+}
+
+// The entry's line is marked, and its warning is below that, after any comment.
+spec fn is_flagged_at(lines: [[u8]], at: Int, number: Int, words: [u8]) -> Bool {
+  begins(lines, at, mark_of(number))
+    and (begins(lines, at + 1, words)
+      or (begins(lines, at + 1, "     \"") and begins(lines, at + 2, words)))
+}
+
+spec fn begins(lines: [[u8]], at: Int, start: [u8]) -> Bool {
+  0 <= at < lines.size and lines[at].starts_with(start)
+}
+
+spec fn mark_of(number: Int) -> [u8] { "! ".bytes + signed_decimal(number) + ". ".bytes }
+
+spec fn warning(finding: Finding) -> [u8]? {
+  match finding {
+    :changed_verdict(_) => "     VERDICT CHANGED: ".bytes
+    :impossible_edit(_) => "     CAN'T BE REPLAYED: ".bytes
+    :unexplained(_) => "     UNEXPLAINED: ".bytes
+    :kept_verdict(_) | :reproduced | :note => none
+  }
 }
 
 // ## Numbers

@@ -1,0 +1,50 @@
+// Why a report's flags are still there when it's printed.
+part of report
+
+// Replacing control characters neither takes a flag away nor makes one.
+proof fn flags_survive(lines: [Text], shown: [[u8]], findings: [Finding]) {
+  require shows_flags(lines, findings) and printable.shows(shown, lines)
+  require every line in lines { line.is_empty() or printable.is_plain(line.bytes[..1]) }
+  claim shows_flags(shown, findings)
+
+  prove every i in 0..findings.size { printable.is_plain(mark_of(i + 1)) } by {
+    mark_is_plain(i + 1)
+  }
+
+  prove every i, finding in findings {
+    if warning(finding) is some(words) {
+      every at in 0..lines.size {
+        if is_flagged_at(lines, at, i + 1, words) { is_flagged_at(shown, at, i + 1, words) }
+      }
+    }
+  } by {
+    if warning(finding) is some(words) {
+      start_survives(lines, shown, mark_of(i + 1))
+      start_survives(lines, shown, "     \"")
+      start_survives(lines, shown, words)
+    }
+  }
+
+  prove every at in 0..lines.size {
+    if shown[at].starts_with("!") { lines[at].bytes.starts_with("!") }
+  }
+
+  prove every i in 0..findings.size {
+    every at in 0..lines.size {
+      if lines[at].bytes.starts_with(mark_of(i + 1)) { shown[at].starts_with(mark_of(i + 1)) }
+    }
+  } by {
+    start_survives(lines, shown, mark_of(i + 1))
+  }
+}
+
+proof fn start_survives(lines: [Text], shown: [[u8]], start: [u8]) {
+  require printable.shows(shown, lines) and printable.is_plain(start)
+  claim every at, line in lines {
+    if line.bytes.starts_with(start) { shown[at].starts_with(start) }
+  } by {
+    prove if line.bytes.starts_with(start) { line.bytes[..start.size] == start }
+  }
+}
+
+proof fn mark_is_plain(number: Int) { claim printable.is_plain(mark_of(number)) }
