@@ -1,6 +1,7 @@
 // Reads and writes the binary laboratory file. FORMAT.md has its layout.
 import crc
 import cursor { Cursor }
+import ./layout { Contents }
 import ./peaks { Detection }
 import ./purity { Criterion, Percent, Thousandths, Verdict }
 import ./runs { Action, Entry, EntryTime, PeakArea, Result, Run, Settings }
@@ -28,14 +29,29 @@ table verdict_code(verdict: Verdict) -> u8 {
 // ## Writing
 
 pub fn encode(run: Run) -> List<u8> {
+  claim layout.holds(result, run)
+
   var file = copy magic.bytes
   put_record(edit file, :settings, settings_body(run.settings))
-  put_record(edit file, :samples, run.samples.flat_map(level => u32.wrap(level).le_bytes()))
-  for entry in run.history {
+  put_record(edit file, :samples, samples_body(run.samples))
+  spec head = file
+  spec var records: [Entry?] = []
+  for done, entry in run.history {
+    invariant file == layout.with_records(head, records)
+    invariant layout.entries(records) == run.history[..done]
+
+    spec records = records + [some(entry)]
     put_record(edit file, kind_of(entry.action), entry_body(entry))
   }
 
   put_record(edit file, :close, [])
+  spec contents = Contents {
+    settings: run.settings,
+    samples: run.samples,
+    records: records + [none],
+  }
+
+  prove file == layout.file_bytes(contents) and contents.is_whole(run)
   file
 }
 
@@ -53,7 +69,7 @@ pub fn with_entry(file: [u8], entry: Entry) -> List<u8> fails Damage {
 
 fn put_record(edit file: List<u8>, kind: Kind, body: [u8]) {
   require file.size >= checksum_size
-  claim file.starts_with(old file) and file.size > old file.size
+  claim file == layout.with_record(old file, kind.code, body)
 
   checked_from = file.size - checksum_size
   file.push(kind.code)
@@ -71,6 +87,8 @@ fn kind_of(action: Action) -> Kind {
 }
 
 fn settings_body(settings: Settings) -> List<u8> {
+  claim result == layout.settings_bytes(settings)
+
   var body = List<u8>()
   put_sized(edit body, settings.batch)
   body.put_le16(settings.interval_ms)
@@ -78,13 +96,21 @@ fn settings_body(settings: Settings) -> List<u8> {
   put_level(edit body, settings.detection.end_level)
   body.put_le32(settings.detection.least_height)
   body.put_le32(settings.criterion.main_peak_at)
-  body.put_le_i64(settings.criterion.least_purity.units)
+  put_int(edit body, settings.criterion.least_purity.units)
   body
 }
 
+fn samples_body(samples: Samples) -> List<u8> {
+  claim result == layout.samples_bytes(samples)
+
+  samples.flat_map(level => u32.wrap(level).le_bytes())
+}
+
 fn entry_body(entry: Entry) -> List<u8> {
+  claim result == layout.body_of(entry)
+
   var body = List<u8>()
-  body.put_le_i64(entry.time)
+  put_int(edit body, entry.time)
   put_sized(edit body, entry.author)
   put_sized(edit body, entry.comment)
   match entry.action {
@@ -103,20 +129,37 @@ fn entry_body(entry: Entry) -> List<u8> {
 }
 
 fn put_result(edit body: List<u8>, saved: Result) {
+  claim body == old body + layout.outcome_bytes(saved) + saved.peaks.flat_map(layout.peak_bytes)
+
   body.push(verdict_code(saved.verdict))
   body.push(if saved.purity is none { 0 } else { 1 })
-  if saved.purity is some(percent) { body.put_le_i64(percent.units) }
-  for peak in saved.peaks {
+  if saved.purity is some(percent) { put_int(edit body, percent.units) }
+  for done, peak in saved.peaks {
+    invariant body
+      == old body + layout.outcome_bytes(saved) + saved.peaks[..done].flat_map(layout.peak_bytes)
+
     body.put_le32(peak.start)
     body.put_le32(peak.end)
     body.put_le64(u64.wrap(peak.area))
-    body.put_le_i64(Int(peak.area >> 64))
+    put_int(edit body, Int(peak.area >> 64))
   }
 }
 
-fn put_level(edit out: List<u8>, level: Microvolts) { out.put_le32(u32.wrap(level)) }
+fn put_int(edit out: List<u8>, n: Int) {
+  claim out == old out + layout.int_bytes(n)
+
+  out.put_le64(u64.wrap(n))
+}
+
+fn put_level(edit out: List<u8>, level: Microvolts) {
+  claim out == old out + layout.level_bytes(level)
+
+  out.put_le32(u32.wrap(level))
+}
 
 fn put_sized(edit out: List<u8>, bytes: [u8]) {
+  claim out == old out + layout.sized(bytes)
+
   out.put_le64(u64(bytes.size))
   out.extend(bytes)
 }
