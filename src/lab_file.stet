@@ -129,14 +129,16 @@ fn entry_body(entry: Entry) -> List<u8> {
 }
 
 fn put_result(edit body: List<u8>, saved: Result) {
-  claim body == old body + layout.outcome_bytes(saved) + saved.peaks.flat_map(layout.peak_bytes)
+  claim body == old body + layout.result_bytes(saved)
 
   body.push(verdict_code(saved.verdict))
   body.push(if saved.purity is none { 0 } else { 1 })
   if saved.purity is some(percent) { put_int(edit body, percent.units) }
   for done, peak in saved.peaks {
     invariant body
-      == old body + layout.outcome_bytes(saved) + saved.peaks[..done].flat_map(layout.peak_bytes)
+      == old body
+        + layout.outcome_bytes(saved.verdict, saved.purity)
+        + layout.peaks_bytes(saved.peaks[..done])
 
     body.put_le32(peak.start)
     body.put_le32(peak.end)
@@ -180,18 +182,66 @@ pub table Flaw   | message: Str {
 pub data Damage { offset: Size, flaw: Flaw }
 
 pub fn decode(file: [u8]) -> Run fails Damage {
+  // A file is only accepted if every byte of it is as the format says, for the run that's returned.
+  claim if succeeds { layout.holds(file, result) }
+
   if not file.starts_with(magic) { fail Damage { offset: 0, flaw: :wrong_format } }
 
   var offset: Size = magic.size
-  settings = read_record(file, edit offset, read_settings)
-  samples = read_record(file, edit offset, read_samples)
+  settings = next_settings(file, edit offset)
+  samples = next_samples(file, edit offset)
   var history = List<Entry>()
+  spec head = layout.head_bytes(settings, samples)
+  spec var records: [Entry?] = []
   loop {
-    match read_record(file, edit offset, read_entry_or_close) {
-      some(entry) => history.push(entry)
-      none => if offset == file.size { return Run { settings, samples, history } }
+    invariant checksum_size <= offset <= file.size
+      and file[..offset] == layout.with_records(head, records)
+    invariant history == layout.entries(records)
+
+    record = next_entry_or_close(file, edit offset)
+    spec records = records + [record]
+    if record is some(entry) {
+      history.push(entry)
+    } else if offset == file.size {
+      spec contents = Contents { settings, samples, records }
+      run = Run { settings, samples, history }
+      prove file == layout.file_bytes(contents) and contents.is_whole(run)
+      return run
     }
   }
+}
+
+// ## Reading a record
+
+fn next_settings(file: [u8], edit offset: Size) -> Settings fails Damage {
+  require checksum_size <= offset <= file.size
+  claim if succeeds {
+    has_passed(file, old offset, offset, 1, layout.settings_bytes(result))
+  }
+
+  read_record(file, edit offset, read_settings)
+}
+
+fn next_samples(file: [u8], edit offset: Size) -> Samples fails Damage {
+  require checksum_size <= offset <= file.size
+  claim if succeeds {
+    has_passed(file, old offset, offset, 2, layout.samples_bytes(result))
+  }
+
+  read_record(file, edit offset, read_samples)
+}
+
+fn next_entry_or_close(file: [u8], edit offset: Size) -> Entry? fails Damage {
+  require checksum_size <= offset <= file.size
+  claim if succeeds {
+    has_passed(file, old offset, offset, layout.code_of(result), layout.body_of(result))
+  }
+
+  read_record(file, edit offset, read_entry_or_close)
+}
+
+spec fn has_passed(file: [u8], start: Int, end: Int, code: u8, body: [u8]) -> Bool {
+  0 <= start <= end <= file.size and file[..end] == layout.with_record(file[..start], code, body)
 }
 
 // Checks the record at `offset`, has `read_body` read all of its body, and moves past it.
@@ -203,18 +253,7 @@ fn read_record<T>(
   require checksum_size <= offset <= file.size
 
   start = offset
-  var input = cursor.new(file[start..])
-  (code, body, checksum) = (input.u8(), read_sized(edit input), input.le32()) catch _ {
-    fail Damage { offset: start, flaw: :cut_short }
-  }
-
-  offset = file.size - input.remaining()
-  if checksum != crc.crc32(0, file[start - checksum_size..offset - checksum_size]) {
-    fail Damage { offset: start, flaw: :wrong_checksum }
-  }
-
-  kind = Kind.all.first_where(each => each.code == code)
-    else fail Damage { offset: start, flaw: :unknown_kind }
+  (kind, body) = check_record(file, edit offset)
   var fields = cursor.new(body)
   value = read_body(kind, edit fields) catch e {
     fail Damage { offset: start, flaw: if e is Flaw(flaw) { flaw } else { :wrong_size } }
@@ -224,51 +263,114 @@ fn read_record<T>(
   value
 }
 
+fn check_record(file: [u8], edit offset: Size) -> (Kind, [u8]) fails Damage {
+  require checksum_size <= offset <= file.size
+  claim if succeeds {
+    has_passed(file, old offset, offset, result.0.code, result.1)
+  }
+
+  start = offset
+  var input = cursor.new(file[start..])
+  (code, body, checksum) = (input.u8(), read_sized(edit input), read_u32(edit input)) catch _ {
+    fail Damage { offset: start, flaw: :cut_short }
+  }
+
+  offset = file.size - input.remaining()
+  prove file[start..] == [code] + layout.sized(body) + layout.le32(checksum) + input.rest
+  prove file[start - checksum_size..offset - checksum_size]
+    == file[..start].last_items(4) + ([code] + layout.sized(body))
+  if checksum != crc.crc32(0, file[start - checksum_size..offset - checksum_size]) {
+    fail Damage { offset: start, flaw: :wrong_checksum }
+  }
+
+  kind = Kind.all.first_where(each => each.code == code)
+    else fail Damage { offset: start, flaw: :unknown_kind }
+  (kind, body)
+}
+
+// ## Reading a body
+
 fn read_settings(kind: Kind, edit body: Cursor) -> Settings {
+  claim if succeeds {
+    kind is :settings and old body.rest == layout.settings_bytes(result) + body.rest
+  }
+
   if kind is not :settings { fail Flaw.out_of_order }
 
   batch = read_text(edit body)
   interval_ms = IntervalMs.of(body.le16()) else fail Flaw.invalid_value
   (start_level, end_level) = (read_level(edit body), read_level(edit body))
-  detection = Detection { start_level, end_level, least_height: body.le32() }
-  main_peak_at = body.le32()
+  detection = Detection { start_level, end_level, least_height: read_u32(edit body) }
+  main_peak_at = read_u32(edit body)
   least_purity = Percent.of(Thousandths.units(read_int(edit body))) else fail Flaw.invalid_value
   Settings { batch, interval_ms, detection, criterion: Criterion { main_peak_at, least_purity } }
 }
 
 fn read_samples(kind: Kind, edit body: Cursor) -> Samples {
+  claim if succeeds {
+    kind is :samples and old body.rest == layout.samples_bytes(result) + body.rest
+  }
+
   if kind is not :samples { fail Flaw.out_of_order }
 
   var levels = List<Microvolts>()
-  while not body.is_at_end() { levels.push(read_level(edit body)) }
+  while not body.is_at_end() {
+    invariant old body.rest == layout.samples_bytes(levels) + body.rest
+
+    levels.push(read_level(edit body))
+  }
+
   Samples.of(levels) else fail Flaw.invalid_value
 }
 
 // Returns none for a close record.
 fn read_entry_or_close(kind: Kind, edit body: Cursor) -> Entry? {
+  claim if succeeds {
+    kind.code == layout.code_of(result) and old body.rest == layout.body_of(result) + body.rest
+  }
+
   if kind is :settings | :samples { fail Flaw.out_of_order }
   if kind is :close { return none }
 
   time = EntryTime.of(read_int(edit body)) else fail Flaw.invalid_value
   (author, comment) = (read_text(edit body), read_text(edit body))
-  action: Action = match kind {
-    :split => :changed(:split(body.le32()))
+  Entry { time, author, action: read_action(kind, edit body), comment }
+}
+
+fn read_action(kind: Kind, edit body: Cursor) -> Action {
+  claim if succeeds and kind is :split | :baseline | :result | :note { kind == kind_of(result) }
+
+  claim if succeeds { old body.rest == layout.action_bytes(result) + body.rest }
+
+  match kind {
+    :split => :changed(:split(read_u32(edit body)))
     :baseline => :changed(:redraw(read_baseline(edit body)))
     :result => :saved(read_result(edit body))
     else => :noted
   }
-
-  Entry { time, author, action, comment }
 }
 
 fn read_baseline(edit body: Cursor) -> Baseline {
-  (start, end) = (body.le32(), body.le32())
+  claim if succeeds { old body.rest == layout.baseline_bytes(result) + body.rest }
+
+  (start, end) = (read_u32(edit body), read_u32(edit body))
   if start >= end { fail Flaw.invalid_value }
 
   Baseline { start, end, start_level: read_level(edit body), end_level: read_level(edit body) }
 }
 
 fn read_result(edit body: Cursor) -> Result {
+  claim if succeeds { old body.rest == layout.result_bytes(result) + body.rest }
+
+  (verdict, purity) = read_outcome(edit body)
+  Result { peaks: read_peaks(edit body), purity, verdict }
+}
+
+fn read_outcome(edit body: Cursor) -> (Verdict, Thousandths?) {
+  claim if succeeds {
+    old body.rest == layout.outcome_bytes(result.0, result.1) + body.rest
+  }
+
   code = body.u8()
   verdict = Verdict.all.first_where(each => verdict_code(each) == code) else fail Flaw.invalid_value
   purity: Thousandths? = match body.u8() {
@@ -277,28 +379,70 @@ fn read_result(edit body: Cursor) -> Result {
     else => fail Flaw.invalid_value
   }
 
-  var peaks = List<PeakArea>()
-  while not body.is_at_end() {
-    peaks.push(PeakArea { start: body.le32(), end: body.le32(), area: read_area(edit body) })
-  }
-
-  Result { peaks, purity, verdict }
+  (verdict, purity)
 }
 
+fn read_peaks(edit body: Cursor) -> List<PeakArea> {
+  claim if succeeds { old body.rest == layout.peaks_bytes(result) + body.rest }
+
+  var peaks = List<PeakArea>()
+  while not body.is_at_end() {
+    invariant old body.rest == layout.peaks_bytes(peaks) + body.rest
+
+    peaks.push(read_peak(edit body))
+  }
+
+  peaks
+}
+
+fn read_peak(edit body: Cursor) -> PeakArea {
+  claim if succeeds { old body.rest == layout.peak_bytes(result) + body.rest }
+
+  PeakArea { start: read_u32(edit body), end: read_u32(edit body), area: read_area(edit body) }
+}
+
+// ## Reading a field
+
 fn read_area(edit body: Cursor) -> Area {
-  (low, high) = (body.le64(), read_int(edit body))
+  claim if succeeds { old body.rest == layout.area_bytes(result) + body.rest }
+
+  (low, high) = (read_u64(edit body), read_int(edit body))
   (i128(high) << 64) + low
 }
 
-fn read_int(edit body: Cursor) -> Int { Int.wrap(body.le64()) }
+fn read_int(edit body: Cursor) -> Int {
+  claim if succeeds { old body.rest == layout.int_bytes(result) + body.rest }
 
-fn read_level(edit body: Cursor) -> Microvolts { i32.wrap(body.le32()) }
+  Int.wrap(read_u64(edit body))
+}
+
+fn read_level(edit body: Cursor) -> Microvolts {
+  claim if succeeds { old body.rest == layout.level_bytes(result) + body.rest }
+
+  i32.wrap(read_u32(edit body))
+}
 
 fn read_text(edit body: Cursor) -> Text {
+  claim if succeeds { old body.rest == layout.sized(result.bytes) + body.rest }
+
   read_sized(edit body).utf8() else fail Flaw.invalid_value
 }
 
 fn read_sized(edit input: Cursor) -> [u8] {
-  size = Int.of(input.le64()) else fail Flaw.wrong_size
+  claim if succeeds { old input.rest == layout.sized(result) + input.rest }
+
+  size = Int.of(read_u64(edit input)) else fail Flaw.wrong_size
   input.bytes(size)
+}
+
+fn read_u32(edit input: Cursor) -> u32 {
+  claim if succeeds { old input.rest == layout.le32(result) + input.rest }
+
+  input.le32()
+}
+
+fn read_u64(edit input: Cursor) -> u64 {
+  claim if succeeds { old input.rest == layout.le64(result) + input.rest }
+
+  input.le64()
 }

@@ -1,6 +1,7 @@
 // The bytes of a laboratory file, as FORMAT.md gives them. This is only for claims, and shares no
 // code with the reader or the writer.
 import crc
+import ./purity { Thousandths, Verdict }
 import ./runs { Action, Entry, PeakArea, Result, Run, Settings }
 import ./signal { Baseline, Microvolts, Samples }
 
@@ -85,7 +86,7 @@ pub spec fn action_bytes(action: Action) -> [u8] {
   match action {
     :changed(:split(at)) => le32(at)
     :changed(:redraw(line)) => baseline_bytes(line)
-    :saved(saved) => outcome_bytes(saved) + saved.peaks.flat_map(peak_bytes)
+    :saved(saved) => result_bytes(saved)
     :noted => []
   }
 }
@@ -94,15 +95,21 @@ pub spec fn baseline_bytes(line: Baseline) -> [u8] {
   le32(line.start) + le32(line.end) + level_bytes(line.start_level) + level_bytes(line.end_level)
 }
 
-pub spec fn outcome_bytes(saved: Result) -> [u8] {
-  verdict: u8 = match saved.verdict {
+pub spec fn result_bytes(saved: Result) -> [u8] {
+  outcome_bytes(saved.verdict, saved.purity) + peaks_bytes(saved.peaks)
+}
+
+pub spec fn outcome_bytes(verdict: Verdict, purity: Thousandths?) -> [u8] {
+  code: u8 = match verdict {
     :within_limit => 0
     :below_limit => 1
     :undecided => 2
   }
 
-  if saved.purity is some(percent) { [verdict, 1] + int_bytes(percent.units) } else { [verdict, 0] }
+  if purity is some(percent) { [code, 1] + int_bytes(percent.units) } else { [code, 0] }
 }
+
+pub spec fn peaks_bytes(peaks: [PeakArea]) -> [u8] { peaks.flat_map(peak_bytes) }
 
 pub spec fn peak_bytes(peak: PeakArea) -> [u8] {
   le32(peak.start) + le32(peak.end) + area_bytes(peak.area)
