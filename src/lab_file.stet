@@ -51,7 +51,7 @@ pub fn encode(run: Run) -> List<u8> {
     records: records + [none],
   }
 
-  prove file == layout.file_bytes(contents) and contents.is_whole(run)
+  prove file == layout.file_bytes(contents) and contents.is_closed() and contents.are_of(run)
   file
 }
 
@@ -185,6 +185,13 @@ pub fn decode(file: [u8]) -> Run fails Damage {
   // A file is only accepted if every byte of it is as the format says, for the run that's returned.
   claim if succeeds { layout.holds(file, result) }
 
+  // And every such file is accepted.
+  claim every contents: Contents {
+    if file == layout.file_bytes(contents) and contents.is_closed() {
+      succeeds and contents.are_of(result)
+    }
+  }
+
   if not file.starts_with(magic) { fail Damage { offset: 0, flaw: :wrong_format } }
 
   var offset: Size = magic.size
@@ -197,6 +204,29 @@ pub fn decode(file: [u8]) -> Run fails Damage {
     invariant checksum_size <= offset <= file.size
       and file[..offset] == layout.with_records(head, records)
     invariant history == layout.entries(records)
+    invariant every contents: Contents {
+      if file == layout.file_bytes(contents) and contents.is_closed() {
+        contents.settings == settings
+          and contents.samples == samples
+          and records.size < contents.records.size
+          and records == contents.records[..records.size]
+      }
+    }
+
+    prove every contents: Contents {
+      if file == layout.file_bytes(contents) and contents.is_closed() {
+        comes_next(
+          file,
+          offset,
+          layout.code_of(contents.records[records.size]),
+          layout.body_of(contents.records[records.size]),
+        )
+          and (records.size + 1 == contents.records.size)
+            == (file.size == offset + 13 + layout.body_of(contents.records[records.size]).size)
+      }
+    } by {
+      layout.file_only_grows(head, contents.records, records.size + 1)
+    }
 
     record = next_entry_or_close(file, edit offset)
     spec records = records + [record]
@@ -205,11 +235,14 @@ pub fn decode(file: [u8]) -> Run fails Damage {
     } else if offset == file.size {
       spec contents = Contents { settings, samples, records }
       run = Run { settings, samples, history }
-      prove file == layout.file_bytes(contents) and contents.is_whole(run)
+      prove file == layout.file_bytes(contents) and contents.is_closed() and contents.are_of(run)
       return run
     }
   }
 }
+
+// Every run reads back as it was written.
+pub proof fn reads_back(run: Run) { claim decode(encode(run)) == run }
 
 // ## Reading a record
 
@@ -217,6 +250,12 @@ fn next_settings(file: [u8], edit offset: Size) -> Settings fails Damage {
   require checksum_size <= offset <= file.size
   claim if succeeds {
     has_passed(file, old offset, offset, 1, layout.settings_bytes(result))
+  }
+
+  claim every settings: Settings {
+    if comes_next(file, old offset, 1, layout.settings_bytes(settings)) {
+      succeeds and result == settings
+    }
   }
 
   read_record(file, edit offset, read_settings)
@@ -228,6 +267,12 @@ fn next_samples(file: [u8], edit offset: Size) -> Samples fails Damage {
     has_passed(file, old offset, offset, 2, layout.samples_bytes(result))
   }
 
+  claim every samples: Samples {
+    if comes_next(file, old offset, 2, layout.samples_bytes(samples)) {
+      succeeds and result == samples
+    }
+  }
+
   read_record(file, edit offset, read_samples)
 }
 
@@ -237,7 +282,17 @@ fn next_entry_or_close(file: [u8], edit offset: Size) -> Entry? fails Damage {
     has_passed(file, old offset, offset, layout.code_of(result), layout.body_of(result))
   }
 
+  claim every record: Entry? {
+    if comes_next(file, old offset, layout.code_of(record), layout.body_of(record)) {
+      succeeds and result == record
+    }
+  }
+
   read_record(file, edit offset, read_entry_or_close)
+}
+
+spec fn comes_next(file: [u8], at: Int, code: u8, body: [u8]) -> Bool {
+  0 <= at <= file.size and file.starts_with(layout.with_record(file[..at], code, body))
 }
 
 spec fn has_passed(file: [u8], start: Int, end: Int, code: u8, body: [u8]) -> Bool {
@@ -269,6 +324,12 @@ fn check_record(file: [u8], edit offset: Size) -> (Kind, [u8]) fails Damage {
     has_passed(file, old offset, offset, result.0.code, result.1)
   }
 
+  claim every expected: (Kind, List<u8>) {
+    if comes_next(file, old offset, expected.0.code, expected.1) {
+      succeeds and result.0 == expected.0 and result.1 == expected.1
+    }
+  }
+
   start = offset
   var input = cursor.new(file[start..])
   (code, body, checksum) = (input.u8(), read_sized(edit input), read_u32(edit input)) catch _ {
@@ -295,6 +356,12 @@ fn read_settings(kind: Kind, edit body: Cursor) -> Settings {
     kind is :settings and old body.rest == layout.settings_bytes(result) + body.rest
   }
 
+  claim every settings: Settings {
+    if kind is :settings and old body.rest == layout.settings_bytes(settings) {
+      succeeds and result == settings
+    }
+  }
+
   if kind is not :settings { fail Flaw.out_of_order }
 
   batch = read_text(edit body)
@@ -311,11 +378,22 @@ fn read_samples(kind: Kind, edit body: Cursor) -> Samples {
     kind is :samples and old body.rest == layout.samples_bytes(result) + body.rest
   }
 
+  claim every samples: Samples {
+    if kind is :samples and old body.rest == layout.samples_bytes(samples) {
+      succeeds and result == samples
+    }
+  }
+
   if kind is not :samples { fail Flaw.out_of_order }
 
   var levels = List<Microvolts>()
   while not body.is_at_end() {
     invariant old body.rest == layout.samples_bytes(levels) + body.rest
+    invariant every samples: Samples {
+      if old body.rest == layout.samples_bytes(samples) {
+        levels.size <= samples.size and levels == samples[..levels.size]
+      }
+    }
 
     levels.push(read_level(edit body))
   }
@@ -329,6 +407,12 @@ fn read_entry_or_close(kind: Kind, edit body: Cursor) -> Entry? {
     kind.code == layout.code_of(result) and old body.rest == layout.body_of(result) + body.rest
   }
 
+  claim every record: Entry? {
+    if kind.code == layout.code_of(record) and old body.rest == layout.body_of(record) {
+      succeeds and result == record
+    }
+  }
+
   if kind is :settings | :samples { fail Flaw.out_of_order }
   if kind is :close { return none }
 
@@ -339,6 +423,11 @@ fn read_entry_or_close(kind: Kind, edit body: Cursor) -> Entry? {
 
 fn read_action(kind: Kind, edit body: Cursor) -> Action {
   claim if succeeds and kind is :split | :baseline | :result | :note { kind == kind_of(result) }
+  claim every action: Action {
+    if kind == kind_of(action) and old body.rest == layout.action_bytes(action) {
+      succeeds and result == action
+    }
+  }
 
   claim if succeeds { old body.rest == layout.action_bytes(result) + body.rest }
 
@@ -352,6 +441,9 @@ fn read_action(kind: Kind, edit body: Cursor) -> Action {
 
 fn read_baseline(edit body: Cursor) -> Baseline {
   claim if succeeds { old body.rest == layout.baseline_bytes(result) + body.rest }
+  claim every line: Baseline {
+    if (old body.rest).starts_with(layout.baseline_bytes(line)) { succeeds and result == line }
+  }
 
   (start, end) = (read_u32(edit body), read_u32(edit body))
   if start >= end { fail Flaw.invalid_value }
@@ -361,6 +453,9 @@ fn read_baseline(edit body: Cursor) -> Baseline {
 
 fn read_result(edit body: Cursor) -> Result {
   claim if succeeds { old body.rest == layout.result_bytes(result) + body.rest }
+  claim every saved: Result {
+    if old body.rest == layout.result_bytes(saved) { succeeds and result == saved }
+  }
 
   (verdict, purity) = read_outcome(edit body)
   Result { peaks: read_peaks(edit body), purity, verdict }
@@ -369,6 +464,12 @@ fn read_result(edit body: Cursor) -> Result {
 fn read_outcome(edit body: Cursor) -> (Verdict, Thousandths?) {
   claim if succeeds {
     old body.rest == layout.outcome_bytes(result.0, result.1) + body.rest
+  }
+
+  claim every outcome: (Verdict, Thousandths?) {
+    if (old body.rest).starts_with(layout.outcome_bytes(outcome.0, outcome.1)) {
+      succeeds and result == outcome
+    }
   }
 
   code = body.u8()
@@ -384,10 +485,18 @@ fn read_outcome(edit body: Cursor) -> (Verdict, Thousandths?) {
 
 fn read_peaks(edit body: Cursor) -> List<PeakArea> {
   claim if succeeds { old body.rest == layout.peaks_bytes(result) + body.rest }
+  claim every listed: List<PeakArea> {
+    if old body.rest == layout.peaks_bytes(listed) { succeeds and result == listed }
+  }
 
   var peaks = List<PeakArea>()
   while not body.is_at_end() {
     invariant old body.rest == layout.peaks_bytes(peaks) + body.rest
+    invariant every listed: List<PeakArea> {
+      if old body.rest == layout.peaks_bytes(listed) {
+        peaks.size <= listed.size and peaks == listed[..peaks.size]
+      }
+    }
 
     peaks.push(read_peak(edit body))
   }
@@ -397,6 +506,9 @@ fn read_peaks(edit body: Cursor) -> List<PeakArea> {
 
 fn read_peak(edit body: Cursor) -> PeakArea {
   claim if succeeds { old body.rest == layout.peak_bytes(result) + body.rest }
+  claim every peak: PeakArea {
+    if (old body.rest).starts_with(layout.peak_bytes(peak)) { succeeds and result == peak }
+  }
 
   PeakArea { start: read_u32(edit body), end: read_u32(edit body), area: read_area(edit body) }
 }
@@ -405,6 +517,9 @@ fn read_peak(edit body: Cursor) -> PeakArea {
 
 fn read_area(edit body: Cursor) -> Area {
   claim if succeeds { old body.rest == layout.area_bytes(result) + body.rest }
+  claim every area: Area {
+    if (old body.rest).starts_with(layout.area_bytes(area)) { succeeds and result == area }
+  }
 
   (low, high) = (read_u64(edit body), read_int(edit body))
   (i128(high) << 64) + low
@@ -412,24 +527,36 @@ fn read_area(edit body: Cursor) -> Area {
 
 fn read_int(edit body: Cursor) -> Int {
   claim if succeeds { old body.rest == layout.int_bytes(result) + body.rest }
+  claim every n: Int {
+    if (old body.rest).starts_with(layout.int_bytes(n)) { succeeds and result == n }
+  }
 
   Int.wrap(read_u64(edit body))
 }
 
 fn read_level(edit body: Cursor) -> Microvolts {
   claim if succeeds { old body.rest == layout.level_bytes(result) + body.rest }
+  claim every level: Microvolts {
+    if (old body.rest).starts_with(layout.level_bytes(level)) { succeeds and result == level }
+  }
 
   i32.wrap(read_u32(edit body))
 }
 
 fn read_text(edit body: Cursor) -> Text {
   claim if succeeds { old body.rest == layout.sized(result.bytes) + body.rest }
+  claim every text: Text {
+    if (old body.rest).starts_with(layout.sized(text.bytes)) { succeeds and result == text }
+  }
 
   read_sized(edit body).utf8() else fail Flaw.invalid_value
 }
 
 fn read_sized(edit input: Cursor) -> [u8] {
   claim if succeeds { old input.rest == layout.sized(result) + input.rest }
+  claim every bytes: List<u8> {
+    if (old input.rest).starts_with(layout.sized(bytes)) { succeeds and result == bytes }
+  }
 
   size = Int.of(read_u64(edit input)) else fail Flaw.wrong_size
   input.bytes(size)
@@ -437,12 +564,18 @@ fn read_sized(edit input: Cursor) -> [u8] {
 
 fn read_u32(edit input: Cursor) -> u32 {
   claim if succeeds { old input.rest == layout.le32(result) + input.rest }
+  claim every n: u32 {
+    if (old input.rest).starts_with(layout.le32(n)) { succeeds and result == n }
+  }
 
   input.le32()
 }
 
 fn read_u64(edit input: Cursor) -> u64 {
   claim if succeeds { old input.rest == layout.le64(result) + input.rest }
+  claim every n: u64 {
+    if (old input.rest).starts_with(layout.le64(n)) { succeeds and result == n }
+  }
 
   input.le64()
 }

@@ -7,18 +7,20 @@ import ./signal { Baseline, Microvolts, Samples }
 
 // The file is whole, every checksum in it is right, and it holds just this run.
 pub spec fn holds(file: [u8], run: Run) -> Bool {
-  any contents: Contents { file == file_bytes(contents) and contents.is_whole(run) }
+  any contents: Contents {
+    file == file_bytes(contents) and contents.is_closed() and contents.are_of(run)
+  }
 }
 
 // `records` are those after the samples. Each is an entry, or none for a close record.
 pub spec data Contents { settings: Settings, samples: Samples, records: List<Entry?> }
 
-pub spec fn Contents.is_whole(self, run: Run) -> Bool {
-  @settings == run.settings
-    and @samples == run.samples
-    and entries(@records) == run.history
-    and @records.size > 0
-    and @records[@records.size - 1] is none
+pub spec fn Contents.is_closed(self) -> Bool {
+  @records.size > 0 and @records[@records.size - 1] is none
+}
+
+pub spec fn Contents.are_of(self, run: Run) -> Bool {
+  @settings == run.settings and @samples == run.samples and entries(@records) == run.history
 }
 
 pub spec fn entries(records: [Entry?]) -> [Entry] { records.filter_map(record => record) }
@@ -38,6 +40,16 @@ pub spec fn with_records(head: [u8], records: [Entry?]) -> [u8] {
 
   latest = records.last() else return head
   with_record(with_records(head, records[..records.size - 1]), code_of(latest), body_of(latest))
+}
+
+pub proof fn file_only_grows(head: [u8], records: [Entry?], count: Int) {
+  require 0 <= count <= records.size
+  claim with_records(head, records).starts_with(with_records(head, records[..count]))
+  claim if count < records.size {
+    with_records(head, records).size > with_records(head, records[..count]).size
+  }
+
+  if count < records.size { file_only_grows(head, records[..records.size - 1], count) }
 }
 
 // The checksum takes in the 4 bytes before the record.
