@@ -60,11 +60,29 @@ pub fn encode(run: Run) -> List<u8> {
 pub fn with_entry(file: [u8], entry: Entry) -> List<u8> fails Damage {
   claim if succeeds { result.starts_with(file) and result.size > file.size }
 
-  _ = decode(file)
+  // The new file reads back as the old one did, and then has this entry and no other.
+  claim succeeds == (decode(file) succeeds)
+  claim if succeeds { is_extended(decode(file), entry, decode(result)) }
+
+  _run = decode(file)
   var longer = copy file
   put_record(edit longer, kind_of(entry.action), entry_body(entry))
   put_record(edit longer, :close, [])
+  prove every contents: Contents {
+    if file == layout.file_bytes(contents) and contents.are_of(_run) {
+      longer == layout.file_bytes(contents.with_entry(entry))
+        and contents.with_entry(entry).is_closed()
+        and layout.entries(contents.with_entry(entry).records) == _run.history + [entry]
+    }
+  }
+
   longer
+}
+
+pub spec fn is_extended(before: Run, entry: Entry, after: Run) -> Bool {
+  after.settings == before.settings
+    and after.samples == before.samples
+    and after.history == before.history + [entry]
 }
 
 fn put_record(edit file: List<u8>, kind: Kind, body: [u8]) {
@@ -182,6 +200,9 @@ pub table Flaw   | message: Str {
 pub data Damage { offset: Size, flaw: Flaw }
 
 pub fn decode(file: [u8]) -> Run fails Damage {
+  claim never panics
+  claim terminates
+
   // A file is only accepted if every byte of it is as the format says, for the run that's returned.
   claim if succeeds { layout.holds(file, result) }
 

@@ -103,3 +103,17 @@ test "a value that's out of range is refused" {
 test "an added entry leaves all the rest as it was" (run: Run, added: Entry) {
   expect decode(with_entry(encode(run), added)) == Run { ..run, history: run.history + [added] }
 }
+
+test "a file with notes that's cut is refused, unless that leaves an earlier version of it" {
+  first = encode(sample_run())
+  second = with_entry(first, entry(:noted))
+  third = with_entry(second, entry(:noted))
+  for size in 0..third.size {
+    if size != first.size and size != second.size {
+      expect decode(third[..size]) fails Damage { .. }
+      expect with_entry(third[..size], entry(:noted)) fails Damage { .. }
+    }
+  }
+
+  expect decode(third).history == sample_run().history + [entry(:noted), entry(:noted)]
+}

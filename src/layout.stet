@@ -23,6 +23,10 @@ pub spec fn Contents.are_of(self, run: Run) -> Bool {
   @settings == run.settings and @samples == run.samples and entries(@records) == run.history
 }
 
+pub spec fn Contents.with_entry(self, entry: Entry) -> Contents {
+  Contents { ..self, records: @records + [some(entry)] + [none] }
+}
+
 pub spec fn entries(records: [Entry?]) -> [Entry] { records.filter_map(record => record) }
 
 // ## Records

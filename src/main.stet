@@ -67,6 +67,14 @@ fn perform(command: Command) -> u8 {
     any print_report(path) returned code { path == file.path() and result == code }
   }
 
+  // No other command changes a file that's there.
+  claim before add_note(path, author, text) {
+    command is :note(file, words, options)
+      and path == file.path()
+      and author == options.by
+      and text == words
+  }
+
   match command {
     :report(file) => print_report(file.path())
     :peaks(file, options) => print_peaks(file.path(), options.after)
@@ -126,11 +134,21 @@ fn print_peaks(path: Path, after: Size?) -> u8 {
 // The file is replaced in one step, so a crash can't leave half a note in it. Reviewers who add
 // notes at the same time take turns.
 fn add_note(path: Path, author: Str, text: Str) -> u8 {
+  claim io.update.calls.size <= 1
+  claim if succeeds { io.update(path: path) returned _ }
+
   time = EntryTime.of(Clock.now().seconds()) else fail WrongClock {}
-  note = Entry { time, author, action: :noted, comment: text }
   io.update(path, found => {
     claim if succeeds { found is some(file) and result.starts_with(file) }
 
+    // What's saved reads back as the same run, with just this reviewer's note after its history.
+    claim if succeeds {
+      spec added = Entry { time, author, action: :noted, comment: text }
+      found is some(file)
+        and lab_file.is_extended(lab_file.decode(file), added, lab_file.decode(result))
+    }
+
+    note = Entry { time, author, action: :noted, comment: text }
     lab_file.with_entry(found else fail io.error(path, :missing), note)
   })
 
