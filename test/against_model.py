@@ -1,12 +1,14 @@
 #!/usr/bin/env python3
-"""Writes random laboratory files, and checks that the built program flags what the model does."""
+"""Writes random laboratory files, and checks that the built program prints the model's flags,
+purities, verdicts and areas."""
 import os
 import random
 import re
 import struct
 import subprocess
 import sys
-from collections import Counter
+from collections import Counter, namedtuple
+from fractions import Fraction
 from pathlib import Path
 
 sys.dont_write_bytecode = True
@@ -15,6 +17,11 @@ import plain_model as model
 TOPICS = ["Edits that changed the verdict", "Edits that can't be replayed",
           "Results that are unexplained", "Results that were reproduced"]
 CHANGED, IMPOSSIBLE, UNEXPLAINED, REPRODUCED = TOPICS
+LABELS = ["PASS", "FAIL", "NO VERDICT"]
+
+# `listed` has the entries under each topic, `shown` each result in the order that the report
+# mentions it, and `states` the true result before the first entry and after each one.
+Case = namedtuple("Case", "file settings listed shown states")
 
 
 def tampered(rng, saved):
@@ -28,7 +35,6 @@ def tampered(rng, saved):
 
 
 def random_case(rng):
-    """Returns a file, and the entries that the report should list under each topic."""
     scale = rng.choice([1, 7, 2**31 // 20])
     count = rng.randint(2, 24)
 
@@ -41,11 +47,16 @@ def random_case(rng):
                               rng.choice([0, 10_000, 30_000, 50_000, 100_000]))
     peaks = model.automatic_peaks(settings, samples)
     history, expected = [], {topic: [] for topic in TOPICS}
+    states = [model.result(settings, samples, peaks)]
+    shown = [states[0]]
     for number in range(1, rng.randint(1, 14)):
-        before = model.result(settings, samples, peaks)
+        before = states[-1]
         step = rng.choice(["split", "redraw", "save", "save", "tamper"])
         if step in ("save", "tamper"):
-            history.append(model.result_record(before if step == "save" else tampered(rng, before)))
+            saved = before if step == "save" else tampered(rng, before)
+            history.append(model.result_record(saved))
+            shown += [saved] if step == "save" else [saved, before]
+            states.append(before)
             expected[REPRODUCED if step == "save" else UNEXPLAINED].append(number)
             continue
 
@@ -63,25 +74,60 @@ def random_case(rng):
 
         if edited is None:
             expected[IMPOSSIBLE].append(number)
+            states.append(before)
             continue
         peaks = edited
-        if model.result(settings, samples, peaks).verdict != before.verdict:
+        states.append(model.result(settings, samples, peaks))
+        shown += states[-2:]
+        if states[-1].verdict != before.verdict:
             expected[CHANGED].append(number)
 
-    return model.lab_file(settings, struct.pack(f"<{count}i", *samples), history), expected
+    file = model.lab_file(settings, struct.pack(f"<{count}i", *samples), history)
+    return Case(file, settings, expected, shown + [states[-1]], states)
+
+
+def recheck(*arguments):
+    return subprocess.run([os.environ["PROGRAM"], *arguments], capture_output=True,
+                          encoding="utf-8")
+
+
+def outcomes_in(text):
+    return [(LABELS.index(label), Fraction(percent) * 1000 if percent else None)
+            for percent, label in re.findall(rf"(?:(\S+)% )?({'|'.join(LABELS)})", text)]
+
+
+def check_report(seed, case):
+    done = recheck("report", "lab")
+    summary = [line.split(": ") for line in done.stdout.splitlines()[-4:]]
+    listed = {topic: [int(n) for n in re.findall(r"\d+", entries)] for topic, entries in summary}
+    assert listed == case.listed, (seed, case.listed, done.stdout, done.stderr)
+    is_flagged = any(case.listed[topic] for topic in (CHANGED, IMPOSSIBLE, UNEXPLAINED))
+    assert done.returncode == int(is_flagged), (seed, done.returncode)
+    outcomes = [(each.verdict, each.purity) for each in case.shown]
+    assert outcomes_in(done.stdout) == outcomes, (seed, outcomes, done.stdout)
+
+
+def check_peaks(seed, case, after):
+    done = recheck("peaks", "lab", "--after", str(after))
+    assert done.returncode == 0, (seed, done.stderr)
+    _, *rows, total, purity = done.stdout.splitlines()
+    state, interval = case.states[after], Fraction(case.settings.ms, 1000)
+    printed = [(*map(Fraction, row.split()[:3]), row.endswith("main peak")) for row in rows]
+    assert printed == [(start * interval, end * interval, Fraction(area, 10_000),
+                        start <= case.settings.main_at < end)
+                       for start, end, area in state.peaks], (seed, state, done.stdout)
+    assert Fraction(total.split()[1]) == sum(row[2] for row in printed), (seed, done.stdout)
+    assert outcomes_in(purity) == [(state.verdict, state.purity)], (seed, state, done.stdout)
 
 
 seen = Counter()
 for seed in range(1000):
-    file, expected = random_case(random.Random(seed))
-    Path("lab").write_bytes(file)
-    done = subprocess.run([os.environ["PROGRAM"], "report", "lab"], capture_output=True,
-                          encoding="utf-8")
-    summary = [line.split(": ") for line in done.stdout.splitlines()[-4:]]
-    listed = {topic: [int(n) for n in re.findall(r"\d+", entries)] for topic, entries in summary}
-    assert listed == expected, (seed, expected, done.stdout, done.stderr)
-    is_flagged = any(expected[topic] for topic in (CHANGED, IMPOSSIBLE, UNEXPLAINED))
-    assert done.returncode == int(is_flagged), (seed, done.returncode)
-    seen.update({topic: len(entries) for topic, entries in expected.items()})
+    rng = random.Random(seed)
+    case = random_case(rng)
+    Path("lab").write_bytes(case.file)
+    check_report(seed, case)
+    check_peaks(seed, case, rng.randrange(len(case.states)))
+    seen.update({topic: len(entries) for topic, entries in case.listed.items()})
+    seen[LABELS[case.states[-1].verdict]] += 1
 
-assert all(seen[topic] >= 50 for topic in TOPICS), seen
+assert all(seen[topic] >= 50 for topic in TOPICS + LABELS), seen
