@@ -83,6 +83,28 @@ test "the settings and the samples can't be given again" {
   expect decode(file_of(records)) fails Damage { flaw: :out_of_order, .. }
 }
 
+test "the settings and the samples have to come first" {
+  var records = sample_records()
+  records.remove(each(0, 1))
+  expect decode(file_of(records)) fails Damage { flaw: :out_of_order, .. }
+}
+
+test "a run needs two samples" {
+  var records = sample_records()
+  records[1].1.truncate(each(0, 4))
+  expect decode(file_of(records)) fails Damage { flaw: :invalid_value, .. }
+}
+
+test "a record of an unknown kind isn't skipped" {
+  var file = encode(sample_run())
+  start = file.size
+  file.push(each(0, 8))
+  put_sized(edit file, [])
+  file.put_le32(crc.crc32(0, file[start - checksum_size..]))
+  put_record(edit file, :close, [])
+  expect decode(file) fails Damage { flaw: :unknown_kind, offset } and offset == start
+}
+
 test "a record can't carry bytes that nobody reads" {
   var records = sample_records()
   records[each(0..7)].1.push(0)
