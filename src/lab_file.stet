@@ -199,6 +199,8 @@ pub table Flaw   | message: Str {
 // `offset` is where the record with the flaw starts.
 pub data Damage { offset: Size, flaw: Flaw }
 
+// Each reader below makes the same two claims about its own part: that the bytes it has read are
+// those of its result, and that it returns any value whose bytes come next.
 pub fn decode(file: [u8]) -> Run fails Damage {
   claim never panics
   claim terminates
@@ -222,9 +224,12 @@ pub fn decode(file: [u8]) -> Run fails Damage {
   spec head = layout.head_bytes(settings, samples)
   spec var records: [Entry?] = []
   loop {
+    // What has been read is these records, and the history is their entries.
+    invariant history == layout.entries(records)
     invariant checksum_size <= offset <= file.size
       and file[..offset] == layout.with_records(head, records)
-    invariant history == layout.entries(records)
+
+    // If the file is well formed, they're the first of its records, and there's another to come.
     invariant every contents: Contents {
       if file == layout.file_bytes(contents) and contents.is_closed() {
         contents.settings == settings

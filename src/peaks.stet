@@ -36,6 +36,7 @@ pub fn Integration.automatic(take signal: Signal, detection: Detection) -> Integ
   spec samples = signal.samples
   spec var tall_at = 0
   for index, sample in signal.samples {
+    // The peaks so far are right, and the one that's under way began at `start`.
     invariant every peak in peaks { is_automatic(peak, samples, detection) }
     invariant start == 0 or index == samples.size or not rises(samples, detection, start)
     invariant every i in start + 1..index { rises(samples, detection, i) }
@@ -43,7 +44,7 @@ pub fn Integration.automatic(take signal: Signal, detection: Detection) -> Integ
       start <= tall_at < index and is_tall(samples, detection, tall_at)
     }
 
-    invariant if index == samples.size { not is_tall_enough }
+    // Each tall sample so far is in one of them.
     invariant every i in 0..index {
       if is_tall(samples, detection, i) {
         (is_tall_enough and start <= i) or any peak in peaks { peak.start <= i <= peak.end }

@@ -8,9 +8,7 @@ pub fn text_of(lines: [Text]) -> Text {
   claim shows(result.bytes.parts('\n'), lines)
 
   var text = ""
-  for done, line in lines {
-    invariant shows(text.bytes.parts('\n'), lines[..done])
-
+  for line in lines {
     spec before = text.bytes
     safe = safe_line(line)
     text.add("{safe}\n")
@@ -27,8 +25,6 @@ fn safe_line(line: Str) -> Text {
   safe = printf.replace_control_chars(line)
   prove every n in 0..=line.size {
     if is_plain(line.bytes[..n]) { safe.bytes.starts_with(line.bytes[..n]) }
-  } by {
-    plain_start_is_kept(line.bytes, safe.bytes, n)
   }
 
   safe

@@ -7,9 +7,7 @@ proof fn flags_survive(lines: [Text], shown: [[u8]], findings: [Finding]) {
   require every line in lines { line.is_empty() or printable.is_plain(line.bytes[..1]) }
   claim shows_flags(shown, findings)
 
-  prove every i in 0..findings.size { printable.is_plain(mark_of(i + 1)) } by {
-    mark_is_plain(i + 1)
-  }
+  prove every i in 0..findings.size { printable.is_plain(mark_of(i + 1)) }
 
   prove every i, finding in findings {
     if warning(finding) is some(words) {
@@ -18,23 +16,7 @@ proof fn flags_survive(lines: [Text], shown: [[u8]], findings: [Finding]) {
       }
     }
   } by {
-    if warning(finding) is some(words) {
-      start_survives(lines, shown, mark_of(i + 1))
-      start_survives(lines, shown, "     \"")
-      start_survives(lines, shown, words)
-    }
-  }
-
-  prove every at in 0..lines.size {
-    if shown[at].starts_with("!") { lines[at].bytes.starts_with("!") }
-  }
-
-  prove every i in 0..findings.size {
-    every at in 0..lines.size {
-      if lines[at].bytes.starts_with(mark_of(i + 1)) { shown[at].starts_with(mark_of(i + 1)) }
-    }
-  } by {
-    start_survives(lines, shown, mark_of(i + 1))
+    if warning(finding) is some(words) { start_survives(lines, shown, words) }
   }
 }
 
@@ -42,9 +24,5 @@ proof fn start_survives(lines: [Text], shown: [[u8]], start: [u8]) {
   require printable.shows(shown, lines) and printable.is_plain(start)
   claim every at, line in lines {
     if line.bytes.starts_with(start) { shown[at].starts_with(start) }
-  } by {
-    prove if line.bytes.starts_with(start) { line.bytes[..start.size] == start }
   }
 }
-
-proof fn mark_is_plain(number: Int) { claim printable.is_plain(mark_of(number)) }
