@@ -11,6 +11,10 @@ SPEC.md is a short brief. These are the choices that its owner should confirm.
   kept as it is, and the batch has no verdict until that's mended.
 - **How close must a saved result be?** Exact. The file's format defines the arithmetic, so there's
   no tolerance for a changed number to hide in.
+- **Should an impurity that never comes down to the baseline count?** Peaks are parted only where the
+  signal is less than 1 µV above the baseline. So a shoulder, or any peak above a baseline that's
+  set too low, is part of the main peak until an analyst splits it off, and a batch can pass
+  unflagged meanwhile. The settings are taken on trust.
 
 ## Rules that must always hold
 1. Splitting a peak never changes the total area, not even in the last digit.
@@ -19,8 +23,9 @@ SPEC.md is a short brief. These are the choices that its owner should confirm.
 3. Every edit that changes the verdict is shown to the reviewer, even if a later edit changes it
    back.
 4. A batch never passes when its purity is below the limit, or because a negative area hides an
-   impurity.
-5. Adding a review note changes no raw sample, setting, edit, result or earlier note.
+   impurity, or because a peak that the settings define was left out or joined to another.
+5. Adding a review note changes no raw sample, setting, edit, result or earlier note, and adds
+   nothing but the note.
 6. A damaged file is refused, and never reported as if it were whole. (One that's cut back exactly to
    an earlier version of itself can't be told from that version.)
 

@@ -43,28 +43,56 @@ not about whether the batch passes. Every command exits with 2 for a damaged fil
 choices that were made where the specification is silent.
 
 ## What's proved
-These hold for any samples, any starting peaks and any history:
+These hold for any file, unless one of the checks at run time, below, stops the program.
+
+**Peaks and areas**
+- The automatic peaks are just those that FORMAT.md defines. No sample that's tall enough is left
+  out, and two that have a return to the baseline between them are never in the same peak.
 - A split leaves the total area exactly as it was, and no two peaks ever overlap.
 - A peak's area is the trapezoid area between the raw samples and its baseline, to within
   0.0001 µV·s.
+- A batch passes only if no area is negative, and the main peak's unrounded share reaches the limit.
+
+**The report**
+- `report` replays the whole history of the file that it's given, over that file's samples and
+  automatic peaks, and against that file's limit.
 - A saved result is flagged exactly when its peaks, areas, purity or verdict differ from what the
   edits before it give.
 - An edit is marked as changing the verdict exactly when it does. If the final verdict isn't the
   automatic one, some edit is marked.
-- A batch passes only if no area is negative, and the main peak's unrounded share reaches the limit.
-- A finished report exits with 1 if anything is flagged, and otherwise with 0.
-- The bytes that `note` saves begin with every byte that it read from the file. The only other way
-  that the program writes a file is to make a new one.
+- Each flagged entry is printed with `!` and its number, and under that `VERDICT CHANGED`,
+  `CAN'T BE REPLAYED` or `UNEXPLAINED`, whichever applies. No other entry's number gets a `!`,
+  whatever text the file holds. The rest of the wording and the numbers are only tested.
+- A finished report exits with 1 if anything is flagged, and otherwise with 0. If the file can't be
+  read or the report can't be written, it exits with 2.
+
+**The file**
+- A file is read exactly when it's laid out as FORMAT.md says, with every checksum right and a close
+  record at its end, and then it's read as the run that it holds. No file can crash or hang the
+  reader, short of using up the memory. Every run that's written reads back the same.
+- The bytes that `note` saves begin with every byte that it read from the file. They read back as
+  the same settings, samples and entries, and then one note with the given author and text. A file
+  that the reader refuses gets no note.
+- The only other way that the program writes a file is to make a new one.
+
+The proofs start from the parsed command line and the bytes that were read, and stop at the bytes
+that are handed over to be printed or saved. They take FORMAT.md as it's restated in the claims,
+such as those in src/layout.stet.
 
 ## What's only tested
-- Reading and writing the file and the listing, and that a flipped bit, a cut or a missing record is
-  refused.
-- Finding the automatic peaks, handing the file's contents to the replay, and the text that's printed.
-- That an added note reads back, and that crashes and simultaneous reviewers lose nothing.
-- The whole report's flags, against a separate model in exact fractions on 1,000 random files.
+- That those claims say what FORMAT.md does. A separate model in exact fractions writes 1,000 random
+  files, and has to agree with the flags, summary, purities and verdicts in each report, and with
+  the table from `peaks`.
+- The rest of the printed text, including the lines on how a saved result differs.
+- That a flipped bit, a cut or a missing record leaves a file that's refused. No checksum can catch
+  all damage.
+- Reading the command line and the listing, and that `pack` saves the listing's run.
+- That a note gets the computer's time, and that crashes and simultaneous reviewers lose nothing.
 - Size: a run of 5 million samples with 4,000 edits takes under a second and about 140 MB.
 
-Overflow is checked at run time, and would stop the program rather than give a wrong area.
+## What's checked at run time
+Overflow in the arithmetic, and that the report has a finding for each entry. Either would stop the
+program rather than give a wrong answer.
 
 The checksums catch damage, not forgery. Someone who can rewrite the file can recalculate them, or
 put back an earlier version of it, so keep the originals where analysts can't.
