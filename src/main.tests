@@ -1,7 +1,7 @@
 // These tests run the real main on a simulated machine.
 import server/scenarios {
-  CommandResult, check_all_or_nothing, check_concurrent, read_file, read_file_bytes, run_command,
-  write_file,
+  CommandResult, check_all_or_nothing, check_concurrent, move_clock, read_file, read_file_bytes,
+  run_command, write_file,
 }
 import ./runs
 
@@ -218,6 +218,16 @@ test "a note needs an author, some text and a whole file" with scenarios {
     write_file("lab", before[..90])
     expect run_command("note lab --by bo seen") == refusal("at byte 90: the file is cut short")
     expect lab_bytes() == before[..90]
+  })
+}
+
+test "a note isn't dated before 1970" with scenarios {
+  with_history(crossing, () => {
+    before = lab_bytes()
+    move_clock(Moment.from_seconds(-60) - Clock.now())
+    expect run_command("note lab --by bo seen")
+      == refusal("the clock isn't set to a year from 1970 to 9999")
+    expect lab_bytes() == before
   })
 }
 
