@@ -1,6 +1,6 @@
 #!/usr/bin/env python3
-"""Writes random laboratory files, and checks that the built program prints the model's flags,
-purities, verdicts and areas."""
+"""Writes random laboratory files, and checks that the built program prints the model's entries,
+flags, purities, verdicts and areas."""
 import os
 import random
 import re
@@ -8,6 +8,8 @@ import struct
 import subprocess
 import sys
 from collections import Counter, namedtuple
+from datetime import datetime, timedelta
+from decimal import Decimal
 from fractions import Fraction
 from pathlib import Path
 
@@ -17,11 +19,15 @@ import plain_model as model
 TOPICS = ["Edits that changed the verdict", "Edits that can't be replayed",
           "Results that are unexplained", "Results that were reproduced"]
 CHANGED, IMPOSSIBLE, UNEXPLAINED, REPRODUCED = TOPICS
+WARNINGS = {CHANGED: "VERDICT CHANGED", IMPOSSIBLE: "CAN'T BE REPLAYED", UNEXPLAINED: "UNEXPLAINED"}
 LABELS = ["PASS", "FAIL", "NO VERDICT"]
 
 # `listed` has the entries under each topic, `shown` each result in the order that the report
 # mentions it, and `states` the true result before the first entry and after each one.
-Case = namedtuple("Case", "file settings listed shown states")
+Case = namedtuple("Case", "file settings listed shown states entries")
+
+# What the report has to say of an entry, apart from its flag.
+Entry = namedtuple("Entry", "time author comment deed differences", defaults=[[]])
 
 
 def tampered(rng, saved):
@@ -30,8 +36,30 @@ def tampered(rng, saved):
     if saved.peaks:
         start, end, area = saved.peaks[-1]
         choices += [saved._replace(peaks=saved.peaks[:-1]),
-                    saved._replace(peaks=saved.peaks[:-1] + [(start, end, area - 1)])]
-    return rng.choice(choices)
+                    saved._replace(peaks=saved.peaks[:-1] + [(start, end, area - 1)]),
+                    saved._replace(peaks=saved.peaks[:-1] + [(start, end + 1, area)]),
+                    saved._replace(peaks=saved.peaks + [rng.choice(saved.peaks)]),
+                    saved._replace(peaks=rng.choices(saved.peaks, k=rng.randrange(5))),
+                    saved._replace(peaks=saved.peaks[::-1])]
+    return rng.choice([choice for choice in choices if choice != saved])
+
+
+def seconds(settings, at):
+    return f"{Decimal(at * settings.ms).scaleb(-3).normalize():f}"
+
+
+def differences(settings, saved, true):
+    rows, unmatched = [], {(start, end): Decimal(area).scaleb(-4) for start, end, area in true}
+    for start, end, units in saved:
+        area, found = Decimal(units).scaleb(-4), unmatched.pop((start, end), None)
+        if found != area:
+            other = "but has no counterpart" if found is None else f"recalculated {found}"
+            rows.append((start, end, f"saved {area} µV·s, {other}"))
+    rows += [(*bounds, f"not saved, recalculated {area} µV·s") for bounds, area in unmatched.items()]
+    if not rows and saved != true:
+        return ["the saved peaks are out of order"]
+    return [f"peak from {seconds(settings, start)} to {seconds(settings, end)} s: {difference}"
+            for start, end, difference in sorted(rows, key=lambda row: row[0])]
 
 
 def random_case(rng):
@@ -48,13 +76,25 @@ def random_case(rng):
     peaks = model.automatic_peaks(settings, samples)
     history, expected = [], {topic: [] for topic in TOPICS}
     states = [model.result(settings, samples, peaks)]
-    shown = [states[0]]
-    for number in range(1, rng.randint(1, 14)):
+    shown, entries = [states[0]], []
+    for number in range(1, rng.randint(1, 28)):
         before = states[-1]
-        step = rng.choice(["split", "redraw", "save", "save", "tamper"])
+        signed = (rng.choice([0, 253_402_300_799, rng.randrange(253_402_300_800)]),
+                  rng.choice(["ann", "bo", "Zoë Li"]), rng.choice(["", f"remark {number}"]))
+        head = model.entry_head(*signed)
+        step = rng.choice(["split", "redraw", "save", "save", "tamper", "note"])
+        if step == "note":
+            history.append(model.note_record(head))
+            entries.append(Entry(*signed, "added a note"))
+            states.append(before)
+            continue
+
         if step in ("save", "tamper"):
             saved = before if step == "save" else tampered(rng, before)
-            history.append(model.result_record(saved))
+            history.append(model.result_record(saved, head))
+            percent = "" if saved.purity is None else f"{Decimal(saved.purity).scaleb(-3)}% "
+            entries.append(Entry(*signed, f"saved a result: {percent}{LABELS[saved.verdict]}",
+                                 differences(settings, saved.peaks, before.peaks)))
             shown += [saved] if step == "save" else [saved, before]
             states.append(before)
             expected[REPRODUCED if step == "save" else UNEXPLAINED].append(number)
@@ -65,13 +105,17 @@ def random_case(rng):
         start, end = rng.choice(peaks)[:2] if is_aimed else sorted(rng.sample(range(count + 1), 2))
         if step == "split":
             at = rng.randint(start, end)
-            history.append(model.split_record(at))
+            history.append(model.split_record(at, head))
+            deed = f"split a peak at {seconds(settings, at)} s"
             edited = model.split(peaks, at)
         else:
             line = model.Line(start, end, low_level(), low_level())
-            history.append(model.baseline_record(line))
+            history.append(model.baseline_record(line, head))
+            deed = (f"drew a baseline from {seconds(settings, start)} s ({line.start_level} µV) "
+                    f"to {seconds(settings, end)} s ({line.end_level} µV)")
             edited = model.redraw(peaks, line, samples)
 
+        entries.append(Entry(*signed, deed))
         if edited is None:
             expected[IMPOSSIBLE].append(number)
             states.append(before)
@@ -83,7 +127,7 @@ def random_case(rng):
             expected[CHANGED].append(number)
 
     file = model.lab_file(settings, struct.pack(f"<{count}i", *samples), history)
-    return Case(file, settings, expected, shown + [states[-1]], states)
+    return Case(file, settings, expected, shown + [states[-1]], states, entries)
 
 
 def recheck(*arguments):
@@ -105,6 +149,23 @@ def check_report(seed, case):
     assert done.returncode == int(is_flagged), (seed, done.returncode)
     outcomes = [(each.verdict, each.purity) for each in case.shown]
     assert outcomes_in(done.stdout) == outcomes, (seed, outcomes, done.stdout)
+    check_entries(seed, case, done.stdout)
+
+
+def check_entries(seed, case, report):
+    printed = re.findall(r"^([! ] \d.*)\n((?: {5}.*\n)*)", report, re.MULTILINE)
+    assert len(printed) == len(case.entries), (seed, report)
+    for number, (entry, (headline, rest)) in enumerate(zip(case.entries, printed), 1):
+        context = seed, number, entry, report
+        warnings = [words for topic, words in WARNINGS.items() if number in case.listed[topic]]
+        mark = "!" if warnings else " "
+        time = (datetime(1970, 1, 1) + timedelta(seconds=entry.time)).isoformat()
+        assert headline == f"{mark} {number}. {time}Z {entry.author} {entry.deed}", context
+        assert [words for words in WARNINGS.values() if words in rest] == warnings, context
+        below = [line.strip() for line in rest.splitlines()]
+        if entry.comment:
+            assert below.pop(0) == f'"{entry.comment}"', context
+        assert below[1:] == entry.differences, context
 
 
 def check_peaks(seed, case, after):

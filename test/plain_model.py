@@ -66,28 +66,36 @@ def result(settings, samples, peaks):
     return Result(PASS if share >= settings.least_purity else FAIL, math.floor(share), rows)
 
 
-# The file. Each of the first three functions returns a record's kind and body.
-
-def split_record(at):
-    return 3, HEAD + struct.pack("<I", at)
-
-
-def baseline_record(line):
-    return 4, HEAD + struct.pack("<IIii", *line)
-
-
-def result_record(saved):
-    purity = b"\0" if saved.purity is None else struct.pack("<Bq", 1, saved.purity)
-    rows = [struct.pack("<II", start, end) + size.to_bytes(16, "little", signed=True)
-            for start, end, size in saved.peaks]
-    return 5, HEAD + bytes([saved.verdict]) + purity + b"".join(rows)
-
+# The file. Each function that's named for a record returns its kind and body.
 
 def sized(data):
     return struct.pack("<Q", len(data)) + data
 
 
-HEAD = struct.pack("<q", 1_800_000_000) + sized(b"ann") + sized(b"")
+def entry_head(time, author, comment):
+    return struct.pack("<q", time) + sized(author.encode()) + sized(comment.encode())
+
+
+HEAD = entry_head(1_800_000_000, "ann", "")
+
+
+def split_record(at, head=HEAD):
+    return 3, head + struct.pack("<I", at)
+
+
+def baseline_record(line, head=HEAD):
+    return 4, head + struct.pack("<IIii", *line)
+
+
+def result_record(saved, head=HEAD):
+    purity = b"\0" if saved.purity is None else struct.pack("<Bq", 1, saved.purity)
+    rows = [struct.pack("<II", start, end) + size.to_bytes(16, "little", signed=True)
+            for start, end, size in saved.peaks]
+    return 5, head + bytes([saved.verdict]) + purity + b"".join(rows)
+
+
+def note_record(head=HEAD):
+    return 6, head
 
 
 def lab_file(settings, sample_bytes, history):
