@@ -11,29 +11,37 @@ from pathlib import Path
 sys.dont_write_bytecode = True
 import plain_model as model
 
-PEAKS, ENTRIES, CPU_SECONDS = 100_000, 20_000, 10
+PEAKS, ENTRIES = 100_000, 20_000
 
 
-def recheck(*arguments):
+def recheck(command, cpu_seconds):
     def limit():
-        resource.setrlimit(resource.RLIMIT_CPU, (CPU_SECONDS, CPU_SECONDS))
+        resource.setrlimit(resource.RLIMIT_CPU, (cpu_seconds, cpu_seconds))
 
-    return subprocess.run([os.environ["PROGRAM"], *arguments], capture_output=True,
+    return subprocess.run([os.environ["PROGRAM"], command, "lab"], capture_output=True,
                           encoding="utf-8", preexec_fn=limit)
 
 
 # Each takes the start of a peak that's 2 samples wide. It's given with what the report says of it.
 KINDS = {
     "a baseline": (lambda at: model.baseline_record(model.Line(at, at + 2, 1, 1)), "FAIL -> "),
+    "a split": (lambda at: model.split_record(at + 1), "FAIL -> "),
+    "a split between peaks": (lambda at: model.split_record(at + 2), "isn't inside a peak"),
+    "a baseline into a peak": (lambda at: model.baseline_record(model.Line(0, at + 1, 0, 0)),
+                               "ends inside a peak"),
+    "a baseline under nothing": (lambda at: model.baseline_record(model.Line(at + 2, at + 3, 0, 0)),
+                                 "no peak above it"),
+    "a note": (lambda _: model.note_record(), "added a note"),
 }
 
-sample_bytes = struct.pack("<3i", 0, 9, 0) * PEAKS
+sample_bytes = struct.pack("<3i", 0, 9, 0) * PEAKS + struct.pack("<i", 0)
 starts = range(0, 3 * PEAKS, 3 * PEAKS // ENTRIES)
 for kind, (record_at, words) in KINDS.items():
     history = map(record_at, starts)
     file = model.lab_file(model.Settings(1000, 0, 0, 1, starts[-1], 98_000), sample_bytes, history)
     Path("lab").write_bytes(file)
-    report = recheck("report", "lab")
+    cpu_seconds = 15 if kind == "a split" else 2  # A split also moves the later peaks along.
+    report = recheck("report", cpu_seconds)
     assert report.returncode == int("\n!" in report.stdout), (kind, report.returncode)
     assert report.stdout.count(words) == ENTRIES, kind
-    assert recheck("peaks", "lab").returncode == 0, kind
+    assert recheck("peaks", cpu_seconds).returncode == 0, kind
