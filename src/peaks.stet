@@ -12,14 +12,20 @@ pub data Detection {
 pub data Peak { start: Position, end: Position, baseline: Baseline }
   where baseline.start <= start < end <= baseline.end
 
-pub fn Peak.is_cut_by(self, at: Position) -> Bool { @start < at < @end }
-
 // A signal, and how it's currently divided into peaks.
-pub type Integration { pub readonly signal: Signal, pub readonly peaks: List<Peak> }
+pub type Integration {
+  pub readonly signal: Signal,
+  pub readonly peaks: List<Peak>,
+  pub readonly tally: Tally,
+}
   claim every peak in @peaks { peak.end < @signal.samples.size }
 
   // No part of the signal is counted twice.
-  claim every i in 1..@peaks.size { @peaks[i - 1].end <= @peaks[i].start }
+  claim every later in 0..@peaks.size {
+    every earlier in 0..later { @peaks[earlier].end <= @peaks[later].start }
+  }
+
+  claim @tally.is_of(@signal, @peaks)
 
 // A peak is an unbroken stretch of samples that are at least 1 µV above the baseline, one of which
 // reaches the least height. It also takes in the sample on each side, so that its tails are
@@ -67,7 +73,24 @@ pub fn Integration.automatic(take signal: Signal, detection: Detection) -> Integ
     (start, is_tall_enough) = (at, false)
   }
 
-  Integration { signal, peaks }
+  tally = tally_of(signal, peaks)
+  Integration { signal, peaks, tally }
+}
+
+// A position that two peaks share belongs to the later one.
+pub fn Integration.find_peak_at(self, at: Position) -> Int? {
+  claim result == @peaks.find_where(peak => peak.start <= at < peak.end)
+
+  index = @count_ended_by(at)
+  if index < @peaks.size and @peaks[index].start <= at { index } else { none }
+}
+
+// Returns how many peaks end at a position or before it.
+fn Integration.count_ended_by(self, at: Position) -> Int {
+  claim 0 <= result <= @peaks.size
+  claim every i, peak in @peaks { (i < result) == (peak.end <= at) }
+
+  @peaks.partition_point(peak => peak.end <= at)
 }
 
 pub fn Integration.area(self, peak: Peak) -> Area {
@@ -85,6 +108,36 @@ pub spec fn total_area(signal: Signal, peaks: [Peak]) -> Int {
   peaks.sum(peak => area_of(signal, peak))
 }
 
+// ## The running total
+
+// What the purity needs to know of all the peaks. An edit only recounts those that it changes.
+pub data Tally { total: Area, negative_peaks: Int }
+
+spec fn Tally.is_of(self, signal: Signal, peaks: [Peak]) -> Bool {
+  @total == total_area(signal, peaks)
+    and @negative_peaks == peaks.count(peak => area_of(signal, peak) < 0)
+}
+
+fn tally_of(signal: Signal, peaks: [Peak]) -> Tally {
+  claim result.is_of(signal, peaks)
+
+  var tally = Tally { total: 0, negative_peaks: 0 }
+  for done, peak in peaks {
+    invariant tally.is_of(signal, peaks[..done])
+
+    area = signal.area(peak.start, peak.end, peak.baseline)
+    tally.total += area
+    if area < 0 { tally.negative_peaks += 1 }
+  }
+
+  tally
+}
+
+fn Tally.exchange(edit self, removed: Tally, added: Tally) {
+  @total += added.total - removed.total
+  @negative_peaks += added.negative_peaks - removed.negative_peaks
+}
+
 // ## Edits
 
 pub type Edit =
@@ -99,20 +152,24 @@ pub table Obstacle | reason: Str {
   under_no_peak    | "there's no peak above it"
 }
 
-fn obstacle_to(change: Edit, peaks: [Peak], signal: Signal) -> Obstacle? {
-  claim (result is none) == is_possible(change, peaks, signal)
+fn Integration.obstacle_to(self, change: Edit) -> Obstacle? {
+  claim (result is none) == is_possible(change, @peaks, @signal)
 
   match change {
-    :split(at) => if peaks.any(peak => peak.is_cut_by(at)) { none } else { :outside_peaks }
+    :split(at) => if @is_inside_peak(at) { none } else { :outside_peaks }
     :redraw(line) => {
-      if line.end > signal.last_position() { return :past_the_end }
-      if peaks.any(peak => peak.is_cut_by(line.start) or peak.is_cut_by(line.end)) {
-        return :ends_inside_peak
-      }
+      if line.end > @signal.last_position() { return :past_the_end }
+      if @is_inside_peak(line.start) or @is_inside_peak(line.end) { return :ends_inside_peak }
 
-      if peaks.any(peak => line.spans(peak.start, peak.end)) { none } else { :under_no_peak }
+      if @count_ended_by(line.start) < @count_ended_by(line.end) { none } else { :under_no_peak }
     }
   }
+}
+
+fn Integration.is_inside_peak(self, at: Position) -> Bool {
+  claim result == any peak in @peaks { peak.start < at < peak.end }
+
+  @find_peak_at(at) is some(index) and @peaks[index].start < at
 }
 
 // Makes an edit, or else changes nothing and returns what's in its way.
@@ -126,27 +183,40 @@ pub fn Integration.apply(edit self, change: Edit) -> Obstacle? {
     total_area(@signal, @peaks) == total_area(@signal, old @peaks)
   }
 
-  if obstacle_to(change, @peaks, @signal) is some(obstacle) { return obstacle }
+  if @obstacle_to(change) is some(obstacle) { return obstacle }
 
   match change {
     :split(at) => @split(at)
-    :redraw(baseline) => for edit peak in @peaks {
-      if baseline.spans(peak.start, peak.end) { peak = Peak { ..peak, baseline } }
-    }
+    :redraw(baseline) => @redraw(baseline)
   }
 
   none
 }
 
 fn Integration.split(edit self, at: Position) {
-  claim @signal == old @signal
+  proved require is_possible(:split(at), @peaks, @signal)
+  claim @signal == old @signal and @peaks == edited(old @peaks, :split(at), @signal)
   claim total_area(@signal, @peaks) == total_area(@signal, old @peaks)
 
-  index = @peaks.find_where(peak => peak.is_cut_by(at)) else panic("the position is inside a peak")
+  index = @count_ended_by(at)
   whole = @peaks[index]
+  (left, right) = (Peak { ..whole, end: at }, Peak { ..whole, start: at })
   proof areas_add_up(@signal, whole.start, at, whole.end, whole.baseline)
-  @peaks[index] = Peak { ..whole, end: at }
-  @peaks.insert(index + 1, Peak { ..whole, start: at })
+  @peaks[index] = left
+  @peaks.insert(index + 1, right)
+  @tally.exchange(tally_of(@signal, [whole]), tally_of(@signal, [left, right]))
+}
+
+fn Integration.redraw(edit self, baseline: Baseline) {
+  proved require is_possible(:redraw(baseline), @peaks, @signal)
+  claim @signal == old @signal and @peaks == edited(old @peaks, :redraw(baseline), @signal)
+
+  (from, to) = (@count_ended_by(baseline.start), @count_ended_by(baseline.end))
+  removed = tally_of(@signal, @peaks[from..to])
+  for edit peak in @peaks[from..to] { peak = Peak { ..peak, baseline } }
+  prove old @peaks == (old @peaks)[..from] + (old @peaks)[from..to] + (old @peaks)[to..]
+  prove @peaks == (old @peaks)[..from] + @peaks[from..to] + (old @peaks)[to..]
+  @tally.exchange(removed, tally_of(@signal, @peaks[from..to]))
 }
 
 // ## Which peaks are found

@@ -1,5 +1,5 @@
 // A batch's purity, and its verdict against the supplied limit.
-import ./peaks { Integration, Peak, area_of, total_area }
+import ./peaks { Integration, Peak, Tally, area_of, total_area }
 import ./signal { Area, Position, Signal }
 
 pub type Thousandths = Decimal(3)
@@ -44,21 +44,16 @@ pub fn Criterion.purity(self, integration: Integration) -> Purity {
   claim is_purity_of(result, self, integration.signal, integration.peaks)
   claim @verdict(result) == verdict_of(self, integration.signal, integration.peaks)
 
-  main =
-    integration.peaks.first_where(peak => @is_main(peak)) else return :unmeasurable(:no_main_peak)
+  main = integration.find_peak_at(@main_peak_at) else return :unmeasurable(:no_main_peak)
+  Tally { total, negative_peaks } = integration.tally
 
-  var total: Area = 0
-  for done, peak in integration.peaks {
-    invariant total == total_area(integration.signal, integration.peaks[..done])
-
-    area = integration.area(peak)
-    if area < 0 { return :unmeasurable(:negative_area) }
-    total += area
-  }
-
+  // The count stands in for a look at each peak.
+  prove (negative_peaks > 0) == integration.peaks.any(peak => area_of(integration.signal, peak) < 0)
+  if negative_peaks > 0 { return :unmeasurable(:negative_area) }
   if total == 0 { return :unmeasurable(:no_area) }
 
-  :measured(Thousandths.units(Int(integration.area(main) * thousandths_in_whole / total)))
+  main_area = integration.area(integration.peaks[main])
+  :measured(Thousandths.units(Int(main_area * thousandths_in_whole / total)))
 }
 
 pub fn Criterion.verdict(self, purity: Purity) -> Verdict {
