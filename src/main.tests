@@ -128,6 +128,26 @@ test "a report shows each kind of flag" with scenarios {
   )
 }
 
+test "a result that leaves out very many peaks has the first listed and the rest counted"
+    with scenarios {
+  history = """
+    samples {"1 0 ".repeat(998)}
+    result 2027-01-05T09:00:00Z ann pass 99  1998 2000 5
+    """
+
+  with_history(history, () => {
+    report = run_command("report lab")
+    expect report.exit_code == 1 and report.stdout.count("not saved") == 21
+    expect report.stdout.contains("""
+           peak from 40 to 42 s: not saved, recalculated 1.0000 µV·s
+           peak from 1998 to 2000 s: saved 5.0000 µV·s, recalculated 1.0000
+           and 978 more unsaved peaks, which the peaks command lists
+
+      After all edits
+      """)
+  })
+}
+
 test "any one flag makes the report exit with 1" with scenarios {
   history = each(
     "redraw 2027-01-05T09:00:00Z ann 2 4 1 1",
