@@ -43,6 +43,13 @@ pub fn audit(start: Integration, criterion: Criterion, history: [Entry]) -> Audi
     }
   }
 
+  // A finding is in proportion to its entry, so a small file can't fill the memory.
+  claim every i, entry in history {
+    if entry.action is :saved(saved) and result.findings[i] is :unexplained(recalculated) {
+      recalculated.peaks.size <= 2 * saved.peaks.size + 20
+    }
+  }
+
   // A batch can't end up on the other side of its limit with no edit to show for it.
   claim if criterion.verdict(result.automatic) != criterion.verdict(result.final) {
     result.findings.any(finding => finding is :changed_verdict(_))

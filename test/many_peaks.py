@@ -31,6 +31,8 @@ KINDS = {
                                "ends inside a peak"),
     "a baseline under nothing": (lambda at: model.baseline_record(model.Line(at + 2, at + 3, 0, 0)),
                                  "no peak above it"),
+    "a result": (lambda at: model.result_record(model.Result(model.PASS, None, [(at, at + 2, 1)])),
+                 "saved 0.0001 µV·s, recalculated 9.0000"),
     "a note": (lambda _: model.note_record(), "added a note"),
 }
 
@@ -40,7 +42,8 @@ for kind, (record_at, words) in KINDS.items():
     history = map(record_at, starts)
     file = model.lab_file(model.Settings(1000, 0, 0, 1, starts[-1], 98_000), sample_bytes, history)
     Path("lab").write_bytes(file)
-    cpu_seconds = 15 if kind == "a split" else 2  # A split also moves the later peaks along.
+    # A split also moves the later peaks along, and a result prints two dozen lines.
+    cpu_seconds = 15 if kind in ("a split", "a result") else 2
     report = recheck("report", cpu_seconds)
     assert report.returncode == int("\n!" in report.stdout), (kind, report.returncode)
     assert report.stdout.count(words) == ENTRIES, kind
