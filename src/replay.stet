@@ -11,14 +11,14 @@ pub type Finding =
   | changed_verdict(Shift)
   | impossible_edit(Obstacle)
   | reproduced
-  | unexplained(recalculated: Result)
+  | unexplained(recalculated: Result, peak_count: Size)  // It may list only some of the peaks.
   | note
 
 pub fn Finding.is_flag(self) -> Bool {
   claim if self is :changed_verdict(_) { result }
 
   match self {
-    :changed_verdict(_) | :impossible_edit(_) | :unexplained(_) => true
+    :changed_verdict(_) | :impossible_edit(_) | :unexplained(_, _) => true
     :kept_verdict(_) | :reproduced | :note => false
   }
 }
@@ -45,7 +45,7 @@ pub fn audit(start: Integration, criterion: Criterion, history: [Entry]) -> Audi
 
   // A finding is in proportion to its entry, so a small file can't fill the memory.
   claim every i, entry in history {
-    if entry.action is :saved(saved) and result.findings[i] is :unexplained(recalculated) {
+    if entry.action is :saved(saved) and result.findings[i] is :unexplained(recalculated, _) {
       recalculated.peaks.size <= 2 * saved.peaks.size + 20
     }
   }
@@ -102,23 +102,39 @@ fn replay_action(
     }
     :saved(saved) => {
       recalculated = Result {
-        peaks: peak_areas(integration),
+        peaks: peaks_to_compare(integration, saved.peaks),
         purity: purity.percent(),
         verdict: criterion.verdict(purity),
       }
 
-      if saved == recalculated { :reproduced } else { :unexplained(recalculated) }
+      if saved == recalculated { return :reproduced }
+      :unexplained(recalculated, integration.peaks.size)
     }
     :noted => :note
   }
 }
 
-fn peak_areas(integration: Integration) -> List<PeakArea> {
-  claim lists_peaks(result, integration.signal, integration.peaks)
+const spare_peaks = 20
 
-  integration.peaks.map(peak => {
-    PeakArea { start: peak.start, end: peak.end, area: integration.area(peak) }
-  })
+// Returns all the peaks, unless far fewer were saved. Then it's the first of them, which are still
+// more than were saved, and for each saved peak any later one that it starts in.
+fn peaks_to_compare(integration: Integration, saved: [PeakArea]) -> List<PeakArea> {
+  claim lists_enough(result, saved, integration.signal, integration.peaks)
+  claim result.size <= 2 * saved.size + spare_peaks
+
+  first = integration.peaks.first_items(saved.size + spare_peaks)
+  var listed = first.map(peak => peak_area(integration, peak))
+  for peak in saved {
+    if integration.find_peak_at(peak.start) is some(index) and index >= first.size {
+      listed.push(peak_area(integration, integration.peaks[index]))
+    }
+  }
+
+  listed
+}
+
+fn peak_area(integration: Integration, peak: Peak) -> PeakArea {
+  PeakArea { start: peak.start, end: peak.end, area: integration.area(peak) }
 }
 
 // ## What each finding has to be
@@ -150,28 +166,50 @@ spec fn is_right(
       and keeps_verdict == (finding is :kept_verdict(_))
     :impossible_edit(_) => action is :changed(change) and not is_possible(change, peaks, signal)
     :reproduced => action is :saved(saved) and is_result_of(saved, criterion, signal, peaks)
-    :unexplained(recalculated) => action is :saved(saved)
+    :unexplained(recalculated, peak_count) => action is :saved(saved)
       and not is_result_of(saved, criterion, signal, peaks)
-      and is_result_of(recalculated, criterion, signal, peaks)
+      and has_outcome_of(recalculated, criterion, signal, peaks)
+      and lists_enough(recalculated.peaks, saved.peaks, signal, peaks)
+      and peak_count == peaks.size
     :note => action is :noted
   }
 }
 
 spec fn is_result_of(saved: Result, criterion: Criterion, signal: Signal, peaks: [Peak]) -> Bool {
+  lists_peaks(saved.peaks, signal, peaks) and has_outcome_of(saved, criterion, signal, peaks)
+}
+
+spec fn has_outcome_of(saved: Result, criterion: Criterion, signal: Signal, peaks: [Peak]) -> Bool {
   has_purity = match purity_of(criterion, signal, peaks) {
     some(thousandths) => saved.purity is some(percent) and percent.units == thousandths
     none => saved.purity is none
   }
 
-  lists_peaks(saved.peaks, signal, peaks)
-    and has_purity
-    and saved.verdict == verdict_of(criterion, signal, peaks)
+  has_purity and saved.verdict == verdict_of(criterion, signal, peaks)
 }
 
 spec fn lists_peaks(listed: [PeakArea], signal: Signal, peaks: [Peak]) -> Bool {
-  listed.size == peaks.size and every i, peak in peaks {
-    listed[i].start == peak.start
-      and listed[i].end == peak.end
-      and listed[i].area == area_of(signal, peak)
-  }
+  listed.size == peaks.size and every i, peak in peaks { describes(listed[i], signal, peak) }
+}
+
+// Only true peaks are listed. They're all there, unless they outnumber the saved ones by over 20,
+// and even then none that was saved is left out.
+spec fn lists_enough(listed: [PeakArea], saved: [PeakArea], signal: Signal, peaks: [Peak]) -> Bool {
+  if peaks.size <= saved.size + 20 { return lists_peaks(listed, signal, peaks) }
+
+  listed.size >= saved.size + 20
+    and (every row in listed {
+      any peak in peaks { describes(row, signal, peak) }
+    })
+    and every given in saved {
+      every peak in peaks {
+        if peak.start == given.start {
+          any row in listed { describes(row, signal, peak) }
+        }
+      }
+    }
+}
+
+spec fn describes(row: PeakArea, signal: Signal, peak: Peak) -> Bool {
+  row.start == peak.start and row.end == peak.end and row.area == area_of(signal, peak)
 }

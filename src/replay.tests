@@ -48,7 +48,7 @@ test "a result is checked against just the edits before it" {
   expect audit_of([:saved(as_found), impurity_baseline(1), :saved(as_redrawn)]).findings
     == [:reproduced, :changed_verdict(upward), :reproduced]
   expect audit_of([:saved(as_redrawn), impurity_baseline(1), :saved(as_found)]).findings
-    == [:unexplained(as_found), :changed_verdict(upward), :unexplained(as_redrawn)]
+    == [:unexplained(as_found, 2), :changed_verdict(upward), :unexplained(as_redrawn, 2)]
 }
 
 test "the least difference leaves a result unexplained" {
@@ -65,7 +65,7 @@ test "the least difference leaves a result unexplained" {
     else => saved.verdict = :within_limit
   }
 
-  expect audit_of([:saved(saved)]).findings == [:unexplained(as_found)]
+  expect audit_of([:saved(saved)]).findings == [:unexplained(as_found, 2)]
 }
 
 test "an impossible edit is flagged, and the replay goes on without it" {

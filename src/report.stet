@@ -52,7 +52,7 @@ fn summary(findings: [Finding]) -> List<Text> {
   [
     "Edits that changed the verdict: {numbers_of(findings, each => each is :changed_verdict(_))}",
     "Edits that can't be replayed: {numbers_of(findings, each => each is :impossible_edit(_))}",
-    "Results that are unexplained: {numbers_of(findings, each => each is :unexplained(_))}",
+    "Results that are unexplained: {numbers_of(findings, each => each is :unexplained(_, _))}",
     "Results that were reproduced: {numbers_of(findings, each => each is :reproduced)}",
   ]
 }
@@ -125,19 +125,25 @@ fn details(entry: Entry, finding: Finding, settings: Settings) -> List<Text> {
     :changed_verdict(shift) => ["VERDICT CHANGED: {shift_text(shift, settings.criterion)}"]
     :impossible_edit(obstacle) => ["CAN'T BE REPLAYED: {obstacle.reason}"]
     :reproduced => ["reproduced"]
-    :unexplained(recalculated) => {
+    :unexplained(recalculated, peak_count) => {
       :saved(saved) = entry.action else panic("only a saved result can be unexplained")
       outcome = outcome_text(recalculated.purity, recalculated.verdict)
       ["UNEXPLAINED: the recorded edits give {outcome}"]
-        + differences(saved, recalculated, settings)
+        + differences(saved, recalculated, peak_count, settings)
     }
     :note => []
   }
 }
 
 // Peaks are matched by their bounds, so that a missing one doesn't put all the later ones out.
-fn differences(saved: Result, recalculated: Result, settings: Settings) -> List<Text> {
+fn differences(
+  saved: Result,
+  recalculated: Result,
+  peak_count: Size,
+  settings: Settings,
+) -> List<Text> {
   var unmatched = Map.of(recalculated.peaks, peak => ((peak.start, peak.end), peak.area))
+  unlisted = peak_count - unmatched.size
   var rows = List<(PeakArea, Text)>()
   for peak in saved.peaks {
     found = unmatched.swap_remove((peak.start, peak.end))
@@ -156,9 +162,16 @@ fn differences(saved: Result, recalculated: Result, settings: Settings) -> List<
   }
 
   rows.sort_by(((peak, _)) => peak.start)
-  rows.map(((peak, difference)) => {
+  var lines = rows.map(((peak, difference)) => {
     "peak from {seconds(peak.start, settings)} to {seconds(peak.end, settings)} s: {difference}"
   })
+
+  if unlisted > 0 {
+    more = unlisted.with_noun("more unsaved peak", "more unsaved peaks")
+    lines.push("and {more}, which the peaks command lists")
+  }
+
+  lines
 }
 
 // ## What a report has to show
@@ -196,7 +209,7 @@ spec fn warning(finding: Finding) -> [u8]? {
   match finding {
     :changed_verdict(_) => "     VERDICT CHANGED: ".bytes
     :impossible_edit(_) => "     CAN'T BE REPLAYED: ".bytes
-    :unexplained(_) => "     UNEXPLAINED: ".bytes
+    :unexplained(_, _) => "     UNEXPLAINED: ".bytes
     :kept_verdict(_) | :reproduced | :note => none
   }
 }

@@ -49,7 +49,10 @@ def seconds(settings, at):
 
 
 def differences(settings, saved, true):
-    rows, unmatched = [], {(start, end): Decimal(area).scaleb(-4) for start, end, area in true}
+    unmatched = {(start, end): Decimal(area).scaleb(-4) for i, (start, end, area) in enumerate(true)
+                 if i < len(saved) + 20 or any(start <= peak[0] < end for peak in saved)}
+    rows, more = [], len(true) - len(unmatched)
+    rest = [f"and {more} more unsaved peak{'s' * (more > 1)}, which the peaks command lists"]
     for start, end, units in saved:
         area, found = Decimal(units).scaleb(-4), unmatched.pop((start, end), None)
         if found != area:
@@ -59,12 +62,12 @@ def differences(settings, saved, true):
     if not rows and saved != true:
         return ["the saved peaks are out of order"]
     return [f"peak from {seconds(settings, start)} to {seconds(settings, end)} s: {difference}"
-            for start, end, difference in sorted(rows, key=lambda row: row[0])]
+            for start, end, difference in sorted(rows, key=lambda row: row[0])] + rest[:more]
 
 
 def random_case(rng):
     scale = rng.choice([1, 7, 2**31 // 20])
-    count = rng.randint(2, 24)
+    count = rng.randint(70, 130) if rng.random() < 0.15 else rng.randint(2, 24)
 
     def low_level():
         return rng.randint(-2 * scale, 2 * scale)
@@ -190,5 +193,6 @@ for seed in range(1000):
     check_peaks(seed, case, rng.randrange(len(case.states)))
     seen.update({topic: len(entries) for topic, entries in case.listed.items()})
     seen[LABELS[case.states[-1].verdict]] += 1
+    seen["counted"] += sum("more unsaved" in "".join(entry.differences) for entry in case.entries)
 
-assert all(seen[topic] >= 50 for topic in TOPICS + LABELS), seen
+assert all(seen[topic] >= 50 for topic in TOPICS + LABELS) and seen["counted"] >= 10, seen
