@@ -77,6 +77,11 @@ test "the settings and the samples are checked" {
     .starts_with("line 6: expected 0 to 100")
 }
 
+test "a comment can't swallow the samples after a lone carriage return" {
+  expect mistake_in("{head}\n# the impurity\rsamples 0 3 0\n")
+    == "line 8: a line has to end with LF or CR LF"
+}
+
 test "nothing is rounded to fit" {
   expect parse_area(each("1.00001", "1.", ".5", "-.5", "1.-5", "1e3", "", "-")) is none
   expect parse_time(each("2027-01-05T09:30:00.5Z", "1969-12-31T23:59:59Z")) is none
