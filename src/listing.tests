@@ -82,6 +82,18 @@ test "a comment can't swallow the samples after a lone carriage return" {
     == "line 8: a line has to end with LF or CR LF"
 }
 
+test "however a line ends, the next is read or the listing is refused" {
+  first = each("# remark", "note 2027-01-05T09:30:00Z cy | seen", "samples 1")
+  next = each("samples 3 0", "result 2027-01-05T09:30:00Z bo pass 99", "# remark")
+  whole = parse("{head}\n{first}\n{next}\n")
+  expect parse("{head}\r\n{first}\r\n{next}\r\n") == whole
+
+  // These are all the other characters at which Unicode ends a line.
+  ending = each("\u{b}", "\u{c}", "\r", "\u{85}", "\u{2028}", "\u{2029}")
+  run = parse("{head}\n{first}{ending}{next}\n") catch _ { return }
+  expect run == whole
+}
+
 test "nothing is rounded to fit" {
   expect parse_area(each("1.00001", "1.", ".5", "-.5", "1.-5", "1e3", "", "-")) is none
   expect parse_time(each("2027-01-05T09:30:00.5Z", "1969-12-31T23:59:59Z")) is none
