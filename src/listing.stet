@@ -12,9 +12,10 @@ type Setting = batch | interval_ms | baseline | least_height | main_peak_at | le
 pub fn parse(listing: Str) -> Run fails Mistake {
   var settings = Map<Setting, Line>(), levels = List<Microvolts>(), history = List<Entry>()
   for index, text in listing.lines() {
-    if text.is_blank() or text.trim().starts_with("#") { continue }
-
     var line = Line { number: index + 1, rest: text.trim() }
+    if has_line_break(line.rest) { fail line.mistake("a line has to end with LF or CR LF") }
+    if line.rest.is_empty() or line.rest.starts_with("#") { continue }
+
     keyword = line.word()
     if Setting.from_name(keyword) is some(setting) {
       if settings.has(setting) { fail line.mistake("{keyword} is given twice") }
@@ -29,6 +30,11 @@ pub fn parse(listing: Str) -> Run fails Mistake {
   samples = Samples.of(levels)
     else fail Mistake { message: "there have to be from 2 to 4,294,967,295 samples" }
   Run { settings: read_settings(settings), samples, history }
+}
+
+// An editor may show a new line after one of these, which would be lost in a comment.
+fn has_line_break(text: Str) -> Bool {
+  text.chars.any(char => char is '\u{b}' | '\u{c}' | '\r' | '\u{85}' | '\u{2028}' | '\u{2029}')
 }
 
 fn read_settings(lines: Map<Setting, Line>) -> Settings {
