@@ -241,6 +241,16 @@ test "a note needs an author, some text and a whole file" with scenarios {
   })
 }
 
+// This is how a byte that isn't UTF-8 reaches the program in an argument.
+fn stray(byte: u8) -> Text { system.decode_file_name([byte]) }
+
+test "a name in Latin-1 isn't saved garbled" with scenarios {
+  with_history(crossing, () => {
+    expect run_command("note lab --by M{stray(0xfc)}ller seen")
+      == refusal("--by has to be UTF-8 (see --help)")
+  })
+}
+
 test "a note isn't dated before 1970" with scenarios {
   with_history(crossing, () => {
     before = lab_bytes()
