@@ -251,6 +251,19 @@ test "a name in Latin-1 isn't saved garbled" with scenarios {
   })
 }
 
+test "no byte that isn't UTF-8 gets into a note" with scenarios {
+  with_history(crossing, () => {
+    before = lab_bytes()
+    for byte in 0x80..=0xff {
+      words = "a{stray(u8(byte))}"
+      expect run_command("note lab --by {words} seen").exit_code == 2
+      expect run_command("note lab --by bo {words}").exit_code == 2
+    }
+
+    expect lab_bytes() == before
+  })
+}
+
 test "a note isn't dated before 1970" with scenarios {
   with_history(crossing, () => {
     before = lab_bytes()
