@@ -30,7 +30,11 @@ data NoteOptions {
   by: Words,  // the reviewer's name
 }
 
-type Words = Text where not unicode.trim(it).is_empty(), "can't be blank"
+// An argument's bytes that aren't UTF-8 arrive as escapes, which mustn't be saved as if they were
+// text.
+type Words = Text
+  where not unicode.trim(it).is_empty(), "can't be blank",
+    system.raw_name_bytes(it) == it.bytes, "has to be UTF-8"
 
 Recheck is cli.Cli { command as "COMMAND" }
 NoteOptions is cli.Cli { by as "--by NAME" }

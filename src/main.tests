@@ -247,7 +247,7 @@ fn stray(byte: u8) -> Text { system.decode_file_name([byte]) }
 test "a name in Latin-1 isn't saved garbled" with scenarios {
   with_history(crossing, () => {
     expect run_command("note lab --by M{stray(0xfc)}ller seen")
-      == refusal("--by has to be UTF-8 (see --help)")
+      == refusal("--by: has to be UTF-8 (see --help)")
   })
 }
 
