@@ -90,8 +90,8 @@ test "however a line ends, the next is read or the listing is refused" {
 
   // These are all the other characters at which Unicode ends a line.
   ending = each("\u{b}", "\u{c}", "\r", "\u{85}", "\u{2028}", "\u{2029}")
-  run = parse("{head}\n{first}{ending}{next}\n") catch _ { return }
-  expect run == whole
+  expect mistake_in("{head}\n{first}{ending}{next}\n")
+    == "line 8: a line has to end with LF or CR LF"
 }
 
 test "nothing is rounded to fit" {
