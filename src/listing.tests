@@ -97,4 +97,5 @@ test "however a line ends, the next is read or the listing is refused" {
 test "nothing is rounded to fit" {
   expect parse_area(each("1.00001", "1.", ".5", "-.5", "1.-5", "1e3", "", "-")) is none
   expect parse_time(each("2027-01-05T09:30:00.5Z", "1969-12-31T23:59:59Z")) is none
+  expect parse_time("2027-01-05T09:30:00.0000009Z") is none
 }
