@@ -99,3 +99,10 @@ test "nothing is rounded to fit" {
   expect parse_time(each("2027-01-05T09:30:00.5Z", "1969-12-31T23:59:59Z")) is none
   expect parse_time("2027-01-05T09:30:00.0000009Z") is none
 }
+
+test "a time's fraction can only be zeros, however long it is" {
+  start = "1970-01-01T00:01:00.{"0".repeat(each(0..20))}"
+  (zone, seconds) = each(("Z", 60), ("-01:00", 3660))
+  expect parse_time("{start}0{zone}") == seconds
+  expect parse_time("{start}{each(1..10)}{zone}") is none
+}
