@@ -124,9 +124,11 @@ fn parse_purity(word: Str) -> Thousandths?? {
 }
 
 fn parse_time(word: Str) -> EntryTime? {
-  moment = try time.parse(word)
-  if moment != moment.round_down(1s) { return none }
+  // The fraction is checked as it's written, since a Moment keeps only its first six digits.
+  fraction = word.cut('.').1 else ""
+  if fraction.get(fraction.skip(0, "0")) is some('1'..='9') { return none }
 
+  moment = try time.parse(word)
   EntryTime.of(moment.seconds())
 }
 
