@@ -52,6 +52,15 @@ fn main() -> u8 {
   claim every perform(_) returned code { result == code }
   claim if perform failed _ { result == 2 }
 
+  // The command that's carried out is the one that was typed, and there's no other way to a note.
+  claim after cli.read<Recheck> returned typed { perform(typed.command) called }
+  claim before perform(command) {
+    any cli.read<Recheck> returned typed { command == typed.command }
+  }
+
+  claim perform.calls.size <= 1
+  claim never uses files except [perform]
+
   options = cli.read<Recheck>("recheck") catch e { return cli.report(e) }
   perform(options.command) catch e {
     message = match e {
@@ -67,9 +76,18 @@ fn main() -> u8 {
 }
 
 fn perform(command: Command) -> u8 {
+  claim if fails and command is :report(file) { print_report(file.path()) failed _ }
   claim if succeeds and command is :report(file) {
     any print_report(path) returned code { path == file.path() and result == code }
   }
+
+  claim if succeeds and command is :peaks(file, options) {
+    print_peaks(file.path(), options.after) returned _
+  }
+
+  // A note that's reported as done was added, and just once.
+  claim if succeeds and command is :note(_, _, _) { add_note returned _ }
+  claim add_note.calls.size <= 1
 
   // No other command changes a file that's there.
   claim before add_note(path, author, text) {
@@ -104,6 +122,15 @@ fn print_report(path: Path) -> u8 {
             and result == if audit.findings.any(finding => finding.is_flag()) { 1 } else { 0 }
         }
     }
+  }
+
+  // A whole file is never refused its report.
+  claim if fails {
+    (io.read(path, _) failed _)
+      or (any io.read(from, _) returned file {
+        from == path and not (lab_file.decode(file) succeeds)
+      })
+      or io.write_stdout failed _
   }
 
   run = lab_file.decode(io.read(path))
