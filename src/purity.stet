@@ -37,9 +37,6 @@ pub fn Purity.percent(self) -> Thousandths? {
   }
 }
 
-// A position that two peaks share belongs to the later one.
-pub fn Criterion.is_main(self, peak: Peak) -> Bool { peak.start <= @main_peak_at < peak.end }
-
 pub fn Criterion.purity(self, integration: Integration) -> Purity {
   claim is_purity_of(result, self, integration.signal, integration.peaks)
   claim @verdict(result) == verdict_of(self, integration.signal, integration.peaks)

@@ -71,20 +71,19 @@ fn numbers_of(findings: [Finding], is_wanted: fn(Finding) -> Bool) -> Text {
 }
 
 pub fn peak_table(integration: Integration, settings: Settings) -> Text {
-  var rows: List<List<Text>> = [["From (s)", "To (s)", "Area (µV·s)"]], total: Area = 0
-  for peak in integration.peaks {
-    area = integration.area(peak)
-    total += area
+  var rows: List<List<Text>> = [["From (s)", "To (s)", "Area (µV·s)"]]
+  main = integration.find_peak_at(settings.criterion.main_peak_at)
+  for index, peak in integration.peaks {
     var row: List<Text> = [
       seconds(peak.start, settings),
       seconds(peak.end, settings),
-      area_text(area),
+      area_text(integration.area(peak)),
     ]
-    if settings.criterion.is_main(peak) { row.push("main peak") }
+    if main == index { row.push("main peak") }
     rows.push(row)
   }
 
-  rows.push(["Total", "", area_text(total)])
+  rows.push(["Total", "", area_text(integration.tally.total)])
   purity = purity_text(settings.criterion.purity(integration), settings.criterion)
   unicode.format_table(rows, [:right, :right, :right]) + "Purity: {purity}\n"
 }
