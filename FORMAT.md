@@ -58,7 +58,8 @@ area is negative, or if the total is zero.
 ## Listings
 `recheck pack` makes a file from a text listing, such as an instrument's export. It copies saved
 results as they're given, and checks none of them. Blank lines and lines that begin with `#` are
-skipped. Each of the six settings is given once, and `samples` as often as it takes.
+skipped. Each of the six settings is given once, and `samples` as often as it takes. Lines end with
+LF or CR LF, and any other kind of line break inside one is a mistake.
 
     batch NAME
     interval_ms MS

@@ -46,3 +46,12 @@ test "without any area there's no verdict" {
   _ = integration.apply(:redraw(Baseline { start: 0, end: 2, start_level: 5, end_level: 5 }))
   expect judged(integration) == (:unmeasurable(:no_area), :undecided)
 }
+
+// FORMAT.md has it so. NOTES.md asks the owner whether it should.
+test "a dip beside an impurity is taken off its area" {
+  detection = Detection { start_level: 0, end_level: 0, least_height: 1 }
+  expect judged(Integration.automatic(Signal([0, 90, 0, 10, -18, 0], 1000), detection))
+    == (:measured(98.901), :within_limit)
+  expect judged(Integration.automatic(Signal([0, 9000, 0, 1, -3, 0], 1000), detection))
+    == (:unmeasurable(:negative_area), :undecided)
+}
