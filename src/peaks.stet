@@ -59,7 +59,6 @@ pub fn Integration.automatic(take signal: Signal, detection: Detection) -> Integ
 
     at = Position(index)
     is_raised = baseline.is_cleared_by(at, sample, 1)
-    prove is_raised == rises(samples, detection, index)
     prove (is_raised and baseline.is_cleared_by(at, sample, least_height))
       == is_tall(samples, detection, index)
     if is_raised and baseline.is_cleared_by(at, sample, least_height) {

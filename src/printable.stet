@@ -22,12 +22,7 @@ fn safe_line(line: Str) -> Text {
   claim not result.bytes.has('\n')
   claim is_shown_as(line.bytes, result.bytes)
 
-  safe = printf.replace_control_chars(line)
-  prove every n in 0..=line.size {
-    if is_plain(line.bytes[..n]) { safe.bytes.starts_with(line.bytes[..n]) }
-  }
-
-  safe
+  printf.replace_control_chars(line)
 }
 
 // `parts` are what's between the line feeds of a text, so the last is empty.
