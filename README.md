@@ -51,7 +51,8 @@ These hold for any file, unless one of the checks at run time, below, stops the 
 - A split leaves the total area exactly as it was, and no two peaks ever overlap.
 - A peak's area is the trapezoid area between the raw samples and its baseline, to within
   0.0001 µV·s.
-- A batch passes only if no area is negative, and the main peak's unrounded share reaches the limit.
+- A batch passes only if no peak's area is negative, and the main peak's unrounded share reaches the
+  limit. Within a peak, signal that's below the baseline does count against the rest.
 
 **The report**
 - `report` replays the whole history of the file that it's given, over that file's samples and
@@ -65,6 +66,7 @@ These hold for any file, unless one of the checks at run time, below, stops the 
   whatever text the file holds. The rest of the wording and the numbers are only tested.
 - A finished report exits with 1 if anything is flagged, and otherwise with 0. If the file can't be
   read or the report can't be written, it exits with 2.
+- A file that's whole and can be read is never refused a report, unless that can't be written.
 
 **The file**
 - A file is read exactly when it's laid out as FORMAT.md says, with every checksum right and a close
@@ -72,7 +74,7 @@ These hold for any file, unless one of the checks at run time, below, stops the 
   reader, short of using up the memory. Every run that's written reads back the same.
 - The bytes that `note` saves begin with every byte that it read from the file. They read back as
   the same settings, samples and entries, and then one note with the given author and text. A file
-  that the reader refuses gets no note.
+  that the reader refuses gets no note. If `note` succeeds, it has made just one such save.
 - The only other way that the program writes a file is to make a new one.
 
 The proofs start from the parsed command line and the bytes that were read, and stop at the bytes
@@ -81,18 +83,19 @@ such as those in src/layout.stet.
 
 ## What's only tested
 - That those claims say what FORMAT.md does. A separate model in exact fractions writes 1,000 random
-  files, and has to agree with the flags, summary, purities and verdicts in each report, and with
-  the table from `peaks`.
-- The rest of the printed text, including the lines on how a saved result differs.
+  files, and has to agree with each report, and with the table from `peaks`.
+- The rest of the printed text: the summary, the purities and verdicts, that unflagged entries are
+  shown, who did what and when, and how a saved result differs. The model checks all of these.
 - That a flipped bit, a cut or a missing record leaves a file that's refused. No checksum can catch
   all damage.
 - Reading the command line and the listing, and that `pack` saves the listing's run.
 - That a note gets the computer's time, and that crashes and simultaneous reviewers lose nothing.
-- Size: a run of 5 million samples with 4,000 edits takes under a second and about 140 MB.
+- Size: a run of 5 million samples with 1,000 peaks and 4,000 edits takes under a second and about
+  140 MB. With a million peaks, a split takes about 1 ms, and a baseline under all of them 50 ms.
 
 ## What's checked at run time
-Overflow in the arithmetic, and that the report has a finding for each entry. Either would stop the
-program rather than give a wrong answer.
+Overflow in the arithmetic, that positions are in range, and that the report has a finding for each
+entry. Any of these would stop the program rather than give a wrong answer.
 
 The checksums catch damage, not forgery. Someone who can rewrite the file can recalculate them, or
 put back an earlier version of it, so keep the originals where analysts can't.
