@@ -42,6 +42,37 @@ not about whether the batch passes. Every command exits with 2 for a damaged fil
 [FORMAT.md](FORMAT.md) defines the file, the listing and the arithmetic. [NOTES.md](NOTES.md) has the
 choices that were made where the specification is silent.
 
+## The second look
+When the verdict after all edits is PASS, `report` works the purity out once more from the final
+peaks, with two changes together:
+
+- **Dips are filled.** In every peak, its ends included, a sample that's below that peak's baseline
+  counts as the baseline's level there, rounded up to a whole µV. A sample that two peaks share is
+  filled for each by its own baseline.
+- **The main peak is cut at every valley,** as splits would cut it. The part that holds the settings'
+  position is then the main peak, and the other parts stay in the total. A valley is a sample
+  strictly inside the main peak from which, in each direction and within that peak, the raw signal
+  gets higher by at least the least height, and by at least 1 µV, before it gets any lower. So each
+  sample of a flat floor is one.
+
+If that purity, rounded down as usual, is below the limit, the report flags it, with the ends of the
+cut main peak:
+
+    After all edits: 98.901% PASS
+    ! DOUBTFUL PASS: 90.000% FAIL with dips filled and the main peak from 0 to 2 s
+
+The verdict stays as it was, and so do the areas that `peaks` lists and that saved results must match.
+
+## Limits
+- A shoulder with no valley, or an impurity under the least height, isn't found. A notch that's
+  shallower than the least height is no valley, however large the impurity beyond it.
+- Other software has to close a file before a note is added, or its later edits are lost. `note`
+  replaces the file, and a program that has it open goes on writing to the old copy.
+- A listing that's cut short may still pack, since it has no count or last line.
+- Forgery, or a file that's cut back to an earlier version, isn't detected. The checksums catch
+  damage, but anyone who can rewrite the file can recalculate them, so keep the originals where
+  analysts can't.
+
 ## What's proved
 These hold for any file, unless one of the checks at run time, below, stops the program.
 
@@ -96,6 +127,3 @@ such as those in src/layout.stet.
 ## What's checked at run time
 Overflow in the arithmetic, that positions are in range, and that the report has a finding for each
 entry. Any of these would stop the program rather than give a wrong answer.
-
-The checksums catch damage, not forgery. Someone who can rewrite the file can recalculate them, or
-put back an earlier version of it, so keep the originals where analysts can't.
