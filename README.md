@@ -16,6 +16,7 @@ The report marks what needs attention with `!`:
 
     Batch PCM-2701
     Limit: at least 97.000% of the area in the peak at 25 s
+    Settings: baseline from 100 to 140 µV, least height 50 µV
     Before any edit: 98.213% PASS
 
     ! 1. 2027-01-05T09:12:00Z ann split a peak at 30.5 s

@@ -54,6 +54,7 @@ test "pack writes nothing from a listing with a mistake" with scenarios {
 const report_head = """
   Batch B1
   Limit: at least 98.000% of the area in the peak at 1 s
+  Settings: baseline from 0 to 0 µV, least height 1 µV
   Before any edit: 97.000% FAIL
   """
 

@@ -26,11 +26,13 @@ fn report_lines(run: Run, audit: Audit) -> List<Text> {
   claim every line in result { line.is_empty() or printable.is_plain(line.bytes[..1]) }
 
   settings = run.settings
-  criterion = settings.criterion
+  Settings { criterion, detection, .. } = settings
   var lines: List<Text> = [
     "Batch {settings.batch}",
     "Limit: at least {criterion.least_purity}% of the area in the peak at "
       + "{seconds(criterion.main_peak_at, settings)} s",
+    "Settings: baseline from {detection.start_level} to {detection.end_level} µV, "
+      + "least height {detection.least_height} µV",
     "Before any edit: {purity_text(audit.automatic, criterion)}",
     "",
   ]

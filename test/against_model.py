@@ -152,6 +152,10 @@ def check_report(seed, case):
     assert done.returncode == int(is_flagged), (seed, done.returncode)
     outcomes = [(each.verdict, each.purity) for each in case.shown]
     assert outcomes_in(done.stdout) == outcomes, (seed, outcomes, done.stdout)
+    settings = case.settings
+    assert done.stdout.splitlines()[2] == (
+        f"Settings: baseline from {settings.start_level} to {settings.end_level} µV, "
+        f"least height {settings.least_height} µV"), (seed, done.stdout)
     check_entries(seed, case, done.stdout)
 
 
