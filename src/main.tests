@@ -159,6 +159,49 @@ test "any one flag makes the report exit with 1" with scenarios {
   with_history(history, () => expect run_command("report lab").exit_code == 1)
 }
 
+fn expect_report(listing_text: Str, expected: CommandResult) {
+  scenarios.run(main, autostart: false, () => {
+    write_file("listing", listing_text)
+    expect run_command("pack listing lab") == CommandResult {}
+    expect run_command("report lab") == expected
+  })
+}
+
+const empty_summary = """
+  Edits that changed the verdict: none
+  Edits that can't be replayed: none
+  Results that are unexplained: none
+  Results that were reproduced: none
+
+  """
+
+test "a pass that rests on a dip is doubtful" with scenarios {
+  expect_report(
+    """
+      batch DIP
+      interval_ms 1000
+      baseline 0 0
+      least_height 5
+      main_peak_at 1
+      least_purity 98.000
+      samples 0 90 0 10 -18 0
+      """,
+    CommandResult {
+      exit_code: 1,
+      stdout: """
+        Batch DIP
+        Limit: at least 98.000% of the area in the peak at 1 s
+        Settings: baseline from 0 to 0 µV, least height 5 µV
+        Before any edit: 98.901% PASS
+
+        After all edits: 98.901% PASS
+        ! DOUBTFUL PASS: 90.000% FAIL with dips filled and the main peak from 0 to 2 s
+        {empty_summary}
+        """,
+    },
+  )
+}
+
 test "a damaged or missing file gets no report" with scenarios {
   with_history("", () => {
     file = read_file_bytes("lab") else panic("pack wrote it")
