@@ -15,6 +15,7 @@ from pathlib import Path
 
 sys.dont_write_bytecode = True
 import plain_model as model
+from plain_model import seconds
 
 TOPICS = ["Edits that changed the verdict", "Edits that can't be replayed",
           "Results that are unexplained", "Results that were reproduced"]
@@ -24,7 +25,7 @@ LABELS = ["PASS", "FAIL", "NO VERDICT"]
 
 # `listed` has the entries under each topic, `shown` each result in the order that the report
 # mentions it, and `states` the true result before the first entry and after each one.
-Case = namedtuple("Case", "file settings listed shown states entries")
+Case = namedtuple("Case", "file settings listed shown states entries doubts")
 
 # What the report has to say of an entry, apart from its flag.
 Entry = namedtuple("Entry", "time author comment deed differences", defaults=[[]])
@@ -42,10 +43,6 @@ def tampered(rng, saved):
                     saved._replace(peaks=rng.choices(saved.peaks, k=rng.randrange(5))),
                     saved._replace(peaks=saved.peaks[::-1])]
     return rng.choice([choice for choice in choices if choice != saved])
-
-
-def seconds(settings, at):
-    return f"{Decimal(at * settings.ms).scaleb(-3).normalize():f}"
 
 
 def differences(settings, saved, true):
@@ -130,7 +127,8 @@ def random_case(rng):
             expected[CHANGED].append(number)
 
     file = model.lab_file(settings, struct.pack(f"<{count}i", *samples), history)
-    return Case(file, settings, expected, shown + [states[-1]], states, entries)
+    doubts = model.doubt_lines(settings, samples, peaks)
+    return Case(file, settings, expected, shown + [states[-1]], states, entries, doubts)
 
 
 def recheck(*arguments):
@@ -149,8 +147,11 @@ def check_report(seed, case):
     listed = {topic: [int(n) for n in re.findall(r"\d+", entries)] for topic, entries in summary}
     assert listed == case.listed, (seed, case.listed, done.stdout, done.stderr)
     is_flagged = any(case.listed[topic] for topic in (CHANGED, IMPOSSIBLE, UNEXPLAINED))
-    assert done.returncode == int(is_flagged), (seed, done.returncode)
+    assert done.returncode == int(is_flagged or bool(case.doubts)), (seed, done.returncode)
+    below_final = done.stdout.split("\nAfter all edits: ")[1].splitlines()[1:-4]
+    assert below_final == case.doubts, (seed, case.doubts, done.stdout)
     outcomes = [(each.verdict, each.purity) for each in case.shown]
+    outcomes += outcomes_in("".join(case.doubts))
     assert outcomes_in(done.stdout) == outcomes, (seed, outcomes, done.stdout)
     settings = case.settings
     assert done.stdout.splitlines()[2] == (

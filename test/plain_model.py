@@ -1,8 +1,10 @@
-"""A slow, plain reading of FORMAT.md in exact fractions. It shares no code with the program."""
+"""A slow, plain reading of FORMAT.md, and of README.md's second look, in exact fractions. It shares
+no code with the program."""
 import math
 import struct
 import zlib
 from collections import namedtuple
+from decimal import Decimal
 from fractions import Fraction
 from itertools import groupby
 
@@ -10,6 +12,7 @@ Settings = namedtuple("Settings", "ms start_level end_level least_height main_at
 Line = namedtuple("Line", "start end start_level end_level")
 Peak = namedtuple("Peak", "start end line")
 Result = namedtuple("Result", "verdict purity peaks")
+SecondLook = namedtuple("SecondLook", "purity start end")
 PASS, FAIL, NO_VERDICT = range(3)
 
 
@@ -64,6 +67,37 @@ def result(settings, samples, peaks):
         return Result(NO_VERDICT, None, rows)
     share = Fraction(main[0], sum(areas)) * 100_000
     return Result(PASS if share >= settings.least_purity else FAIL, math.floor(share), rows)
+
+
+def filled(samples, line):
+    return [math.ceil(height(line, at)) if sample < height(line, at) else sample
+            for at, sample in enumerate(samples)]
+
+
+def main_peak(settings, peaks):
+    return next(peak for peak in peaks if peak.start <= settings.main_at < peak.end)
+
+
+def second_look(settings, samples, peaks):
+    areas = {peak: area(settings, filled(samples, peak.line), peak) for peak in peaks}
+    main = main_peak(settings, peaks)
+    share = Fraction(areas[main], sum(areas.values())) * 100_000
+    return SecondLook(math.floor(share), main.start, main.end)
+
+
+def seconds(settings, at):
+    return f"{Decimal(at * settings.ms).scaleb(-3).normalize():f}"
+
+
+def doubt_lines(settings, samples, peaks):
+    """Returns what a report has between the final verdict and its summary."""
+    if result(settings, samples, peaks).verdict != PASS:
+        return []
+    purity, start, end = second_look(settings, samples, peaks)
+    if purity >= settings.least_purity:
+        return []
+    return [f"! DOUBTFUL PASS: {Decimal(purity).scaleb(-3)}% FAIL with dips filled and the main "
+            f"peak from {seconds(settings, start)} to {seconds(settings, end)} s"]
 
 
 # The file. Each function that's named for a record returns its kind and body.

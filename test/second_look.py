@@ -1,0 +1,67 @@
+#!/usr/bin/env python3
+"""Draws small runs that are full of dips and ties, and reports each against limits on both sides of
+the model's second look. Just the passes that don't survive it may be called doubtful."""
+import os
+import random
+import struct
+import subprocess
+import sys
+from collections import Counter
+from pathlib import Path
+
+sys.dont_write_bytecode = True
+import plain_model as model
+
+
+def random_run(rng):
+    """Returns the settings, the samples, the history, and the peaks before and after each edit."""
+    scale = rng.choice([1, 1, 1, 2**31 // 40])
+
+    def low_level():
+        return rng.randint(-4, 2) * scale
+
+    samples = [rng.choice([-9, -2, 0, 3, 3, 4, 5, 8, 9, 40]) * scale
+               for _ in range(rng.randint(3, 20))]
+    settings = model.Settings(rng.choice([1, 333, 65535]), low_level(), low_level(),
+                              rng.choice([0, 1, 2, 5, 6]) * scale, rng.randrange(len(samples)), 0)
+    history, stages = [], [model.automatic_peaks(settings, samples)]
+    for _ in range(rng.randrange(4) if stages[0] else 0):
+        peaks = stages[-1]
+        start, end, _ = rng.choice(peaks)
+        if end - start > 1 and rng.random() < 0.4:
+            at = rng.randrange(start + 1, end)
+            history.append(model.split_record(at))
+            stages.append(model.split(peaks, at))
+        else:
+            line = model.Line(start, end, low_level(), low_level())
+            history.append(model.baseline_record(line))
+            stages.append(model.redraw(peaks, line, samples))
+    return settings, samples, history, stages
+
+
+def check(seed, settings, samples, history, stages):
+    """Returns whether the pass was doubtful."""
+    sample_bytes = struct.pack(f"<{len(samples)}i", *samples)
+    Path("lab").write_bytes(model.lab_file(settings, sample_bytes, history))
+    done = subprocess.run([os.environ["PROGRAM"], "report", "lab"], capture_output=True,
+                          encoding="utf-8")
+    doubts = model.doubt_lines(settings, samples, stages[-1])
+    context = seed, settings, samples, doubts, done.stdout, done.stderr
+    assert done.stdout.split("\nAfter all edits: ")[1].splitlines()[1:-4] == doubts, context
+    verdicts = {model.result(settings, samples, peaks).verdict for peaks in stages}
+    assert done.returncode == int(bool(doubts) or len(verdicts) > 1), context
+    return bool(doubts)
+
+
+seen = Counter()
+for seed in range(1000):
+    settings, samples, history, stages = random_run(random.Random(seed))
+    purity = model.result(settings, samples, stages[-1]).purity
+    limits = {100_000}
+    if purity is not None:
+        second = model.second_look(settings, samples, stages[-1]).purity
+        limits = {min(limit, 100_000) for limit in (second, second + 1, purity, purity + 1)}
+    for limit in limits:
+        seen[check(seed, settings._replace(least_purity=limit), samples, history, stages)] += 1
+
+assert seen[True] >= 300 and seen[False] >= 300, seen
