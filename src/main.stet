@@ -119,7 +119,8 @@ fn print_report(path: Path) -> u8 {
             and io.printed() == report.audit_report(run, audit).bytes
             and io.printed() is some(output)
             and report.shows_flags(output.parts('\n'), audit.findings)
-            and result == if audit.findings.any(finding => finding.is_flag()) { 1 } else { 0 }
+            and report.shows_doubt(output.parts('\n'), audit.doubt is not none)
+            and result == if audit.has_flag() { 1 } else { 0 }
         }
     }
   }
@@ -136,7 +137,7 @@ fn print_report(path: Path) -> u8 {
   run = lab_file.decode(io.read(path))
   audit = replay.audit(run.automatic_integration(), run.settings.criterion, run.history)
   io.write_stdout(report.audit_report(run, audit))
-  if audit.findings.any(finding => finding.is_flag()) { exit_flagged } else { exit_ok }
+  if audit.has_flag() { exit_flagged } else { exit_ok }
 }
 
 fn print_peaks(path: Path, after: Size?) -> u8 {

@@ -217,7 +217,7 @@ test "whatever a file holds, it gets a report with no control characters" (run: 
   text = report.audit_report(run, audit)
   expect text.bytes.all(byte => byte >= ' ' or byte == '\n')
   expect text.lines().count(line => line.starts_with("!"))
-    == audit.findings.count(finding => finding.is_flag())
+    == audit.findings.count(finding => finding.is_flag()) + if audit.doubt is none { 0 } else { 1 }
 }
 
 test "peaks lists the areas after any entry" with scenarios {

@@ -49,8 +49,12 @@ pub fn Criterion.purity(self, integration: Integration) -> Purity {
   if negative_peaks > 0 { return :unmeasurable(:negative_area) }
   if total == 0 { return :unmeasurable(:no_area) }
 
-  main_area = integration.area(integration.peaks[main])
-  :measured(Thousandths.units(Int(main_area * thousandths_in_whole / total)))
+  :measured(share(integration.area(integration.peaks[main]), total))
+}
+
+// Returns a part of an area as a percentage of the whole, rounded down.
+pub fn share(part: Area, whole: Area) -> Percent {
+  Thousandths.units(Int(part * thousandths_in_whole / whole))
 }
 
 pub fn Criterion.verdict(self, purity: Purity) -> Verdict {

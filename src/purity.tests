@@ -47,7 +47,7 @@ test "without any area there's no verdict" {
   expect judged(integration) == (:unmeasurable(:no_area), :undecided)
 }
 
-// FORMAT.md has it so. NOTES.md asks the owner whether it should.
+// FORMAT.md has it so. It's the second look that flags such a pass.
 test "a dip beside an impurity is taken off its area" {
   detection = Detection { start_level: 0, end_level: 0, least_height: 1 }
   expect judged(Integration.automatic(Signal([0, 90, 0, 10, -18, 0], 1000), detection))

@@ -2,6 +2,7 @@
 import ./peaks { Integration, Obstacle, Peak, area_of, edited, is_possible }
 import ./purity { Criterion, Purity, is_purity_of, purity_of, verdict_of }
 import ./runs { Action, Entry, PeakArea, Result }
+import ./second_look { Doubt, find_doubt }
 import ./signal { Signal }
 
 pub data Shift { before: Purity, after: Purity }
@@ -24,7 +25,13 @@ pub fn Finding.is_flag(self) -> Bool {
 }
 
 // There's a finding for each entry of the history, in the same order.
-pub data Audit { automatic: Purity, findings: List<Finding>, final: Purity }
+pub data Audit { automatic: Purity, findings: List<Finding>, final: Purity, doubt: Doubt? }
+
+pub fn Audit.has_flag(self) -> Bool {
+  claim result == (@doubt is not none or any finding in @findings { finding.is_flag() })
+
+  @doubt is not none or @findings.any(finding => finding.is_flag())
+}
 
 pub fn audit(start: Integration, criterion: Criterion, history: [Entry]) -> Audit {
   spec signal = start.signal
@@ -63,7 +70,7 @@ pub fn audit(start: Integration, criterion: Criterion, history: [Entry]) -> Audi
     findings.push(replay_action(edit integration, edit purity, criterion, entry.action))
   }
 
-  Audit { automatic, findings, final: purity }
+  Audit { automatic, findings, final: purity, doubt: find_doubt(integration, criterion) }
 }
 
 // Returns the peaks as the history leaves them.

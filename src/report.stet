@@ -8,11 +8,13 @@ import ./printable
 import ./purity { Criterion, Purity, Thousandths, Verdict }
 import ./replay { Audit, Finding, Shift }
 import ./runs { Entry, PeakArea, Result, Run, Settings }
+import ./second_look { Doubt }
 import ./signal { Area, Position }
 
 pub fn audit_report(run: Run, audit: Audit) -> Text {
   require audit.findings.size == run.history.size
   claim shows_flags(result.bytes.parts('\n'), audit.findings)
+  claim shows_doubt(result.bytes.parts('\n'), audit.doubt is not none)
 
   lines = report_lines(run, audit)
   text = printable.text_of(lines)
@@ -23,6 +25,7 @@ pub fn audit_report(run: Run, audit: Audit) -> Text {
 fn report_lines(run: Run, audit: Audit) -> List<Text> {
   require audit.findings.size == run.history.size
   claim shows_flags(result, audit.findings)
+  claim shows_doubt(result, audit.doubt is not none)
   claim every line in result { line.is_empty() or printable.is_plain(line.bytes[..1]) }
 
   settings = run.settings
@@ -46,8 +49,14 @@ fn report_lines(run: Run, audit: Audit) -> List<Text> {
 
   if not run.history.is_empty() { lines.push("") }
   lines.push("After all edits: {purity_text(audit.final, criterion)}")
+  if audit.doubt is some(doubt) { lines.push(doubt_line(doubt, settings)) }
   lines.append(summary(audit.findings))
   lines
+}
+
+fn doubt_line(doubt: Doubt, settings: Settings) -> Text {
+  "! DOUBTFUL PASS: {outcome_text(doubt.purity, :below_limit)} with dips filled and the main peak "
+    + "from {seconds(doubt.start, settings)} to {seconds(doubt.end, settings)} s"
 }
 
 fn summary(findings: [Finding]) -> List<Text> {
@@ -177,7 +186,8 @@ fn differences(
 
 // ## What a report has to show
 
-// Each finding that needs attention has a marked line, and no other line is marked.
+// Each finding that needs attention has a marked line. No other line is marked, apart from the one
+// that `shows_doubt` allows.
 pub spec fn shows_flags(lines: [[u8]], findings: [Finding]) -> Bool {
   (every i, finding in findings {
     if warning(finding) is some(words) {
@@ -185,12 +195,23 @@ pub spec fn shows_flags(lines: [[u8]], findings: [Finding]) -> Bool {
     }
   })
     and every line in lines {
-      if line.starts_with("!") {
+      if line.starts_with("!") and not line.starts_with(doubt_mark) {
         any i, finding in findings {
           warning(finding) is not none and line.starts_with(mark_of(i + 1))
         }
       }
     }
+}
+
+const doubt_mark = "! DOUBTFUL PASS: "
+
+// A doubtful pass is marked directly under the final verdict, and no other line calls it doubtful.
+pub spec fn shows_doubt(lines: [[u8]], is_doubtful: Bool) -> Bool {
+  any final in 0..lines.size {
+    begins(lines, final, "After all edits: ") and every at in 0..=lines.size {
+      begins(lines, at, doubt_mark) == (is_doubtful and at == final + 1)
+    }
+  }
 }
 
 // The entry's line is marked, and its warning is below that, after any comment.

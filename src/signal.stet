@@ -32,6 +32,15 @@ pub fn Baseline.is_cleared_by(self, at: Position, level: Microvolts, margin: u32
   (i128(level) - margin - @start_level) * width >= rise * (i128(at) - @start)
 }
 
+// Returns `level`, or if that's below the line at a position, the line's level there rounded up.
+fn Baseline.filled(self, at: Position, level: Microvolts) -> i128 {
+  if @is_cleared_by(at, level, 0) { return level }
+
+  width = i128(@end) - @start
+  rise = i128(@end_level) - @start_level
+  (rise * (i128(at) - @start) + width - 1).floor_div(width) + @start_level
+}
+
 // Returns the area under the line from its start up to a position, rounded down. It's measured from
 // the line's start, and not from a peak's, so that the peaks on both sides of a split share one
 // rounding, which cancels in their sum. At the line's own ends there's nothing to round.
@@ -74,6 +83,22 @@ pub fn Signal.area(self, start: Position, end: Position, baseline: Baseline) -> 
   left_sides = i128(@sums[end]) - @sums[start]
   right_sides = i128(@sums[Int(end) + 1]) - @sums[Int(start) + 1]
   under_signal = (left_sides + right_sides) * @interval_ms * units_per_half_microvolt_ms
+  under_baseline = baseline.area_up_to(end, @interval_ms) - baseline.area_up_to(start, @interval_ms)
+  under_signal - under_baseline
+}
+
+// Returns what `area` would if each sample that's below the baseline were raised to it.
+pub fn Signal.filled_area(self, start: Position, end: Position, baseline: Baseline) -> Area {
+  require baseline.spans(start, end) and end < @samples.size
+
+  var sides: i128 = 0, left = baseline.filled(start, @samples[start])
+  for at in start..end {
+    right = baseline.filled(at + 1, @samples[at + 1])
+    sides += left + right
+    left = right
+  }
+
+  under_signal = sides * @interval_ms * units_per_half_microvolt_ms
   under_baseline = baseline.area_up_to(end, @interval_ms) - baseline.area_up_to(start, @interval_ms)
   under_signal - under_baseline
 }

@@ -60,3 +60,13 @@ test "a level is compared with the line exactly" {
   expect not baseline.is_cleared_by(1, 5, 5)
   expect baseline.is_cleared_by(3, 6, 5)
 }
+
+test "a dip is filled up to the baseline, at the ends too" {
+  expect Signal([-4, 10, -18, 10, -1], 1000).filled_area(0, 4, line(0, 4, 0, 0)) == 20_0000
+}
+
+test "a sloping baseline's level is rounded up to fill a dip, below zero too" {
+  expect line(0, 3, 0, 1).filled(each(1, 2, 3), -9) == 1
+  expect line(0, 3, -5, -6).filled(each(0, 1, 2), -9) == -5
+  expect line(0, 3, -5, -6).filled(3, -9) == -6
+}
