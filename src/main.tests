@@ -202,6 +202,98 @@ test "a pass that rests on a dip is doubtful" with scenarios {
   )
 }
 
+test "a pass that rests on a joined impurity is doubtful" with scenarios {
+  expect_report(
+    """
+      batch LOW
+      interval_ms 1000
+      baseline -1 -1
+      least_height 5
+      main_peak_at 1
+      least_purity 98.000
+      samples 0 50 0 50 0
+      """,
+    CommandResult {
+      exit_code: 1,
+      stdout: """
+        Batch LOW
+        Limit: at least 98.000% of the area in the peak at 1 s
+        Settings: baseline from -1 to -1 µV, least height 5 µV
+        Before any edit: 100.000% PASS
+
+        After all edits: 100.000% PASS
+        ! DOUBTFUL PASS: 50.000% FAIL with dips filled and the main peak from 0 to 2 s
+        {empty_summary}
+        """,
+    },
+  )
+}
+
+test "a pass whose second look is exactly on the limit isn't doubtful" with scenarios {
+  expect_report(
+    """
+      batch EDGE
+      interval_ms 1000
+      baseline 0 0
+      least_height 5
+      main_peak_at 3
+      least_purity 95.000
+      samples 0 8 4 363 10 15 -2 0
+      """,
+    CommandResult {
+      stdout: """
+        Batch EDGE
+        Limit: at least 95.000% of the area in the peak at 3 s
+        Settings: baseline from 0 to 0 µV, least height 5 µV
+        Before any edit: 100.000% PASS
+
+        After all edits: 100.000% PASS
+        {empty_summary}
+        """,
+    },
+  )
+}
+
+test "the second look fills and cuts the final peaks, and a result still reproduces"
+    with scenarios {
+  expect_report(
+    """
+      batch BOTH
+      interval_ms 1000
+      baseline 0 0
+      least_height 5
+      main_peak_at 4
+      least_purity 95.000
+      samples 0 20 6 6 900 8 13 0 0 12 1 1 0
+      redraw 2027-01-05T09:00:00Z bo 8 12 0 5 | Drift
+      result 2027-01-05T09:05:00Z bo pass 99.582 0 7 953.0000 8 12 4.0000
+      """,
+    CommandResult {
+      exit_code: 1,
+      stdout: """
+        Batch BOTH
+        Limit: at least 95.000% of the area in the peak at 4 s
+        Settings: baseline from 0 to 0 µV, least height 5 µV
+        Before any edit: 98.552% PASS
+
+          1. 2027-01-05T09:00:00Z bo drew a baseline from 8 s (0 µV) to 12 s (5 µV)
+             "Drift"
+             98.552% PASS -> 99.582% PASS
+          2. 2027-01-05T09:05:00Z bo saved a result: 99.582% PASS
+             reproduced
+
+        After all edits: 99.582% PASS
+        ! DOUBTFUL PASS: 94.038% FAIL with dips filled and the main peak from 3 to 5 s
+        Edits that changed the verdict: none
+        Edits that can't be replayed: none
+        Results that are unexplained: none
+        Results that were reproduced: entry 2
+
+        """,
+    },
+  )
+}
+
 test "a damaged or missing file gets no report" with scenarios {
   with_history("", () => {
     file = read_file_bytes("lab") else panic("pack wrote it")
