@@ -6,7 +6,7 @@ import zlib
 from collections import namedtuple
 from decimal import Decimal
 from fractions import Fraction
-from itertools import groupby
+from itertools import groupby, takewhile
 
 Settings = namedtuple("Settings", "ms start_level end_level least_height main_at least_purity")
 Line = namedtuple("Line", "start end start_level end_level")
@@ -78,7 +78,19 @@ def main_peak(settings, peaks):
     return next(peak for peak in peaks if peak.start <= settings.main_at < peak.end)
 
 
+def valleys(settings, samples, peak):
+    def gets_higher(level, onward):
+        return any(sample - level >= max(settings.least_height, 1)
+                   for sample in takewhile(lambda sample: sample >= level, onward))
+
+    return [at for at in range(peak.start + 1, peak.end)
+            if gets_higher(samples[at], reversed(samples[peak.start:at]))
+            and gets_higher(samples[at], samples[at + 1:peak.end + 1])]
+
+
 def second_look(settings, samples, peaks):
+    for at in valleys(settings, samples, main_peak(settings, peaks)):
+        peaks = split(peaks, at)
     areas = {peak: area(settings, filled(samples, peak.line), peak) for peak in peaks}
     main = main_peak(settings, peaks)
     share = Fraction(areas[main], sum(areas.values())) * 100_000

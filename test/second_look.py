@@ -1,6 +1,6 @@
 #!/usr/bin/env python3
-"""Draws small runs that are full of dips and ties, and reports each against limits on both sides of
-the model's second look. Just the passes that don't survive it may be called doubtful."""
+"""Draws small runs that are full of dips, valleys and ties, and reports each against limits on both
+sides of the model's second look. Just the passes that don't survive it may be called doubtful."""
 import os
 import random
 import struct
@@ -59,9 +59,14 @@ for seed in range(1000):
     purity = model.result(settings, samples, stages[-1]).purity
     limits = {100_000}
     if purity is not None:
-        second = model.second_look(settings, samples, stages[-1]).purity
+        second, start, end = model.second_look(settings, samples, stages[-1])
+        main = model.main_peak(settings, stages[-1])
+        seen["cut before"] += main.start < start
+        seen["cut after"] += end < main.end
         limits = {min(limit, 100_000) for limit in (second, second + 1, purity, purity + 1)}
     for limit in limits:
-        seen[check(seed, settings._replace(least_purity=limit), samples, history, stages)] += 1
+        is_doubtful = check(seed, settings._replace(least_purity=limit), samples, history, stages)
+        seen["doubtful" if is_doubtful else "not doubtful"] += 1
 
-assert seen[True] >= 300 and seen[False] >= 300, seen
+assert seen["doubtful"] >= 300 and seen["not doubtful"] >= 300, seen
+assert seen["cut before"] >= 100 and seen["cut after"] >= 100, seen
