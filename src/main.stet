@@ -7,7 +7,7 @@ import ./lab_file
 import ./listing
 import ./replay
 import ./report
-import ./runs { Entry, EntryTime }
+import ./runs { Entry, EntryTime, Settings }
 
 // A file is only ever written by making a new one, or by adding a note to the end of one.
 claim never uses files except [files.read, io.save_new, io.update]
@@ -112,9 +112,10 @@ fn print_report(path: Path) -> u8 {
     any io.read(from, _) returned file {
       from == path
         and lab_file.decode(file) returns run
-        and any replay.audit(start, criterion, history) returned audit {
+        and any replay.audit(start, criterion, least_height, history) returned audit {
           run.starts_as(start)
             and criterion == run.settings.criterion
+            and least_height == run.settings.detection.least_height
             and history == run.history
             and io.printed() == report.audit_report(run, audit).bytes
             and io.printed() is some(output)
@@ -135,7 +136,8 @@ fn print_report(path: Path) -> u8 {
   }
 
   run = lab_file.decode(io.read(path))
-  audit = replay.audit(run.automatic_integration(), run.settings.criterion, run.history)
+  Settings { criterion, detection, .. } = run.settings
+  audit = replay.audit(run.automatic_integration(), criterion, detection.least_height, run.history)
   io.write_stdout(report.audit_report(run, audit))
   if audit.has_flag() { exit_flagged } else { exit_ok }
 }

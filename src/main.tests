@@ -305,7 +305,8 @@ test "a damaged or missing file gets no report" with scenarios {
 }
 
 test "whatever a file holds, it gets a report with no control characters" (run: runs.Run) {
-  audit = replay.audit(run.automatic_integration(), run.settings.criterion, run.history)
+  Settings { criterion, detection, .. } = run.settings
+  audit = replay.audit(run.automatic_integration(), criterion, detection.least_height, run.history)
   text = report.audit_report(run, audit)
   expect text.bytes.all(byte => byte >= ' ' or byte == '\n')
   expect text.lines().count(line => line.starts_with("!"))

@@ -33,7 +33,12 @@ pub fn Audit.has_flag(self) -> Bool {
   @doubt is not none or @findings.any(finding => finding.is_flag())
 }
 
-pub fn audit(start: Integration, criterion: Criterion, history: [Entry]) -> Audit {
+pub fn audit(
+  start: Integration,
+  criterion: Criterion,
+  least_height: u32,
+  history: [Entry],
+) -> Audit {
   spec signal = start.signal
   claim is_purity_of(result.automatic, criterion, signal, start.peaks)
   claim is_purity_of(result.final, criterion, signal, peaks_after(start, history))
@@ -70,7 +75,8 @@ pub fn audit(start: Integration, criterion: Criterion, history: [Entry]) -> Audi
     findings.push(replay_action(edit integration, edit purity, criterion, entry.action))
   }
 
-  Audit { automatic, findings, final: purity, doubt: find_doubt(integration, criterion) }
+  doubt = find_doubt(integration, criterion, least_height)
+  Audit { automatic, findings, final: purity, doubt }
 }
 
 // Returns the peaks as the history leaves them.
