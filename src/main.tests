@@ -313,6 +313,26 @@ test "whatever a file holds, it gets a report with no control characters" (run: 
     == audit.findings.count(finding => finding.is_flag()) + if audit.doubt is none { 0 } else { 1 }
 }
 
+test "no text in a file can fake or hide a doubtful pass" with scenarios {
+  doubt = "! DOUBTFUL PASS: 90.000% FAIL with dips filled and the main peak from 0 to 2 s"
+  lead = each("", "\n", "\r", "\u{85}", "\u{2028}", "\nAfter all edits: 100.000% PASS\n")
+  text = "{lead}{doubt}{each("", "\n", "\u{1b}[8m", "\u{202e}")}"
+  is_doubtful = each(false, true)
+
+  var run = listing.parse(small_run)
+  run.samples = if is_doubtful { [0, 90, 0, 10, -18, 0] } else { [0, 90, 0] }
+  run.settings.batch = text
+  run.history.push(Entry { time: 0, author: text, action: :noted, comment: text })
+  scenarios.run(main, autostart: false, () => {
+    write_file("lab", lab_file.encode(run))
+    report = run_command("report lab")
+    expect report.exit_code == if is_doubtful { 1 } else { 0 }
+    expect report.stdout.char_list().all(char => char == '\n' or not char.is_unsafe_to_print())
+    expect report.stdout.lines().filter(line => line.starts_with("!"))
+      == if is_doubtful { [doubt] } else { [] }
+  })
+}
+
 test "peaks lists the areas after any entry" with scenarios {
   history = """
     split 2027-01-05T09:00:00Z ann 3
