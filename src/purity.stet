@@ -54,6 +54,8 @@ pub fn Criterion.purity(self, integration: Integration) -> Purity {
 
 // Returns a part of an area as a percentage of the whole, rounded down.
 pub fn share(part: Area, whole: Area) -> Percent {
+  require 0 <= part <= whole and whole > 0
+
   Thousandths.units(Int(part * thousandths_in_whole / whole))
 }
 

@@ -2,7 +2,7 @@
 import ./peaks { Integration, Obstacle, Peak, area_of, edited, is_possible }
 import ./purity { Criterion, Purity, is_purity_of, purity_of, verdict_of }
 import ./runs { Action, Entry, PeakArea, Result }
-import ./second_look { Doubt, find_doubt }
+import ./second_look { Doubt, find_doubt, is_doubt_of }
 import ./signal { Signal }
 
 pub data Shift { before: Purity, after: Purity }
@@ -42,6 +42,7 @@ pub fn audit(
   spec signal = start.signal
   claim is_purity_of(result.automatic, criterion, signal, start.peaks)
   claim is_purity_of(result.final, criterion, signal, peaks_after(start, history))
+  claim is_doubt_of(result.doubt, criterion, least_height, signal, peaks_after(start, history))
   claim result.findings.size == history.size
   claim every i, entry in history {
     is_right(result.findings[i], entry.action, criterion, signal, peaks_after(start, history[..i]))

@@ -19,6 +19,7 @@ pub fn audit_report(run: Run, audit: Audit) -> Text {
   lines = report_lines(run, audit)
   text = printable.text_of(lines)
   proof flags_survive(lines, text.bytes.parts('\n'), audit.findings)
+  proof doubt_survives(lines, text.bytes.parts('\n'), audit.findings, audit.doubt is not none)
   text
 }
 
@@ -42,15 +43,18 @@ fn report_lines(run: Run, audit: Audit) -> List<Text> {
 
   for index, entry in run.history {
     invariant shows_flags(lines, audit.findings[..index])
+    invariant every line in lines { not line.bytes.starts_with(doubt_mark) }
     invariant every line in lines { line.is_empty() or printable.is_plain(line.bytes[..1]) }
 
     lines.append(entry_lines(index + 1, entry, audit.findings[index], settings))
   }
 
   if not run.history.is_empty() { lines.push("") }
+  spec final = lines.size
   lines.push("After all edits: {purity_text(audit.final, criterion)}")
   if audit.doubt is some(doubt) { lines.push(doubt_line(doubt, settings)) }
   lines.append(summary(audit.findings))
+  prove shows_doubt_under(lines, final, audit.doubt is not none)
   lines
 }
 
@@ -207,11 +211,15 @@ const doubt_mark = "! DOUBTFUL PASS: "
 
 // A doubtful pass is marked directly under the final verdict, and no other line calls it doubtful.
 pub spec fn shows_doubt(lines: [[u8]], is_doubtful: Bool) -> Bool {
-  any final in 0..lines.size {
-    begins(lines, final, "After all edits: ") and every at in 0..=lines.size {
-      begins(lines, at, doubt_mark) == (is_doubtful and at == final + 1)
+  any final in 0..lines.size { shows_doubt_under(lines, final, is_doubtful) }
+}
+
+spec fn shows_doubt_under(lines: [[u8]], final: Int, is_doubtful: Bool) -> Bool {
+  begins(lines, final, "After all edits: ")
+    and (not is_doubtful or begins(lines, final + 1, doubt_mark))
+    and every at, line in lines {
+      if line.starts_with(doubt_mark) { is_doubtful and at == final + 1 }
     }
-  }
 }
 
 // The entry's line is marked, and its warning is below that, after any comment.

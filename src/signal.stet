@@ -34,6 +34,8 @@ pub fn Baseline.is_cleared_by(self, at: Position, level: Microvolts, margin: u32
 
 // Returns `level`, or if that's below the line at a position, the line's level there rounded up.
 fn Baseline.filled(self, at: Position, level: Microvolts) -> i128 {
+  claim result == filled_level(self, at, level)
+
   if @is_cleared_by(at, level, 0) { return level }
 
   width = i128(@end) - @start
@@ -90,9 +92,13 @@ pub fn Signal.area(self, start: Position, end: Position, baseline: Baseline) -> 
 // Returns what `area` would if each sample that's below the baseline were raised to it.
 pub fn Signal.filled_area(self, start: Position, end: Position, baseline: Baseline) -> Area {
   require baseline.spans(start, end) and end < @samples.size
+  claim result == exact_filled_area(self, start, end, baseline)
 
   var sides: i128 = 0, left = baseline.filled(start, @samples[start])
   for at in start..end {
+    invariant sides == filled_sides(self, start, at, baseline)
+    invariant left == filled_sample(self, at, baseline)
+
     right = baseline.filled(at + 1, @samples[at + 1])
     sides += left + right
     left = right
@@ -149,4 +155,32 @@ pub proof fn area_is_close(signal: Signal, start: Position, end: Position, basel
   spec scaled_true_area = area_under_samples(signal, start, end) * width
     - scaled_area_under(baseline, start, end, signal.interval_ms)
   claim -width < exact_area(signal, start, end, baseline) * width - scaled_true_area < width
+}
+
+// ## What an area is with its dips filled
+
+pub spec fn exact_filled_area(
+  signal: Signal,
+  start: Position,
+  end: Position,
+  baseline: Baseline,
+) -> Int {
+  under_baseline = rounded_area_up_to(baseline, end, signal.interval_ms)
+    - rounded_area_up_to(baseline, start, signal.interval_ms)
+  filled_sides(signal, start, end, baseline) * signal.interval_ms * 5 - under_baseline
+}
+
+spec fn filled_sides(signal: Signal, start: Int, end: Int, line: Baseline) -> Int {
+  range_list(start, end)
+    .sum(at => filled_sample(signal, at, line) + filled_sample(signal, at + 1, line))
+}
+
+spec fn filled_sample(signal: Signal, at: Int, line: Baseline) -> Int {
+  filled_level(line, at, signal.samples.get(at) else 0)
+}
+
+spec fn filled_level(line: Baseline, at: Int, level: Int) -> Int {
+  width = line.end - line.start
+  scaled_line = line.start_level * (line.end - at) + line.end_level * (at - line.start)
+  if level * width < scaled_line { scaled_line.ceil_div(width) } else { level }
 }

@@ -6,17 +6,26 @@ import ./signal { Microvolts, Position }
 // belongs to the later part.
 pub fn part_at(samples: [Microvolts], peak: Peak, at: Position, least_height: u32) -> Peak {
   require peak.start <= at < peak.end < samples.size
+  claim result.baseline == peak.baseline
+  claim is_part_at(result.start, result.end, samples, peak, at, least_height)
 
-  is_valley = find_valleys(samples[peak.start..=peak.end], max(least_height, 1))
+  valleys = find_valleys(samples[peak.start..=peak.end], max(least_height, 1))
   var start = at, end = at + 1
-  while start > peak.start and not is_valley[start - peak.start] { start -= 1 }
-  while end < peak.end and not is_valley[end - peak.start] { end += 1 }
+  while start > peak.start and not valleys[start - peak.start] { start -= 1 }
+  while end < peak.end and not valleys[end - peak.start] { end += 1 }
 
   Peak { ..peak, start, end }
 }
 
 // Says of each level whether the signal climbs out of it on both sides.
 fn find_valleys(levels: [Microvolts], height: u32) -> List<Bool> {
+  claim result.size == levels.size
+  claim every at, found in result {
+    found
+      == (climbs_before(levels, at, levels[at], height)
+        and climbs_after(levels, at, levels[at], height))
+  }
+
   before = find_climbs(levels, height)
   after = find_climbs(levels.reversed(), height)
   List.filled_by(levels.size, at => before[at] and after[levels.size - 1 - at])
@@ -26,11 +35,58 @@ fn find_valleys(levels: [Microvolts], height: u32) -> List<Bool> {
 // any lower. Looking back from each would take too long on a wide, flat floor. But if it climbs out
 // of one level it would climb out of any lower one, so it's enough to keep the highest.
 fn find_climbs(levels: [Microvolts], height: u32) -> List<Bool> {
+  claim result.size == levels.size
+  claim every at, found in result { found == climbs_before(levels, at, levels[at], height) }
+
   var climbs = List<Bool>(), highest_floor = Int.min_value()
-  for level in levels {
+  for at, level in levels {
+    invariant every floor: Microvolts {
+      (floor <= highest_floor) == climbs_before(levels, at, floor, height)
+    }
+
     climbs.push(level <= highest_floor)
     highest_floor = max(Int(level) - height, min(highest_floor, Int(level)))
   }
 
   climbs
+}
+
+// ## What a valley is
+
+// The part holds the position. It ends on each side at the nearest valley, or else where the peak
+// does.
+pub spec fn is_part_at(
+  start: Int,
+  end: Int,
+  samples: [Microvolts],
+  peak: Peak,
+  at: Int,
+  least_height: Int,
+) -> Bool {
+  peak.start <= start <= at < end <= peak.end
+    and (start == peak.start or is_valley(samples, peak, start, least_height))
+    and (end == peak.end or is_valley(samples, peak, end, least_height))
+    and every inside in start + 1..end { not is_valley(samples, peak, inside, least_height) }
+}
+
+pub spec fn is_valley(samples: [Microvolts], peak: Peak, at: Int, least_height: Int) -> Bool {
+  if not (peak.start < at < peak.end < samples.size) { return false }
+
+  levels = samples[peak.start..=peak.end]
+  height = max(least_height, 1)
+  climbs_before(levels, at - peak.start, samples[at], height)
+    and climbs_after(levels, at - peak.start, samples[at], height)
+}
+
+// Going back from a position, the signal gets `height` above the floor before it gets below it.
+spec fn climbs_before(levels: [Microvolts], at: Int, floor: Int, height: Int) -> Bool {
+  at <= levels.size and any top in 0..at {
+    levels[top] >= floor + height and every between in top + 1..at { levels[between] >= floor }
+  }
+}
+
+spec fn climbs_after(levels: [Microvolts], at: Int, floor: Int, height: Int) -> Bool {
+  at >= 0 and any top in at + 1..levels.size {
+    levels[top] >= floor + height and every between in at + 1..top { levels[between] >= floor }
+  }
 }

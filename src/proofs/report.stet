@@ -20,6 +20,25 @@ proof fn flags_survive(lines: [Text], shown: [[u8]], findings: [Finding]) {
   }
 }
 
+// Nor does it make a doubt, since any other line that begins with "!" goes on with a number.
+proof fn doubt_survives(lines: [Text], shown: [[u8]], findings: [Finding], is_doubtful: Bool) {
+  require shows_flags(lines, findings) and printable.shows(shown, lines)
+  require every line in lines { line.is_empty() or printable.is_plain(line.bytes[..1]) }
+  require shows_doubt(lines, is_doubtful)
+  claim shows_doubt(shown, is_doubtful)
+
+  start_survives(lines, shown, "After all edits: ")
+  start_survives(lines, shown, doubt_mark)
+  prove every i in 0..findings.size { printable.is_plain(mark_of(i + 1)) }
+  prove every at, line in lines {
+    if shown[at].starts_with(doubt_mark) { line.bytes.starts_with(doubt_mark) }
+  }
+
+  prove every final in 0..lines.size {
+    if shows_doubt_under(lines, final, is_doubtful) { shows_doubt_under(shown, final, is_doubtful) }
+  }
+}
+
 proof fn start_survives(lines: [Text], shown: [[u8]], start: [u8]) {
   require printable.shows(shown, lines) and printable.is_plain(start)
   claim every at, line in lines {
