@@ -1,5 +1,6 @@
 // The detector's signal, and the area between it and a straight baseline. All of the arithmetic is
 // on whole numbers, so areas are the same on every machine and add up exactly.
+part proofs/signal
 
 // The number of a sample. The first is 0.
 pub type Position = u32
@@ -181,6 +182,55 @@ spec fn filled_sample(signal: Signal, at: Int, line: Baseline) -> Int {
 
 spec fn filled_level(line: Baseline, at: Int, level: Int) -> Int {
   width = line.end - line.start
-  scaled_line = line.start_level * (line.end - at) + line.end_level * (at - line.start)
-  if level * width < scaled_line { scaled_line.ceil_div(width) } else { level }
+  if level * width < scaled_level(line, at) {
+    scaled_level(line, at).ceil_div(width)
+  } else {
+    level
+  }
+}
+
+// A line's true level, times its width.
+spec fn scaled_level(line: Baseline, at: Int) -> Int {
+  line.start_level * (line.end - at) + line.end_level * (at - line.start)
+}
+
+// A filled area can be cut in two like any other.
+pub proof fn filled_areas_add_up(
+  signal: Signal,
+  start: Position,
+  cut: Position,
+  end: Position,
+  baseline: Baseline,
+) {
+  require start <= cut <= end
+  claim exact_filled_area(signal, start, cut, baseline)
+      + exact_filled_area(signal, cut, end, baseline)
+    == exact_filled_area(signal, start, end, baseline)
+}
+
+// Filling takes no area away and leaves none that's negative. If there's no dip, it changes
+// nothing.
+pub proof fn filling_only_adds(signal: Signal, start: Position, end: Position, baseline: Baseline) {
+  require start <= end < signal.samples.size
+
+  spec filled = exact_filled_area(signal, start, end, baseline)
+  claim filled >= 0 and filled >= exact_area(signal, start, end, baseline)
+  claim if has_no_dip(signal, start, end, baseline) {
+    filled == exact_area(signal, start, end, baseline)
+  }
+
+  decreases end - start
+
+  if start < end {
+    filling_only_adds(signal, start, end - 1, baseline)
+    filled_areas_add_up(signal, start, end - 1, end, baseline)
+    areas_add_up(signal, start, end - 1, end, baseline)
+    filling_one_step(signal, end - 1, baseline)
+  }
+}
+
+pub spec fn has_no_dip(signal: Signal, start: Int, end: Int, line: Baseline) -> Bool {
+  every at, sample in signal.samples {
+    if start <= at <= end { sample * (line.end - line.start) >= scaled_level(line, at) }
+  }
 }
