@@ -102,12 +102,6 @@ pub proof fn no_impurity_is_hidden(
     } by {
       stretches_fit_in_total(integration, main, from, to, peak, start, end)
       filling_only_adds(signal, from, to, main.baseline)
-      leaves_room(
-        exact_filled_area(signal, from, to, main.baseline),
-        exact_area(signal, start, end, peak.baseline),
-        filled_total(signal, peaks),
-        criterion.least_purity.units,
-      )
     }
   }
 }

@@ -28,14 +28,9 @@ proof fn doubt_survives(lines: [Text], shown: [[u8]], findings: [Finding], is_do
   claim shows_doubt(shown, is_doubtful)
 
   start_survives(lines, shown, "After all edits: ")
-  start_survives(lines, shown, doubt_mark)
   prove every i in 0..findings.size { printable.is_plain(mark_of(i + 1)) }
   prove every at, line in lines {
     if shown[at].starts_with(doubt_mark) { line.bytes.starts_with(doubt_mark) }
-  }
-
-  prove every final in 0..lines.size {
-    if shows_doubt_under(lines, final, is_doubtful) { shows_doubt_under(shown, final, is_doubtful) }
   }
 }
 

@@ -31,19 +31,14 @@ proof fn stretches_fit_in_total(
   if a != b {
     stretch_fits(signal, a.start, a_start, a_end, a.end, a.baseline)
     stretch_fits(signal, b.start, b_start, b_end, b.end, b.baseline)
-    prove exact_filled_area(signal, a.start, a.end, a.baseline)
-        + exact_filled_area(signal, b.start, b.end, b.baseline)
-      <= filled_total(signal, peaks)
+  } else if a_end <= b_start {
+    filled_areas_add_up(signal, a.start, a_end, a.end, a.baseline)
+    stretch_fits(signal, a.start, a_start, a_end, a_end, a.baseline)
+    stretch_fits(signal, a_end, b_start, b_end, a.end, a.baseline)
   } else {
-    if a_end <= b_start {
-      filled_areas_add_up(signal, a.start, a_end, a.end, a.baseline)
-      stretch_fits(signal, a.start, a_start, a_end, a_end, a.baseline)
-      stretch_fits(signal, a_end, b_start, b_end, a.end, a.baseline)
-    } else {
-      filled_areas_add_up(signal, a.start, b_end, a.end, a.baseline)
-      stretch_fits(signal, a.start, b_start, b_end, b_end, a.baseline)
-      stretch_fits(signal, b_end, a_start, a_end, a.end, a.baseline)
-    }
+    filled_areas_add_up(signal, a.start, b_end, a.end, a.baseline)
+    stretch_fits(signal, a.start, b_start, b_end, b_end, a.baseline)
+    stretch_fits(signal, b_end, a_start, a_end, a.end, a.baseline)
   }
 }
 
@@ -62,9 +57,4 @@ proof fn stretch_fits(
   filled_areas_add_up(signal, start, end, to, line)
   filling_only_adds(signal, from, start, line)
   filling_only_adds(signal, end, to, line)
-}
-
-proof fn leaves_room(main: Int, impurity: Int, total: Int, limit: Int) {
-  require total > 0 and main + impurity <= total and main >= 0
-  claim main * 100_000 / total < limit or impurity * 100_000 <= (100_000 - limit) * total
 }

@@ -12,11 +12,6 @@ proof fn filling_one_step(signal: Signal, at: Position, line: Baseline) {
   spec sides = filled_sample(signal, at, line) + filled_sample(signal, at + 1, line)
   prove filled_sides(signal, at, at + 1, line) == sides
   prove sides * width >= scaled_level(line, at) + scaled_level(line, at + 1)
-  prove sides * signal.interval_ms * 5 * width
-    >= scaled_area_under(line, at, at + 1, signal.interval_ms)
-  prove scaled_area_under(line, line.start, at + 1, signal.interval_ms)
-    == scaled_area_under(line, line.start, at, signal.interval_ms)
-      + scaled_area_under(line, at, at + 1, signal.interval_ms)
   rounding_keeps_bound(
     scaled_area_under(line, line.start, at, signal.interval_ms),
     scaled_area_under(line, line.start, at + 1, signal.interval_ms),
@@ -25,8 +20,6 @@ proof fn filling_one_step(signal: Signal, at: Position, line: Baseline) {
   )
   prove filled_sample(signal, at, line) >= signal.samples[at]
   prove filled_sample(signal, at + 1, line) >= signal.samples[at + 1]
-  prove area_under_samples(signal, at, at + 1)
-    == (signal.samples[at] + signal.samples[at + 1]) * signal.interval_ms * 5
 }
 
 proof fn rounding_keeps_bound(from: Int, to: Int, bound: Int, width: Int) {
