@@ -1,7 +1,11 @@
 # Notes
 
 ## Open questions
-None.
+- **Should the second look round a filled sample up?** It does, as the owner asked, so each one gives
+  its peak up to 1 µV that isn't there. That can carry a pass if the main peak is small and has a long
+  tail under a sloping baseline. Take `0 600`, a thousand 1s and `0 20 -38 0`, with the main peak's
+  baseline redrawn from 1 to 2 µV. It passes a limit of 98% unflagged, and filled exactly it would be
+  under 97%. Filling to the exact level would stop that, and change the purity that's printed.
 
 ## Rules that must always hold
 1. Splitting a peak never changes the total area, not even in the last digit.
@@ -16,7 +20,7 @@ None.
 6. A damaged file is refused, and never reported as if it were whole. (One that's cut back exactly to
    an earlier version of itself can't be told from that version.)
 7. A final pass that doesn't survive the second look, which README.md defines, is always flagged, and
-   no other batch is called doubtful. So no negative area hides an impurity in an unflagged pass.
+   no other batch is called doubtful. So no dip is taken off an impurity in a pass that's unflagged.
 8. The second look changes no peak, area, purity or verdict, and no entry's flag.
 9. No text in a file can fake or hide the `DOUBTFUL PASS` line.
 

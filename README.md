@@ -2,7 +2,8 @@
 
 Recalculates a chromatogram's peak areas from the raw signal in a binary laboratory file. It replays
 the analysts' splits and redrawn baselines in order, shows which of them moved the batch across its
-purity limit, and flags each saved result that they don't explain.
+purity limit, and flags each saved result that they don't explain. It also flags a pass that rests on
+a dip in the signal, or on an impurity that's joined to the main peak.
 
 ## Running it
 `stet build` writes the program to tmp/main. With that on your PATH as `recheck`:
@@ -37,8 +38,9 @@ The report marks what needs attention with `!`:
     Results that are unexplained: entry 4
     Results that were reproduced: entry 2
 
-`report` exits with 0 if nothing is flagged, and with 1 if anything is. That's about the history, and
-not about whether the batch passes. Every command exits with 2 for a damaged file or another error.
+`report` exits with 0 if nothing is flagged, and with 1 if anything is. That's about the history and
+any doubtful pass, so a batch that simply fails exits with 0. Every command exits with 2 for a damaged
+file or another error.
 
 [FORMAT.md](FORMAT.md) defines the file, the listing and the arithmetic. [NOTES.md](NOTES.md) has the
 choices that were made where the specification is silent.
@@ -66,7 +68,7 @@ The verdict stays as it was, and so do the areas that `peaks` lists and that sav
 
 ## Limits
 - A shoulder with no valley, or an impurity under the least height, isn't found. A notch that's
-  shallower than the least height is no valley, however large the impurity beyond it.
+  shallower than the least height on either side is no valley.
 - Other software has to close a file before a note is added, or its later edits are lost. `note`
   replaces the file, and a program that has it open goes on writing to the old copy.
 - A listing that's cut short may still pack, since it has no count or last line.
@@ -100,6 +102,16 @@ These hold for any file, unless one of the checks at run time, below, stops the 
   read or the report can't be written, it exits with 2.
 - A file that's whole and can be read is never refused a report, unless that can't be written.
 
+**The second look**
+- A batch is called doubtful exactly when its verdict after all edits is PASS, and the second look at
+  its final peaks, with the file's least height, is below the limit.
+- There's then one line that begins `! DOUBTFUL PASS:`, directly under "After all edits", and the
+  report exits with 1. Otherwise there's none, whatever text the file holds. That the rest of the
+  line shows the purity and the ends that were found is only tested.
+- In a pass that isn't doubtful, no stretch of another peak, or of the main peak beyond a valley, has
+  a larger share of the filled total than the limit leaves room for, whatever dips are beside it.
+- A batch with no dip, and no valley in its main peak, is never doubtful.
+
 **The file**
 - A file is read exactly when it's laid out as FORMAT.md says, with every checksum right and a close
   record at its end, and then it's read as the run that it holds. No file can crash or hang the
@@ -110,21 +122,26 @@ These hold for any file, unless one of the checks at run time, below, stops the 
 - The only other way that the program writes a file is to make a new one.
 
 The proofs start from the parsed command line and the bytes that were read, and stop at the bytes
-that are handed over to be printed or saved. They take FORMAT.md as it's restated in the claims,
-such as those in src/layout.stet.
+that are handed over to be printed or saved. They take FORMAT.md and the second look as they're
+restated in the claims, such as those in src/layout.stet and src/valleys.stet.
 
 ## What's only tested
 - That those claims say what FORMAT.md does. A separate model in exact fractions writes 1,000 random
-  files, and has to agree with each report, and with the table from `peaks`.
-- The rest of the printed text: the summary, the purities and verdicts, that unflagged entries are
-  shown, who did what and when, and how a saved result differs. The model checks all of these.
+  files, and has to agree with each report, and with the table from `peaks`. It also takes its
+  own second look at 1,000 more, against limits on both sides of the answer.
+- The rest of the printed text: the settings, the summary, the purities and verdicts, that unflagged
+  entries are shown, who did what and when, and how a saved result differs. The model checks all of
+  these.
 - That a flipped bit, a cut or a missing record leaves a file that's refused. No checksum can catch
   all damage.
 - Reading the command line and the listing, and that `pack` saves the listing's run.
 - That a note gets the computer's time, and that crashes and simultaneous reviewers lose nothing.
 - Size: a run of 5 million samples with 1,000 peaks and 4,000 edits takes under a second and about
   140 MB. With a million peaks, a split takes about 1 ms, and a baseline under all of them 50 ms.
+  A report with a second look at 5 million samples takes about 0.3 s in each of eight hard shapes,
+  and 170 MB, or 260 MB with 2.5 million peaks.
 
 ## What's checked at run time
-Overflow in the arithmetic, that positions are in range, and that the report has a finding for each
-entry. Any of these would stop the program rather than give a wrong answer.
+Overflow in the arithmetic, that positions and percentages are in range, that a pass has a main peak,
+and that the report has a finding for each entry. Any of these would stop the program rather than give
+a wrong answer.
