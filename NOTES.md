@@ -1,18 +1,16 @@
 # Notes
 
 ## Open questions
-- **Should the second look round a filled sample up?** It does, as the owner asked, so each one gives
-  its peak up to 1 µV that isn't there. That can carry a pass if the main peak is small and has a long
-  tail under a sloping baseline. Take `0 600`, a thousand 1s and `0 20 -38 0`, with the main peak's
-  baseline redrawn from 1 to 2 µV. It passes a limit of 98% unflagged, and filled exactly it would be
-  under 97%. Filling to the exact level would stop that, and change the purity that's printed.
+- **Should an impurity PASS be flagged if its second look has no area at all?** That happens when all
+  of the main peak's area is cut off into an ignore window, and no other peak has any. The second look
+  then has no verdict, so no limit fails it, and there's no `DOUBTFUL IMPURITY` line.
 
 ## Rules that must always hold
 1. Splitting a peak never changes the total area, not even in the last digit.
 2. A saved result that the edits before it can't reproduce is always flagged, and one that they do
    reproduce never is.
-3. Every edit that changes the verdict is shown to the reviewer, even if a later edit changes it
-   back.
+3. Every edit that changes the purity's verdict, or any impurity limit's, is shown to the reviewer,
+   even if another limit still fails or a later edit changes it back.
 4. A batch never passes when its purity is below the limit, or because one peak's negative area
    cancels another's, or because a peak that the settings define was left out or joined to another.
 5. Adding a review note changes no raw sample, setting, edit, result or earlier note, and adds
@@ -21,11 +19,15 @@
    an earlier version of itself can't be told from that version.)
 7. A final pass that doesn't survive the second look, which README.md defines, is always flagged, and
    no other batch is called doubtful. So no dip is taken off an impurity in a pass that's unflagged.
-8. The second look changes no peak, area, purity or verdict, and no entry's flag.
-9. No text in a file can fake or hide the `DOUBTFUL PASS` line.
+   The purity's pass and the impurities' each get their own second look.
+8. The second look changes no peak, area, purity, share or verdict, and no entry's flag.
+9. No text in a laboratory file or a limits file can fake or hide a `!` line.
+10. No impurity limit passes when its exact share is above it.
+11. Only a peak that's wholly inside one ignore window is ignored, and the main peak never is.
+12. `--limits` only adds to the end of a report, and never clears a flag.
 
 ## Other rules
-- The limit is one least purity. A batch that's exactly on it passes, and 97.9999% fails one of 98%.
+- A file's own limit is one least purity. A batch that's exactly on it passes, and 97.9999% fails one of 98%.
 - A negative area is kept as it is, so that a split can't change the total, and gives no verdict. A
   dip beside a tiny peak can leave a good batch with none.
 - A saved result has to match exactly. There's no tolerance.
@@ -44,5 +46,10 @@
   a flag. The author's name is taken on trust. A note in a listing may have no text.
 - `note` replaces the file with a longer copy in one step, so it needs to be able to write in the
   file's folder, and a hard link keeps the old version. It refuses a damaged file.
+- A number in a limits file has only digits and a point. A sign, an exponent or a fourth place is a
+  mistake, even if that place is 0. So is anything after a line's last field, even a `#` or a `|`.
+- A name is any word without a space or a tab, and its case matters, so `Total` is allowed.
+- If a limits file has several mistakes, the first line with one is named.
+- A named peak is shown as "not in the total" by its name's share, and not by its own.
 - `pack` never replaces a file.
 - Control characters in a file's text are shown as U+FFFD.

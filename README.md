@@ -69,6 +69,10 @@ The verdict stays as it was, and so do the areas that `peaks` lists and that sav
 ## Limits
 - A shoulder with no valley, or an impurity under the least height, isn't found. A notch that's
   shallower than the least height on either side is no valley.
+- The second look rounds a filled sample up, so each one gives its peak up to 1 µV that isn't there.
+  That can carry a pass if the main peak is small and has a long tail under a sloping baseline. Take
+  `0 600`, a thousand 1s and `0 20 -38 0`, with the main peak's baseline redrawn from 1 to 2 µV. It
+  passes a limit of 98% unflagged, and filled exactly it would be under 97%.
 - Other software has to close a file before a note is added, or its later edits are lost. `note`
   replaces the file, and a program that has it open goes on writing to the old copy.
 - A listing that's cut short may still pack, since it has no count or last line.
