@@ -4,24 +4,20 @@ import ./peaks { Detection }
 import ./purity { Criterion, Percent, Thousandths, Verdict }
 import ./runs { Action, Entry, EntryTime, PeakArea, Result, Run, Settings }
 import ./signal { Area, Baseline, IntervalMs, Microvolts, Position, Samples }
-
-pub data Mistake { message: Text }
+import ./text_line { Line, Mistake }
 
 type Setting = batch | interval_ms | baseline | least_height | main_peak_at | least_purity
 
 pub fn parse(listing: Str) -> Run fails Mistake {
   var settings = Map<Setting, Line>(), levels = List<Microvolts>(), history = List<Entry>()
   for index, text in listing.lines() {
-    var line = Line { number: index + 1, rest: text.trim() }
-    if has_line_break(line.rest) { fail line.mistake("a line has to end with LF or CR LF") }
-    if line.rest.is_empty() or line.rest.starts_with("#") { continue }
-
+    var line = Line.read(index + 1, text) else continue
     keyword = line.word()
     if Setting.from_name(keyword) is some(setting) {
       if settings.has(setting) { fail line.mistake("{keyword} is given twice") }
       settings[setting] = line
     } else if keyword == "samples" {
-      while not line.rest.is_empty() { levels.push(line.level()) }
+      while not line.rest.is_empty() { levels.push(read_level(edit line)) }
     } else {
       history.push(read_entry(keyword, edit line))
     }
@@ -32,14 +28,10 @@ pub fn parse(listing: Str) -> Run fails Mistake {
   Run { settings: read_settings(settings), samples, history }
 }
 
-// An editor may show a new line after one of these, which would be lost in a comment.
-fn has_line_break(text: Str) -> Bool {
-  text.chars.any(char => char is '\u{b}' | '\u{c}' | '\r' | '\u{85}' | '\u{2028}' | '\u{2029}')
-}
-
 fn read_settings(lines: Map<Setting, Line>) -> Settings {
-  (start_level, end_level) =
-    read_setting(lines, :baseline, (edit line) => { (line.level(), line.level()) })
+  (start_level, end_level) = read_setting(lines, :baseline, (edit line) => {
+    (read_level(edit line), read_level(edit line))
+  })
 
   Settings {
     batch: read_setting(lines, :batch, (edit line) => Text(line.word())),
@@ -54,7 +46,7 @@ fn read_settings(lines: Map<Setting, Line>) -> Settings {
       }),
     },
     criterion: Criterion {
-      main_peak_at: read_setting(lines, :main_peak_at, (edit line) => line.position()),
+      main_peak_at: read_setting(lines, :main_peak_at, (edit line) => read_position(edit line)),
       least_purity: read_setting(lines, :least_purity, (edit line) => {
         line.next("0 to 100, with up to 3 places", word => Percent.of(try Thousandths.read(word)))
       }),
@@ -83,7 +75,7 @@ fn read_entry(keyword: Str, edit line: Line) -> Entry {
   seconds = line.next("a time such as 2027-01-05T09:30:00Z", parse_time)
   author = line.word()
   action: Action = match kind {
-    :split => :changed(:split(line.position()))
+    :split => :changed(:split(read_position(edit line)))
     :redraw => :changed(:redraw(read_baseline(edit line)))
     :result => :saved(read_result(edit line))
     :note => :noted
@@ -94,10 +86,10 @@ fn read_entry(keyword: Str, edit line: Line) -> Entry {
 }
 
 fn read_baseline(edit line: Line) -> Baseline {
-  (start, end) = (line.position(), line.position())
+  (start, end) = (read_position(edit line), read_position(edit line))
   if start >= end { fail line.mistake("a baseline has to end after it starts") }
 
-  Baseline { start, end, start_level: line.level(), end_level: line.level() }
+  Baseline { start, end, start_level: read_level(edit line), end_level: read_level(edit line) }
 }
 
 fn read_result(edit line: Line) -> Result {
@@ -105,7 +97,7 @@ fn read_result(edit line: Line) -> Result {
   purity = line.next("a purity with up to 3 places, or none", parse_purity)
   var peaks = List<PeakArea>()
   while not line.rest.is_empty() {
-    (start, end) = (line.position(), line.position())
+    (start, end) = (read_position(edit line), read_position(edit line))
     peaks.push(PeakArea { start, end, area: line.next("an area with up to 4 places", parse_area) })
   }
 
@@ -141,37 +133,10 @@ fn parse_area(word: Str) -> Area? {
   i128.parse("{whole}{fraction.pad_end(4, '0')}") catch _ { return none }
 }
 
-// ## The words of a line
-
-// `rest` is what hasn't been read, with no space at either end.
-type Line { number: Int, rest: Str }
-
-fn Line.word(edit self) -> Str {
-  if @rest.is_empty() { fail @mistake("the line ends too soon") }
-
-  size = @rest.find_in(blank) else @rest.size
-  word = @rest[..size]
-  @rest = @rest[size..].trim_start()
-  word
+fn read_level(edit line: Line) -> Microvolts {
+  line.next("a level in whole µV that fits in 32 bits", word => i32.of(try word.to_int()))
 }
 
-const blank = ascii_set(" \t")
-
-fn Line.next<T>(edit self, expected: Str, parse_word: fn(Str) -> T?) -> T {
-  word = @word()
-  parse_word(word) else fail @mistake("expected {expected}, but found \"{word}\"")
+fn read_position(edit line: Line) -> Position {
+  line.next("a sample's number", word => u32.of(try word.to_int()))
 }
-
-fn Line.level(edit self) -> Microvolts {
-  @next("a level in whole µV that fits in 32 bits", word => i32.of(try word.to_int()))
-}
-
-fn Line.position(edit self) -> Position {
-  @next("a sample's number", word => u32.of(try word.to_int()))
-}
-
-fn Line.finish(self) {
-  if not @rest.is_empty() { fail @mistake("didn't expect \"{@rest}\"") }
-}
-
-fn Line.mistake(self, problem: Str) -> Mistake { Mistake { message: "line {@number}: {problem}" } }

@@ -8,6 +8,7 @@ import ./listing
 import ./replay
 import ./report
 import ./runs { Entry, EntryTime, Settings }
+import ./text_line
 
 // A file is only ever written by making a new one, or by adding a note to the end of one.
 claim never uses files except [files.read, io.save_new, io.update]
@@ -68,7 +69,7 @@ fn main() -> u8 {
       lab_file.Damage(damage) => "at byte {damage.offset}: {damage.flaw.message}"
       NoSuchEntry(missing) => "there's no entry {missing.number}: the file has {missing.count}"
       WrongClock(_) => "the clock isn't set to a year from 1970 to 9999"
-      listing.Mistake(mistake) => mistake.message
+      text_line.Mistake(mistake) => mistake.message
     }
 
     io.report(exit_error, "recheck: {system.unquoted_line(message)}")
