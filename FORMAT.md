@@ -75,3 +75,18 @@ LF or CR LF, and any other kind of line break inside one is a mistake.
 
 A time is written as `2027-01-05T09:30:00Z`, in whole seconds. An author is one word, and an area is
 in µV·s with up to four places. The last four kinds of line may end with `|` and a comment.
+
+## Limits files
+`recheck report --limits` reads the limits on impurities from a text file in UTF-8. It has a listing's
+rules for blank lines, lines that begin with `#`, and line ends. Its lines may come in any order.
+
+    ignore FROM TO
+    named NAME FROM TO PERCENT
+    unnamed PERCENT
+    total PERCENT
+    threshold PERCENT
+
+Times are seconds from 0, and percentages are from 0 to 100, both with up to three places. `unnamed`
+and `total` are given once, and `threshold` at most once, or else it's 0. FROM is before TO. Windows of
+either kind may touch, but not overlap. Each NAME is a different word, and isn't `main`, `ignored`,
+`unnamed` or `total`.
