@@ -1,0 +1,41 @@
+// What each peak counts as under a specification's limits.
+import ./limits { Limits }
+import ./peaks { Peak }
+import ./signal { Position, Signal }
+import ./tops { Tops }
+
+pub type Role =
+  | main
+  | ignored
+  | named(index: Size)  // among the named limits
+  | unnamed
+
+pub type Classifier {
+  pub readonly signal: read Signal,
+  pub readonly limits: read Limits,
+  pub readonly main_peak_at: Position,
+  tops: Tops,
+}
+
+pub fn Classifier.new(signal: Signal, limits: Limits, main_peak_at: Position) -> Classifier {
+  Classifier { signal, limits, main_peak_at, tops: Tops(signal.samples) }
+}
+
+pub fn Classifier.role(self, peak: Peak) -> Role {
+  require peak.end < @signal.samples.size
+
+  if peak.start <= @main_peak_at < peak.end { return :main }
+
+  (start_ms, end_ms) = (@ms_at(peak.start), @ms_at(peak.end))
+  if @limits.ignored.any(window => window.from.units <= start_ms and end_ms <= window.to.units) {
+    return :ignored
+  }
+
+  top_ms = @ms_at(@tops.between(peak.start, peak.end))
+  index = @limits.named.find_where(
+    limit => limit.window.from.units <= top_ms < limit.window.to.units
+  ) else return :unnamed
+  :named(index)
+}
+
+fn Classifier.ms_at(self, at: Int) -> Int { at * @signal.interval_ms }
