@@ -21,9 +21,9 @@ table Kind | code: u8 {
 }
 
 table verdict_code(verdict: Verdict) -> u8 {
-  :within_limit => 0
-  :below_limit  => 1
-  :undecided    => 2
+  :within_limit  => 0
+  :outside_limit => 1
+  :undecided     => 2
 }
 
 // ## Writing

@@ -118,7 +118,7 @@ pub spec fn result_bytes(saved: Result) -> [u8] {
 pub spec fn outcome_bytes(verdict: Verdict, purity: Thousandths?) -> [u8] {
   code: u8 = match verdict {
     :within_limit => 0
-    :below_limit => 1
+    :outside_limit => 1
     :undecided => 2
   }
 

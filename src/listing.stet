@@ -106,7 +106,7 @@ fn read_result(edit line: Line) -> Result {
 
 table parse_verdict(word: Str) -> Verdict? {
   "pass" => :within_limit
-  "fail" => :below_limit
+  "fail" => :outside_limit
   "none" => :undecided
   else   => none
 }

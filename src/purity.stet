@@ -15,7 +15,7 @@ pub data Criterion {
 
 pub table Verdict | label: Str {
   within_limit    | "PASS"
-  below_limit     | "FAIL"
+  outside_limit   | "FAIL"
   undecided       | "NO VERDICT"
 }
 
@@ -61,7 +61,7 @@ pub fn share(part: Area, whole: Area) -> Percent {
 
 pub fn Criterion.verdict(self, purity: Purity) -> Verdict {
   match purity {
-    :measured(percent) => if percent >= @least_purity { :within_limit } else { :below_limit }
+    :measured(percent) => if percent >= @least_purity { :within_limit } else { :outside_limit }
     :unmeasurable(_) => :undecided
   }
 }
@@ -79,7 +79,7 @@ pub spec fn purity_of(criterion: Criterion, signal: Signal, peaks: [Peak]) -> In
 
 pub spec fn verdict_of(criterion: Criterion, signal: Signal, peaks: [Peak]) -> Verdict {
   thousandths = purity_of(criterion, signal, peaks) else return :undecided
-  if thousandths >= criterion.least_purity.units { :within_limit } else { :below_limit }
+  if thousandths >= criterion.least_purity.units { :within_limit } else { :outside_limit }
 }
 
 pub spec fn is_purity_of(

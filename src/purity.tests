@@ -19,7 +19,7 @@ test "a batch exactly on the limit passes" {
 }
 
 test "a purity isn't rounded up to the limit" {
-  expect judged(triangles(97_999_999, 2_000_001)) == (:measured(97.999), :below_limit)
+  expect judged(triangles(97_999_999, 2_000_001)) == (:measured(97.999), :outside_limit)
 }
 
 test "a lone main peak is wholly pure" {
@@ -28,7 +28,7 @@ test "a lone main peak is wholly pure" {
 
 test "a position between two peaks belongs to the later one" {
   expect judged(triangles(98, 2), Criterion { ..at_least_98, main_peak_at: 2 })
-    == (:measured(2), :below_limit)
+    == (:measured(2), :outside_limit)
 }
 
 test "without a main peak there's no verdict" {

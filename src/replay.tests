@@ -20,7 +20,7 @@ const main_peak = PeakArea { start: 0, end: 2, area: 97_0000 }
 const as_found = Result {
   peaks: [main_peak, PeakArea { start: 2, end: 4, area: 3_0000 }],
   purity: 97,
-  verdict: :below_limit,
+  verdict: :outside_limit,
 }
 
 // The result once the impurity's baseline is 1 µV higher.

@@ -59,7 +59,7 @@ fn report_lines(run: Run, audit: Audit) -> List<Text> {
 }
 
 fn doubt_line(doubt: Doubt, settings: Settings) -> Text {
-  "! DOUBTFUL PASS: {outcome_text(doubt.purity, :below_limit)} with dips filled and the main peak "
+  "! DOUBTFUL PASS: {outcome_text(doubt.purity, :outside_limit)} with dips filled and the main peak "
     + "from {seconds(doubt.start, settings)} to {seconds(doubt.end, settings)} s"
 }
 
