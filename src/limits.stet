@@ -18,3 +18,16 @@ pub data Limits {
   total: Percent,
   threshold: Percent,  // Only an impurity whose share is above this counts toward the total.
 }
+
+// The limits are numbered from 0: the names as they were given, then unnamed, and then total.
+pub fn Limits.count(self) -> Size { @named.size + 2 }
+
+pub data Limit { name: Str, most: Percent }
+
+pub fn Limits.at(self, index: Int) -> Limit {
+  require 0 <= index < @count()
+
+  if @named.get(index) is some(limit) { return Limit { name: limit.name, most: limit.most } }
+  if index == @named.size { return Limit { name: "unnamed", most: @unnamed } }
+  Limit { name: "total", most: @total }
+}

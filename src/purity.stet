@@ -5,7 +5,7 @@ import ./signal { Area, Position, Signal }
 pub type Thousandths = Decimal(3)
 pub type Percent = Thousandths where 0 <= it <= 100
 
-const thousandths_in_whole = 100_000
+pub const thousandths_in_whole = 100_000
 
 // What a batch has to meet.
 pub data Criterion {
