@@ -85,7 +85,7 @@ pub fn Integration.find_peak_at(self, at: Position) -> Int? {
 }
 
 // Returns how many peaks end at a position or before it.
-fn Integration.count_ended_by(self, at: Position) -> Int {
+pub fn Integration.count_ended_by(self, at: Position) -> Int {
   claim 0 <= result <= @peaks.size
   claim every i, peak in @peaks { (i < result) == (peak.end <= at) }
 
