@@ -3,7 +3,10 @@ import cli
 import io
 import system
 import unicode
+import ./impurities
+import ./impurity_report
 import ./lab_file
+import ./limits_file
 import ./listing
 import ./replay
 import ./report
@@ -18,10 +21,14 @@ claim never uses io.update except [add_note]
 data Recheck { command: Command }
 
 type Command =
-  | report(file: cli.File)  // replay the edits, and check each saved result
+  | report(file: cli.File, ReportOptions)  // replay the edits, and check each saved result
   | peaks(file: cli.File, PeaksOptions)  // list the recalculated peaks and their areas
   | note(file: cli.File, text: Words, NoteOptions)  // append a review note
   | pack(listing: cli.File, file: cli.File)  // make a new laboratory file from a text listing
+
+data ReportOptions {
+  limits: cli.File?,  // also check each impurity against the limits in this file
+}
 
 data PeaksOptions {
   after: Size?,  // stop after this entry of the report, or with 0 before any edit
@@ -38,6 +45,7 @@ type Words = Text
     system.raw_name_bytes(it) == it.bytes, "has to be UTF-8"
 
 Recheck is cli.Cli { command as "COMMAND" }
+ReportOptions is cli.Cli { limits as "--limits LIMITS" }
 NoteOptions is cli.Cli { by as "--by NAME" }
 PeaksOptions is cli.Cli { after as "--after ENTRY" }
 
@@ -77,9 +85,14 @@ fn main() -> u8 {
 }
 
 fn perform(command: Command) -> u8 {
-  claim if fails and command is :report(file) { print_report(file.path()) failed _ }
-  claim if succeeds and command is :report(file) {
-    any print_report(path) returned code { path == file.path() and result == code }
+  claim if fails and command is :report(file, options) {
+    print_report(file.path(), options.limits?.path()) failed _
+  }
+
+  claim if succeeds and command is :report(file, options) {
+    any print_report(path, limits_path) returned code {
+      path == file.path() and limits_path == options.limits?.path() and result == code
+    }
   }
 
   claim if succeeds and command is :peaks(file, options) {
@@ -99,17 +112,17 @@ fn perform(command: Command) -> u8 {
   }
 
   match command {
-    :report(file) => print_report(file.path())
+    :report(file, options) => print_report(file.path(), options.limits?.path())
     :peaks(file, options) => print_peaks(file.path(), options.after)
     :note(file, text, options) => add_note(file.path(), options.by, text)
     :pack(source, file) => pack(source.path(), file.path())
   }
 }
 
-fn print_report(path: Path) -> u8 {
+fn print_report(path: Path, limits_path: Path?) -> u8 {
   // The whole history in this file is replayed, over its own signal and against its own limit.
   // Each flag that's found is printed, and sets the exit code.
-  claim if succeeds {
+  claim if succeeds and limits_path is none {
     any io.read(from, _) returned file {
       from == path
         and lab_file.decode(file) returns run
@@ -128,7 +141,7 @@ fn print_report(path: Path) -> u8 {
   }
 
   // A whole file is never refused its report.
-  claim if fails {
+  claim if fails and limits_path is none {
     (io.read(path, _) failed _)
       or (any io.read(from, _) returned file {
         from == path and not (lab_file.decode(file) succeeds)
@@ -138,9 +151,18 @@ fn print_report(path: Path) -> u8 {
 
   run = lab_file.decode(io.read(path))
   Settings { criterion, detection, .. } = run.settings
-  audit = replay.audit(run.automatic_integration(), criterion, detection.least_height, run.history)
-  io.write_stdout(report.audit_report(run, audit))
-  if audit.has_flag() { exit_flagged } else { exit_ok }
+  automatic = run.automatic_integration()
+  audit = replay.audit(automatic, criterion, detection.least_height, run.history)
+  var text = report.audit_report(run, audit), has_flag = audit.has_flag()
+  if limits_path is some(source) {
+    limits = limits_file.parse(io.read(source))
+    checked = impurities.audit(automatic, limits, criterion.main_peak_at, run.history)
+    text.add(impurity_report.text_of(checked, limits, run.settings))
+    has_flag = has_flag or checked.has_flag()
+  }
+
+  io.write_stdout(text)
+  if has_flag { exit_flagged } else { exit_ok }
 }
 
 fn print_peaks(path: Path, after: Size?) -> u8 {

@@ -457,3 +457,185 @@ test "the example in the README" with scenarios {
       """)
   })
 }
+
+// ## Limits on impurities
+
+// A run, and its report without limits.
+type Sample { listing: Text, report: Text }
+
+const solvent_run = Sample {
+  listing: """
+    batch IMP
+    interval_ms 1000
+    baseline 0 0
+    least_height 2
+    main_peak_at 4
+    least_purity 60.000
+    samples 0 5000 0 0 9956 0 24 0 4 8 4 0 4 0
+    split 2027-01-05T09:00:00Z ann 9
+    redraw 2027-01-05T09:05:00Z bo 5 7 3 3 | Drift
+    """,
+  report: """
+    Batch IMP
+    Limit: at least 60.000% of the area in the peak at 4 s
+    Settings: baseline from 0 to 0 µV, least height 2 µV
+    Before any edit: 66.373% PASS
+
+      1. 2027-01-05T09:00:00Z ann split a peak at 9 s
+         66.373% PASS -> 66.373% PASS
+      2. 2027-01-05T09:05:00Z bo drew a baseline from 5 s (3 µV) to 7 s (3 µV)
+         "Drift"
+         66.373% PASS -> 66.399% PASS
+
+    After all edits: 66.399% PASS
+    Edits that changed the verdict: none
+    Edits that can't be replayed: none
+    Results that are unexplained: none
+    Results that were reproduced: none
+
+    """,
+}
+
+const tail_run = Sample {
+  listing: """
+    batch TAIL
+    interval_ms 500
+    baseline 0 0
+    least_height 5
+    main_peak_at 4
+    least_purity 90.000
+    samples 0 10 0 0 3960 4 24 12 0 0
+    redraw 2027-01-05T09:00:00Z bo 0 2 8 8
+    """,
+  report: """
+    Batch TAIL
+    Limit: at least 90.000% of the area in the peak at 2 s
+    Settings: baseline from 0 to 0 µV, least height 5 µV
+    Before any edit: 99.750% PASS
+
+    ! 1. 2027-01-05T09:00:00Z bo drew a baseline from 0 s (8 µV) to 1 s (8 µV)
+         VERDICT CHANGED: 99.750% PASS -> NO VERDICT (a peak has a negative area)
+
+    After all edits: NO VERDICT (a peak has a negative area)
+    Edits that changed the verdict: entry 1
+    Edits that can't be replayed: none
+    Results that are unexplained: none
+    Results that were reproduced: none
+
+    """,
+}
+
+fn with_limits(listing_text: Str, limits: Str, scene: fn()) {
+  scenarios.run(main, autostart: false, () => {
+    write_file("listing", listing_text)
+    write_file("limits", limits)
+    expect run_command("pack listing lab") == CommandResult {}
+    scene()
+  })
+}
+
+fn expect_impurities(sample: Sample, limits: Str, exit_code: u8, section: Str) {
+  with_limits(sample.listing, limits, () => {
+    expect run_command("report lab").stdout == sample.report
+    expect run_command("report lab --limits limits")
+      == CommandResult { exit_code, stdout: "{sample.report}\n{section}" }
+  })
+}
+
+test "a share that's exactly on its limit passes" with scenarios {
+  limits = """
+    # Each of these is met exactly at some point.
+    threshold 0.04
+    total 0.411
+
+    unnamed 0.16
+    named A 6 7 0.24
+    ignore 0 2
+    """
+
+  expect_impurities(solvent_run, limits, 0, """
+    Impurities before any edit: PASS
+    Impurities after all edits: PASS
+      A: 0.181% PASS, limit 0.240%
+      unnamed: 0.081% PASS, limit 0.160%
+      total: 0.381% PASS, limit 0.411%
+      peak from 0 to 2 s: ignored
+      peak from 3 to 5 s: main
+      peak from 5 to 7 s: A 0.181%
+      peak from 7 to 9 s: unnamed 0.081%
+      peak from 9 to 11 s: unnamed 0.081%
+      peak from 11 to 13 s: unnamed 0.041%
+
+    """)
+}
+
+test "a peak that pokes out of an ignore window counts, and a plain FAIL isn't a flag"
+    with scenarios {
+  limits = """
+    ignore 0 1.999
+    named Late 8 12 0.2
+    named Early 3 6 0
+    unnamed 1
+    total 40
+    """
+
+  expect_impurities(solvent_run, limits, 0, """
+    Impurities before any edit: FAIL
+    Impurities after all edits: FAIL
+      Late: 0.107% PASS, limit 0.200%
+      Early: 0.000% PASS, limit 0.000%
+      unnamed: 33.347% FAIL, limit 1.000%
+      total: 33.601% PASS, limit 40.000%
+      peak from 0 to 2 s: unnamed 33.347%
+      peak from 3 to 5 s: main
+      peak from 5 to 7 s: unnamed 0.121%
+      peak from 7 to 9 s: Late 0.054%
+      peak from 9 to 11 s: Late 0.054%
+      peak from 11 to 13 s: unnamed 0.027%
+
+    """)
+}
+
+test "every limit moves to no verdict, which ends the report" with scenarios {
+  limits = """
+    named B 3 4 0.5
+    unnamed 0.3
+    total 0.2
+    """
+
+  expect_impurities(tail_run, limits, 1, """
+    Impurities before any edit: FAIL
+    ! Entry 1 moved B: 0.000% PASS -> NO VERDICT (a peak has a negative area)
+    ! Entry 1 moved unnamed: 0.250% PASS -> NO VERDICT (a peak has a negative area)
+    ! Entry 1 moved total: 0.250% FAIL -> NO VERDICT (a peak has a negative area)
+    Impurities after all edits: NO VERDICT (a peak has a negative area)
+
+    """)
+}
+
+test "limits that can't be read get no report" with scenarios {
+  with_limits(
+    solvent_run.listing,
+    "ignore 0 2\nnamed A 1.5 7 0.2\nunnamed 0.1\ntotal 0.5\n",
+    () => {
+      expect run_command("report lab --limits limits")
+        == refusal("line 2: this window overlaps an earlier one")
+      expect run_command("report lab --limits gone") == refusal(`"gone": no such file or folder`)
+
+      write_file("limits", "unnamed 1")
+      expect run_command("report lab --limits limits") == refusal("total is missing")
+    },
+  )
+}
+
+test "a move alone makes the report exit with 1, and limits clear no flag" with scenarios {
+  with_limits(solvent_run.listing, "ignore 0 2\nunnamed 0.22\ntotal 1", () => {
+    expect run_command("report lab").exit_code == 0
+    expect run_command("report lab --limits limits").exit_code == 1
+  })
+
+  with_limits(tail_run.listing, "ignore 0 1\nunnamed 100\ntotal 100", () => {
+    report = run_command("report lab --limits limits")
+    expect report.exit_code == 1 and not report.stdout[tail_run.report.size..].contains("!")
+  })
+}

@@ -5,7 +5,7 @@ import time
 import unicode
 import ./peaks { Integration }
 import ./printable
-import ./purity { Criterion, Purity, Thousandths, Verdict }
+import ./purity { Criterion, Defect, Purity, Thousandths, Verdict }
 import ./replay { Audit, Finding, Shift }
 import ./runs { Entry, PeakArea, Result, Run, Settings }
 import ./second_look { Doubt }
@@ -251,18 +251,19 @@ fn shift_text(shift: Shift, criterion: Criterion) -> Text {
 }
 
 fn purity_text(purity: Purity, criterion: Criterion) -> Text {
-  verdict = criterion.verdict(purity)
   match purity {
-    :measured(percent) => outcome_text(percent, verdict)
-    :unmeasurable(defect) => "{verdict.label} ({defect.reason})"
+    :measured(percent) => outcome_text(percent, criterion.verdict(purity))
+    :unmeasurable(defect) => no_verdict_text(defect)
   }
 }
 
-fn outcome_text(purity: Thousandths?, verdict: Verdict) -> Text {
+pub fn no_verdict_text(defect: Defect) -> Text { "{Verdict.undecided.label} ({defect.reason})" }
+
+pub fn outcome_text(purity: Thousandths?, verdict: Verdict) -> Text {
   if purity is some(percent) { "{percent}% {verdict.label}" } else { verdict.label }
 }
 
-fn seconds(at: Position, settings: Settings) -> Text {
+pub fn seconds(at: Position, settings: Settings) -> Text {
   Thousandths.units(Int(at) * settings.interval_ms).text().without_trailing_zeros()
 }
 
