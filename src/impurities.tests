@@ -15,7 +15,7 @@ fn audit_of(samples: Str, limits_text: Str, history: [Str] = []) -> ImpurityAudi
     samples {samples}
     {entries.join("\n")}
     """)
-  audit(run.automatic_integration(), limits_file.parse(limits_text), 1, run.history)
+  audit(run.automatic_integration(), limits_file.parse(limits_text), 1, 2, run.history)
 }
 
 fn moved(entry: Size, limit: Size, before: Share, after: Share) -> Move {
@@ -60,4 +60,28 @@ test "every limit moves to no verdict and back, but not from one reason to anoth
 test "an edit that can't be made moves nothing" {
   found = audit_of("0 97 0 3 0", "unnamed 2\ntotal 9", [each("split 2", "redraw 3 4 9 9")])
   expect not found.has_flag() and found.final == found.automatic
+}
+
+test "a dip beside an impurity is filled, and only a pass gets a second look" {
+  dip = "0 90 0 10 -18 0"
+  expect audit_of(dip, "unnamed 9.999\ntotal 10").doubts == [Failure { limit: 0, share: 10 }]
+  expect not audit_of(dip, "unnamed 10\ntotal 10").has_flag()
+  expect not audit_of(dip, "unnamed 2\ntotal 1").has_flag()
+}
+
+test "all that's cut off one side of the main peak counts as one peak" {
+  found = audit_of("0 84 2 6 2 6 0", "named A 3 4 14\nunnamed 0\ntotal 15")
+  expect found.final == :measured([0, 0, 0]) and found.peaks.size == 1
+  expect found.doubts == [Failure { limit: 0, share: 15 }]
+}
+
+test "what's cut off is ignored only if it's wholly inside a window" {
+  expect audit_of("0 90 2 8 0", "ignore 2 4\nunnamed 0\ntotal 9").doubts.is_empty()
+  expect audit_of("0 90 2 8 0", "ignore 2.001 4\nunnamed 0\ntotal 9").doubts
+    == [Failure { limit: 0, share: 9 }]
+}
+
+test "no limit fails a second look that has no area" {
+  found = audit_of("5 5 1 90 1", "ignore 2 4\nunnamed 0\ntotal 0", ["redraw 0 4 5 5"])
+  expect found.final == :measured([0, 0]) and not found.has_flag()
 }

@@ -5,7 +5,7 @@ import ./printable
 import ./purity { Percent }
 import ./report { no_verdict_text, outcome_text, seconds }
 import ./runs { Settings }
-import ./shares { Share, Shares }
+import ./shares { Failure, Share, Shares }
 
 pub fn text_of(audit: ImpurityAudit, limits: Limits, settings: Settings) -> Text {
   printable.text_of(report_lines(audit, limits, settings))
@@ -18,6 +18,7 @@ fn report_lines(audit: ImpurityAudit, limits: Limits, settings: Settings) -> Lis
   ]
   for move in audit.moves { lines.push(move_line(move, limits)) }
   lines.push("Impurities after all edits: {verdict_text(audit.final, limits)}")
+  for doubt in audit.doubts { lines.push(doubt_line(doubt, limits)) }
   if audit.final is :unmeasurable(_) { return lines }
 
   for index in 0..limits.count() { lines.push(limit_line(index, audit.final, limits)) }
@@ -29,6 +30,10 @@ fn move_line(move: Move, limits: Limits) -> Text {
   limit = limits.at(move.limit)
   "! Entry {move.entry + 1} moved {limit.name}: "
     + "{share_text(move.before, limit.most)} -> {share_text(move.after, limit.most)}"
+}
+
+fn doubt_line(doubt: Failure, limits: Limits) -> Text {
+  "! DOUBTFUL IMPURITY: {limits.at(doubt.limit).name} {outcome_text(doubt.share, :outside_limit)}"
 }
 
 fn limit_line(index: Int, final: Shares, limits: Limits) -> Text {

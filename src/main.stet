@@ -156,7 +156,9 @@ fn print_report(path: Path, limits_path: Path?) -> u8 {
   var text = report.audit_report(run, audit), has_flag = audit.has_flag()
   if limits_path is some(source) {
     limits = limits_file.parse(io.read(source))
-    checked = impurities.audit(automatic, limits, criterion.main_peak_at, run.history)
+    checked = impurities.audit(
+      automatic, limits, criterion.main_peak_at, detection.least_height, run.history,
+    )
     text.add(impurity_report.text_of(checked, limits, run.settings))
     has_flag = has_flag or checked.has_flag()
   }

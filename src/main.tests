@@ -1,4 +1,5 @@
 // These tests run the real main on a simulated machine.
+import printf
 import server/scenarios {
   CommandResult, check_all_or_nothing, check_concurrent, move_clock, read_file, read_file_bytes,
   run_command, write_file,
@@ -637,5 +638,77 @@ test "a move alone makes the report exit with 1, and limits clear no flag" with 
   with_limits(tail_run.listing, "ignore 0 1\nunnamed 100\ntotal 100", () => {
     report = run_command("report lab --limits limits")
     expect report.exit_code == 1 and not report.stdout[tail_run.report.size..].contains("!")
+  })
+}
+
+test "a split and a baseline move their limits, and a dip leaves a name doubtful" with scenarios {
+  limits = """
+    ignore 0 2
+    named A 5.5 7 0.2
+    unnamed 0.1
+    total 0.5
+    threshold 0.05
+    """
+
+  expect_impurities(solvent_run, limits, 1, """
+    Impurities before any edit: FAIL
+    ! Entry 1 moved unnamed: 0.160% FAIL -> 0.080% PASS
+    ! Entry 2 moved A: 0.240% FAIL -> 0.181% PASS
+    Impurities after all edits: PASS
+    ! DOUBTFUL IMPURITY: A 0.211% FAIL
+      A: 0.181% PASS, limit 0.200%
+      unnamed: 0.081% PASS, limit 0.100%
+      total: 0.341% PASS, limit 0.500%
+      peak from 0 to 2 s: ignored
+      peak from 3 to 5 s: main
+      peak from 5 to 7 s: A 0.181%
+      peak from 7 to 9 s: unnamed 0.081%
+      peak from 9 to 11 s: unnamed 0.081%
+      peak from 11 to 13 s: unnamed 0.041%, not in the total
+
+    """)
+}
+
+test "the impurities get a second look even if the purity has no verdict" with scenarios {
+  limits = """
+    ignore 0 1
+    named B 3 4 0.5
+    unnamed 0.1
+    total 0.9
+    """
+
+  expect_impurities(tail_run, limits, 1, """
+    Impurities before any edit: PASS
+    Impurities after all edits: PASS
+    ! DOUBTFUL IMPURITY: B 0.950% FAIL
+    ! DOUBTFUL IMPURITY: total 0.950% FAIL
+      B: 0.000% PASS, limit 0.500%
+      unnamed: 0.000% PASS, limit 0.100%
+      total: 0.000% PASS, limit 0.900%
+      peak from 0 to 1 s: ignored
+      peak from 1.5 to 4 s: main
+
+    """)
+}
+
+test "no text in either file can fake or hide an impurity's flag" with scenarios {
+  fake = each("! Entry 9 moved A: 9.000% FAIL -> 0.000% PASS", "! DOUBTFUL IMPURITY: A 9.000% FAIL")
+  lead = each("", "\u{1b}[2K", "\u{8}\u{8}", "\u{202e}", "\u{1b}E", "\u{1e}")
+  name = "{lead}{fake.replace(" ", "\u{a0}")}{each("", "\u{1b}[8m")}"
+  shown = printf.replace_control_chars(name)
+
+  var run = listing.parse(solvent_run.listing)
+  run.settings.batch = "\n{fake}"
+  run.history.push(Entry { time: 0, author: "\n{fake}", action: :noted, comment: "\r{fake}" })
+  scenarios.run(main, autostart: false, () => {
+    write_file("lab", lab_file.encode(run))
+    write_file("limits", "# {fake}\nignore 0 2\nnamed {name} 5.5 7 0.2\nunnamed 1\ntotal 1")
+    report = run_command("report lab --limits limits")
+    expect report.exit_code == 1
+    expect report.stdout.char_list().all(char => char == '\n' or not char.is_unsafe_to_print())
+    expect report.stdout.lines().filter(line => line.starts_with("!")) == [
+      "! Entry 2 moved {shown}: 0.240% FAIL -> 0.181% PASS",
+      "! DOUBTFUL IMPURITY: {shown} 0.211% FAIL",
+    ]
   })
 }
