@@ -1,0 +1,105 @@
+#!/usr/bin/env python3
+"""Draws small runs that are full of dips, valleys and ties, with windows that end on or beside a
+sample, and limits on or beside a share. Each report has to be the one without limits, and then just
+what the model gives."""
+import math
+import os
+import random
+import struct
+import subprocess
+import sys
+from collections import Counter
+from pathlib import Path
+
+sys.dont_write_bytecode = True
+import impurity_model
+import plain_model as model
+from impurity_model import Limits, Named
+
+
+def random_run(rng):
+    """Returns the settings, the samples, the history, and the peaks before and after each entry."""
+    scale = rng.choice([1, 1, 1, 2**31 // 40])
+
+    def low_level():
+        return rng.randint(-4, 2) * scale
+
+    levels = rng.choice([[-9, -2, 0, 3, 3, 4, 5, 8, 9, 40], [-4, -4, 3, 9, 9, 40], [0, 0, 2, 4]])
+    samples = [rng.choice(levels) * scale for _ in range(rng.randint(3, 24))]
+    settings = model.Settings(rng.choice([1, 333, 65535]), low_level(), low_level(),
+                              rng.choice([0, 1, 2, 5]) * scale, rng.randrange(len(samples)),
+                              rng.choice([0, 50_000]))
+    history, stages = [], [model.automatic_peaks(settings, samples)]
+    for _ in range(rng.randrange(7) if stages[0] else 0):
+        peaks, kind = stages[-1], rng.choice(["split", "split", "redraw", "wide", "flat", "note"])
+        start, end, _ = rng.choice(peaks)
+        if kind == "note":
+            record, edited = model.note_record(), None
+        elif kind == "split":
+            at = rng.randint(start, end)
+            record, edited = model.split_record(at), model.split(peaks, at)
+        else:
+            end = rng.randint(end, len(samples)) if kind == "wide" else end
+            ends = (samples[start], samples[end]) if kind == "flat" else (low_level(), low_level())
+            line = model.Line(start, end, *ends)
+            record, edited = model.baseline_record(line), model.redraw(peaks, line, samples)
+        history.append(record)
+        stages.append(edited or peaks)
+    return settings, samples, history, stages
+
+
+def random_limits(rng, settings, samples, stages):
+    times = sorted({max(rng.randrange(len(samples)) * settings.ms + rng.choice([-1, 0, 0, 0, 1]), 0)
+                    for _ in range(rng.randrange(8))})
+    windows = list(zip(times, times[1:]))
+    rng.shuffle(windows)
+    ignored = windows[:rng.randrange(3)]
+    named = [Named(f"N{number}", *window, 0)
+             for number, window in enumerate(windows[len(ignored):][:3])]
+    limits = Limits(ignored, named, 0, 0, 0)
+
+    states = [impurity_model.rows_of(settings, samples, limits, peaks) for peaks in stages]
+    if not impurity_model.no_verdict(states[-1]):
+        states += [states[-1], impurity_model.second_look(settings, samples, limits, stages[-1])]
+    states = [rows for rows in states if not impurity_model.no_verdict(rows)]
+    if not states:
+        return limits
+
+    def near(name):
+        rows = rng.choice(states[-2:] if rng.random() < 0.6 else states)
+        share = math.ceil(impurity_model.exact_shares(limits, rows)[name])
+        return max(share - (rng.random() < 0.15), 0)
+
+    limits = limits._replace(threshold=rng.choice([0, *map(near, impurity_model.allowed(limits))]))
+    return limits._replace(named=[limit._replace(most=near(limit.name)) for limit in named],
+                           unnamed=near("unnamed"), total=near("total"))
+
+
+def report(*options):
+    return subprocess.run([os.environ["PROGRAM"], "report", "lab", *options], capture_output=True,
+                          encoding="utf-8")
+
+
+WANTED = ["PASS -> ", "FAIL -> ", ") -> ", "-> NO VERDICT", "DOUBTFUL IMPURITY: N",
+          "DOUBTFUL IMPURITY: unnamed", "DOUBTFUL IMPURITY: total", "all edits: PASS",
+          "all edits: FAIL", "no main peak", "negative area", "area is zero", ": ignored",
+          "not in the total"]
+
+seen = Counter()
+for seed in range(3000):
+    rng = random.Random(seed)
+    settings, samples, history, stages = random_run(rng)
+    limits = random_limits(rng, settings, samples, stages)
+    sample_bytes = struct.pack(f"<{len(samples)}i", *samples)
+    Path("lab").write_bytes(model.lab_file(settings, sample_bytes, history))
+    Path("limits").write_text("\n".join(impurity_model.file_lines(limits)))
+
+    lines = impurity_model.report_lines(settings, samples, limits, stages)
+    section = "".join(f"\n{line}" for line in lines) + "\n"
+    plain, done = report(), report("--limits", "limits")
+    context = seed, limits, section, done.returncode, done.stdout, done.stderr
+    assert done.stdout == plain.stdout + section, context
+    assert done.returncode == int(plain.returncode == 1 or "\n!" in section), context
+    seen.update(words for words in WANTED if words in section)
+
+assert all(seen[words] >= 20 for words in WANTED), seen
