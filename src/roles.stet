@@ -2,7 +2,7 @@
 import ./limits { Limits }
 import ./peaks { Peak }
 import ./signal { Position, Signal }
-import ./tops { Tops }
+import ./tops { Tops, is_top }
 
 pub type Role =
   | main
@@ -16,13 +16,17 @@ pub type Classifier {
   pub readonly main_peak_at: Position,
   tops: Tops,
 }
+  claim @tops.samples == @signal.samples
 
 pub fn Classifier.new(signal: Signal, limits: Limits, main_peak_at: Position) -> Classifier {
+  claim result.signal == signal and result.limits == limits and result.main_peak_at == main_peak_at
+
   Classifier { signal, limits, main_peak_at, tops: Tops(signal.samples) }
 }
 
 pub fn Classifier.role(self, peak: Peak) -> Role {
   require peak.end < @signal.samples.size
+  claim result == role_of(@limits, @main_peak_at, @signal, peak.start, peak.end)
 
   if peak.start <= @main_peak_at < peak.end { return :main }
 
@@ -39,3 +43,29 @@ pub fn Classifier.role(self, peak: Peak) -> Role {
 }
 
 fn Classifier.ms_at(self, at: Int) -> Int { at * @signal.interval_ms }
+
+// ## What a peak's role is
+
+pub spec fn role_of(
+  limits: Limits,
+  main_peak_at: Position,
+  signal: Signal,
+  start: Position,
+  end: Position,
+) -> Role {
+  opaque
+  ms = signal.interval_ms
+  if start <= main_peak_at < end { return :main }
+  if any window in limits.ignored {
+    window.from.units <= start * ms and end * ms <= window.to.units
+  } {
+    return :ignored
+  }
+
+  index = limits.named.find_where(limit => any top in start..end {
+    is_top(top, signal.samples, start, end)
+      and limit.window.from.units <= top * ms < limit.window.to.units
+  }) else return :unnamed
+
+  :named(index)
+}
