@@ -26,8 +26,14 @@ pub data Limit { name: Str, most: Percent }
 
 pub fn Limits.at(self, index: Int) -> Limit {
   require 0 <= index < @count()
+  claim result.most == most_of(self, index)
 
   if @named.get(index) is some(limit) { return Limit { name: limit.name, most: limit.most } }
   if index == @named.size { return Limit { name: "unnamed", most: @unnamed } }
   Limit { name: "total", most: @total }
+}
+
+pub spec fn most_of(limits: Limits, index: Int) -> Percent {
+  if limits.named.get(index) is some(limit) { return limit.most }
+  if index == limits.named.size { limits.unnamed } else { limits.total }
 }

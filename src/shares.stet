@@ -1,6 +1,6 @@
 // The share of the area that each impurity limit applies to, and its verdict. Peaks are given here
 // by their roles and their areas, in two lists of the same size.
-import ./limits { Limits }
+import ./limits { Limits, most_of }
 import ./purity { Defect, Percent, Thousandths, Verdict, thousandths_in_whole }
 import ./roles { Role }
 import ./signal { Area }
@@ -26,6 +26,11 @@ pub fn Share.verdict(self, most: Percent) -> Verdict {
 
 // The impurities pass if every limit does.
 pub fn Shares.verdict(self, limits: Limits) -> Verdict {
+  claim (result is :undecided) == (self is :unmeasurable(_))
+  claim if self is :measured(percents) {
+    (result is :within_limit) == every limit, share in percents { share <= most_of(limits, limit) }
+  }
+
   if self is :unmeasurable(_) { return :undecided }
 
   if @failures(limits).is_empty() { :within_limit } else { :outside_limit }
@@ -35,6 +40,22 @@ pub data Failure { limit: Size, share: Percent }
 
 // Returns the limits that fail, in order.
 pub fn Shares.failures(self, limits: Limits) -> List<Failure> {
+  claim if self is :measured(percents) {
+    (every failure in result {
+      percents.get(failure.limit) == failure.share
+        and failure.share > most_of(limits, failure.limit)
+    })
+      and every limit, share in percents {
+        if share > most_of(limits, limit) {
+          any failure in result { failure.limit == limit }
+        }
+      }
+  } else {
+    result.is_empty()
+  }
+
+  claim every later in 1..result.size { result[later - 1].limit < result[later].limit }
+
   :measured(percents) = self else return []
 
   var failures = List<Failure>()
@@ -49,6 +70,8 @@ pub fn Shares.failures(self, limits: Limits) -> List<Failure> {
 
 pub fn measure(limits: Limits, roles: [Role], areas: [Area]) -> Shares {
   require roles.size == areas.size
+  spec ledger = Ledger { limits, roles, areas }
+  claim ledger.gives(result)
 
   if not roles.has(:main) { return :unmeasurable(:no_main_peak) }
   sums = add_up(limits, roles, areas)
@@ -58,6 +81,8 @@ pub fn measure(limits: Limits, roles: [Role], areas: [Area]) -> Shares {
   cutoff = sums.cutoff(limits.threshold)
   var total: Area = 0
   for index, role in roles {
+    invariant total == ledger.total_up_to(index)
+
     if sums.is_in_total(role, areas[index], cutoff) { total += areas[index] }
   }
 
@@ -86,6 +111,7 @@ pub fn peak_shares(limits: Limits, roles: [Role], areas: [Area]) -> List<PeakSha
 // Returns a part of an area as a percentage of the whole, rounded up.
 fn share_of(part: Area, whole: Area) -> Percent {
   require 0 <= part <= whole and whole > 0
+  claim is_rounded_up(result, part, whole)
 
   Thousandths.units(Int((part * thousandths_in_whole + whole - 1) / whole))
 }
@@ -95,10 +121,21 @@ type Sums { whole: Area, has_negative: Bool, of_names: List<Area>, largest_unnam
 
 fn add_up(limits: Limits, roles: [Role], areas: [Area]) -> Sums {
   require roles.size == areas.size
+  spec ledger = Ledger { limits, roles, areas }
+  claim result.whole == ledger.whole_up_to(roles.size)
+  claim result.has_negative == ledger.has_negative_up_to(roles.size)
+  claim result.largest_unnamed == ledger.largest_unnamed_up_to(roles.size)
+  claim result.of_names.size == limits.named.size
+  claim every name, area in result.of_names { area == ledger.named_up_to(name, roles.size) }
 
   var whole: Area = 0, has_negative = false, largest_unnamed: Area = 0
   var of_names = List.filled(limits.named.size, Area(0))
   for index, role in roles {
+    invariant whole == ledger.whole_up_to(index)
+    invariant has_negative == ledger.has_negative_up_to(index)
+    invariant largest_unnamed == ledger.largest_unnamed_up_to(index)
+    invariant every name, sum in of_names { sum == ledger.named_up_to(name, index) }
+
     area = areas[index]
     match role {
       :ignored => continue
@@ -115,7 +152,13 @@ fn add_up(limits: Limits, roles: [Role], areas: [Area]) -> Sums {
 }
 
 // Returns the largest area whose share isn't above a threshold.
-fn Sums.cutoff(self, threshold: Percent) -> Area { @whole * threshold.units / thousandths_in_whole }
+fn Sums.cutoff(self, threshold: Percent) -> Area {
+  claim if @whole > 0 {
+    every area: Int { (area > result) == is_above(area, @whole, threshold) }
+  }
+
+  @whole * threshold.units / thousandths_in_whole
+}
 
 // A name's peaks are in the total or out of it together.
 fn Sums.is_in_total(self, role: Role, area: Area, cutoff: Area) -> Bool {
@@ -123,5 +166,98 @@ fn Sums.is_in_total(self, role: Role, area: Area, cutoff: Area) -> Bool {
     :main | :ignored => false
     :named(name) => @of_names[name] > cutoff
     :unnamed => area > cutoff
+  }
+}
+
+// ## What the shares and the verdicts are
+
+pub spec data Ledger { limits: Limits, roles: [Role], areas: [Int] }
+
+pub spec fn Ledger.gives(self, shares: Shares) -> Bool {
+  match shares {
+    :measured(percents) => @defect() is none
+      and percents.size == @limits.named.size + 2
+      and every limit, percent in percents { is_rounded_up(percent, @area_for(limit), @whole()) }
+    :unmeasurable(defect) => @defect() == defect
+  }
+}
+
+// This is by the exact share, with no rounding.
+pub spec fn Ledger.verdict(self, limit: Int) -> Verdict {
+  if @defect() is not none { return :undecided }
+
+  is_over = is_above(@area_for(limit), @whole(), most_of(@limits, limit))
+  if is_over { :outside_limit } else { :within_limit }
+}
+
+pub spec fn Ledger.defect(self) -> Defect? {
+  if not @roles.has(:main) { return :no_main_peak }
+  if @has_negative_up_to(@roles.size) { return :negative_area }
+  if @whole() == 0 { :no_area } else { none }
+}
+
+pub spec fn Ledger.area_for(self, limit: Int) -> Int {
+  if limit < @limits.named.size { return @named_up_to(limit, @roles.size) }
+  if limit == @limits.named.size { return @largest_unnamed_up_to(@roles.size) }
+  @total_up_to(@roles.size)
+}
+
+pub spec fn Ledger.whole(self) -> Int { @whole_up_to(@roles.size) }
+
+// Each of these is of the first `count` peaks.
+
+spec fn Ledger.whole_up_to(self, count: Int) -> Int {
+  range_list(0, count).sum(i => if @role(i) is :ignored { 0 } else { @area(i) })
+}
+
+spec fn Ledger.has_negative_up_to(self, count: Int) -> Bool {
+  any i in 0..count { @role(i) is not :ignored and @area(i) < 0 }
+}
+
+spec fn Ledger.named_up_to(self, name: Int, count: Int) -> Int {
+  range_list(0, count).sum(i => if @role(i) is :named(own) and own == name { @area(i) } else { 0 })
+}
+
+spec fn Ledger.largest_unnamed_up_to(self, count: Int) -> Int {
+  claim result >= 0
+  claim every i in 0..count {
+    if @role(i) is :unnamed { @area(i) <= result }
+  }
+
+  if count <= 0 { return 0 }
+
+  latest = if @role(count - 1) is :unnamed { @area(count - 1) } else { 0 }
+  max(@largest_unnamed_up_to(count - 1), latest)
+}
+
+spec fn Ledger.total_up_to(self, count: Int) -> Int {
+  range_list(0, count).sum(i => if @is_in_total(i) { @area(i) } else { 0 })
+}
+
+spec fn Ledger.is_in_total(self, i: Int) -> Bool {
+  match @role(i) {
+    :main | :ignored => false
+    :named(name) => is_above(@named_up_to(name, @roles.size), @whole(), @limits.threshold)
+    :unnamed => is_above(@area(i), @whole(), @limits.threshold)
+  }
+}
+
+spec fn Ledger.role(self, i: Int) -> Role { @roles.get(i) else :ignored }
+
+spec fn Ledger.area(self, i: Int) -> Int { @areas.get(i) else 0 }
+
+pub spec fn is_above(part: Int, whole: Int, percent: Percent) -> Bool {
+  part * 100_000 > percent.units * whole
+}
+
+pub spec fn is_rounded_up(percent: Percent, part: Int, whole: Int) -> Bool {
+  (percent.units - 1) * whole < part * 100_000 <= percent.units * whole
+}
+
+// Rounding neither gets a share through its limit, nor fails one that's within it.
+pub proof fn rounding_keeps_verdicts(ledger: Ledger, shares: Shares) {
+  require ledger.gives(shares)
+  claim every limit in 0..ledger.limits.named.size + 2 {
+    shares.at(limit).verdict(most_of(ledger.limits, limit)) == ledger.verdict(limit)
   }
 }
