@@ -1,11 +1,14 @@
 // Replays a run's history against the limits on its impurities, and says which edits moved them.
-import ./breakdown { Breakdown }
+part proofs/impurities
+
+import ./breakdown { Breakdown, ledger_of }
 import ./limits { Limits }
-import ./peaks { Integration }
-import ./roles { Classifier, Role }
+import ./peaks { Integration, Peak, edited }
+import ./replay { peaks_after }
+import ./roles { Classifier, Role, role_of }
 import ./runs { Entry }
-import ./shares { Failure, PeakShare, Share, Shares }
-import ./signal { Position }
+import ./shares { Failure, Ledger, PeakShare, Share, Shares }
+import ./signal { Position, Signal, exact_filled_area }
 import ./valleys
 
 // An edit that changed a limit's verdict. Both are counted from 0.
@@ -30,26 +33,55 @@ pub fn audit(
   least_height: u32,
   history: [Entry],
 ) -> ImpurityAudit {
+  spec signal = start.signal
+  spec final_peaks = peaks_after(start, history)
+  claim ledger_of(limits, main_peak_at, signal, start.peaks).gives(result.automatic)
+  claim ledger_of(limits, main_peak_at, signal, final_peaks).gives(result.final)
+  claim are_moves_of(result.moves, ledgers_of(start, limits, main_peak_at, history))
+  claim are_doubts_of(result.doubts, limits, main_peak_at, least_height, signal, final_peaks)
+
+  // Each final peak is listed, with its role.
+  claim if result.final is :measured(_) {
+    result.peaks.size == final_peaks.size and every i, row in result.peaks {
+      row.start == final_peaks[i].start
+        and row.end == final_peaks[i].end
+        and row.role == role_of(limits, main_peak_at, signal, row.start, row.end)
+    }
+  }
+
+  spec ledgers = ledgers_of(start, limits, main_peak_at, history)
   var breakdown = Breakdown(Classifier(start.signal, limits, main_peak_at), start)
   automatic = breakdown.shares()
   var latest = automatic, moves = List<Move>()
   for index, entry in history {
+    invariant breakdown.classifier.limits == limits
+      and breakdown.classifier.main_peak_at == main_peak_at
+    invariant breakdown.classifier.signal == signal
+    invariant breakdown.integration.peaks == peaks_after(start, history[..index])
+    invariant ledgers[index].gives(latest)
+    invariant are_moves_up_to(moves, ledgers, index)
+
     :changed(change) = entry.action else continue
     breakdown.apply(change)
     next = breakdown.shares()
-    moves.append(moves_between(latest, next, limits, index))
+    added = moves_between(latest, next, limits, index)
+    proof moves_extend(moves, added, ledgers, index, latest, next, limits)
+    moves.append(added)
     latest = next
   }
 
-  peaks = if latest is :measured(_) { final_peaks(breakdown) } else { [] }
-  passes = latest.verdict(limits) is :within_limit
-  doubts = if passes { second_look(breakdown, least_height).failures(limits) } else { [] }
+  peaks = if latest is :measured(_) { list_peaks(breakdown) } else { [] }
+  doubts = find_doubts(breakdown, least_height)
   ImpurityAudit { automatic, moves, final: latest, peaks, doubts }
 }
 
 fn moves_between(earlier: Shares, later: Shares, limits: Limits, entry: Size) -> List<Move> {
+  claim lists_changes(result, earlier, later, limits, entry, limits.named.size + 2)
+
   var moves = List<Move>()
   for limit in 0..limits.count() {
+    invariant lists_changes(moves, earlier, later, limits, entry, limit)
+
     (before, after, most) = (earlier.at(limit), later.at(limit), limits.at(limit).most)
     if before.verdict(most) != after.verdict(most) {
       moves.push(Move { entry, limit, before, after })
@@ -59,7 +91,7 @@ fn moves_between(earlier: Shares, later: Shares, limits: Limits, entry: Size) ->
   moves
 }
 
-fn final_peaks(breakdown: Breakdown) -> List<FinalPeak> {
+fn list_peaks(breakdown: Breakdown) -> List<FinalPeak> {
   own = shares.peak_shares(breakdown.classifier.limits, breakdown.roles, breakdown.areas)
   List.filled_by(own.size, index => {
     peak = breakdown.integration.peaks[index]
@@ -67,10 +99,16 @@ fn final_peaks(breakdown: Breakdown) -> List<FinalPeak> {
   })
 }
 
-// Returns the shares with the dips filled and the main peak cut at the nearest valley on each side.
-fn second_look(take breakdown: Breakdown, least_height: u32) -> Shares {
-  at = breakdown.classifier.main_peak_at
-  signal = breakdown.classifier.signal
+// If the impurities pass, returns the limits that fail once the dips are filled and the main peak
+// is cut at the nearest valley on each side.
+fn find_doubts(take breakdown: Breakdown, least_height: u32) -> List<Failure> {
+  spec given = (old breakdown).classifier
+  spec peaks = (old breakdown).integration.peaks
+  claim are_doubts_of(result, given.limits, given.main_peak_at, least_height, given.signal, peaks)
+
+  Classifier { signal, limits, main_peak_at: at, .. } = breakdown.classifier
+  if breakdown.shares().verdict(limits) is not :within_limit { return [] }
+
   index = breakdown.integration.find_peak_at(at) else panic("a pass has a main peak")
   main = valleys.part_at(signal.samples, breakdown.integration.peaks[index], at, least_height)
 
@@ -81,5 +119,115 @@ fn second_look(take breakdown: Breakdown, least_height: u32) -> Shares {
     signal.filled_area(peak.start, peak.end, peak.baseline)
   })
 
-  shares.measure(breakdown.classifier.limits, breakdown.roles, filled)
+  second = shares.measure(limits, breakdown.roles, filled)
+  doubts = second.failures(limits)
+  spec ledger = second_ledger(limits, at, signal, peaks, main.start, main.end)
+  prove ledger.roles == breakdown.roles
+  prove ledger.areas == filled
+  prove ledger.gives(second)
+  proof shares.rounding_keeps_verdicts(ledger, second)
+  prove ledger.gives_failures(doubts)
+  doubts
+}
+
+// ## Which edits are moves
+
+// Returns the ledger before the first entry, and after each one.
+spec fn ledgers_of(
+  start: Integration,
+  limits: Limits,
+  main_peak_at: Position,
+  history: [Entry],
+) -> [Ledger] {
+  range_list(0, history.size + 1).map(done => {
+    ledger_of(limits, main_peak_at, start.signal, peaks_after(start, history[..done]))
+  })
+}
+
+spec fn are_moves_of(moves: [Move], ledgers: [Ledger]) -> Bool {
+  are_moves_up_to(moves, ledgers, ledgers.size - 1)
+}
+
+// There's a move for just those entries and limits whose verdicts change, each once and in order.
+spec fn are_moves_up_to(moves: [Move], ledgers: [Ledger], done: Int) -> Bool {
+  done < ledgers.size
+    and (every move in moves {
+      move.entry < done and is_move(move, ledgers[move.entry], ledgers[move.entry + 1])
+    })
+    and (every entry in 0..done {
+      every limit in 0..ledgers[entry].limit_count() {
+        if ledgers[entry].verdict(limit) != ledgers[entry + 1].verdict(limit) {
+          any move in moves { move.entry == entry and move.limit == limit }
+        }
+      }
+    })
+    and every later in 1..moves.size { comes_before(moves[later - 1], moves[later]) }
+}
+
+spec fn is_move(move: Move, before: Ledger, after: Ledger) -> Bool {
+  move.limit < before.limit_count()
+    and before.verdict(move.limit) != after.verdict(move.limit)
+    and before.gives_share(move.limit, move.before)
+    and after.gives_share(move.limit, move.after)
+}
+
+spec fn comes_before(a: Move, b: Move) -> Bool {
+  a.entry < b.entry or (a.entry == b.entry and a.limit < b.limit)
+}
+
+// The moves are just those of the first `count` limits whose verdicts differ between two shares.
+spec fn lists_changes(
+  moves: [Move],
+  earlier: Shares,
+  later: Shares,
+  limits: Limits,
+  entry: Int,
+  count: Int,
+) -> Bool {
+  (every move in moves {
+    move.entry == entry
+      and move.limit < count
+      and earlier.has_at(move.limit, move.before)
+      and later.has_at(move.limit, move.after)
+      and earlier.verdict_at(move.limit, limits) != later.verdict_at(move.limit, limits)
+  })
+    and (every limit in 0..count {
+      if earlier.verdict_at(limit, limits) != later.verdict_at(limit, limits) {
+        any move in moves { move.limit == limit }
+      }
+    })
+    and every i in 1..moves.size { comes_before(moves[i - 1], moves[i]) }
+}
+
+// ## Which limits are doubtful
+
+spec fn are_doubts_of(
+  doubts: [Failure],
+  limits: Limits,
+  at: Position,
+  least_height: Int,
+  signal: Signal,
+  peaks: [Peak],
+) -> Bool {
+  if not ledger_of(limits, at, signal, peaks).passes() { return doubts.is_empty() }
+
+  main = peaks.first_where(peak => peak.start <= at < peak.end) else return false
+  any start: Position, end: Position {
+    valleys.is_part_at(start, end, signal.samples, main, at, least_height)
+      and second_ledger(limits, at, signal, peaks, start, end).gives_failures(doubts)
+  }
+}
+
+// The peaks are cut at `start` and `end`, and their dips are filled.
+spec fn second_ledger(
+  limits: Limits,
+  main_peak_at: Position,
+  signal: Signal,
+  peaks: [Peak],
+  start: Position,
+  end: Position,
+) -> Ledger {
+  cut = edited(edited(peaks, :split(start), signal), :split(end), signal)
+  areas = cut.map(peak => exact_filled_area(signal, peak.start, peak.end, peak.baseline))
+  Ledger { ..ledger_of(limits, main_peak_at, signal, cut), areas }
 }

@@ -153,7 +153,7 @@ fn peak_area(integration: Integration, peak: Peak) -> PeakArea {
 
 // ## What each finding has to be
 
-spec fn peaks_after(start: Integration, history: [Entry]) -> [Peak] {
+pub spec fn peaks_after(start: Integration, history: [Entry]) -> [Peak] {
   latest = history.last() else return start.peaks
   peaks_after_action(peaks_after(start, history[..history.size - 1]), latest.action, start.signal)
 }

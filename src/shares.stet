@@ -176,10 +176,38 @@ pub spec data Ledger { limits: Limits, roles: [Role], areas: [Int] }
 pub spec fn Ledger.gives(self, shares: Shares) -> Bool {
   match shares {
     :measured(percents) => @defect() is none
-      and percents.size == @limits.named.size + 2
+      and percents.size == @limit_count()
       and every limit, percent in percents { is_rounded_up(percent, @area_for(limit), @whole()) }
     :unmeasurable(defect) => @defect() == defect
   }
+}
+
+pub spec fn Ledger.gives_share(self, limit: Int, share: Share) -> Bool {
+  match share {
+    :measured(percent) => @defect() is none and is_rounded_up(percent, @area_for(limit), @whole())
+    :unmeasurable(defect) => @defect() == defect
+  }
+}
+
+// These are just the limits that fail, each once and in order.
+pub spec fn Ledger.gives_failures(self, failures: [Failure]) -> Bool {
+  (every failure in failures {
+    failure.limit < @limit_count()
+      and @verdict(failure.limit) is :outside_limit
+      and @gives_share(failure.limit, :measured(failure.share))
+  })
+    and (every limit in 0..@limit_count() {
+      if @verdict(limit) is :outside_limit {
+        any failure in failures { failure.limit == limit }
+      }
+    })
+    and every later in 1..failures.size { failures[later - 1].limit < failures[later].limit }
+}
+
+pub spec fn Ledger.limit_count(self) -> Int { @limits.named.size + 2 }
+
+pub spec fn Ledger.passes(self) -> Bool {
+  every limit in 0..@limit_count() { @verdict(limit) is :within_limit }
 }
 
 // This is by the exact share, with no rounding.
@@ -254,10 +282,24 @@ pub spec fn is_rounded_up(percent: Percent, part: Int, whole: Int) -> Bool {
   (percent.units - 1) * whole < part * 100_000 <= percent.units * whole
 }
 
+pub spec fn Shares.has_at(self, limit: Int, share: Share) -> Bool {
+  match self {
+    :measured(percents) => share is :measured(percent) and percents.get(limit) == percent
+    :unmeasurable(defect) => share == :unmeasurable(defect)
+  }
+}
+
+// This is by the rounded share.
+pub spec fn Shares.verdict_at(self, limit: Int, limits: Limits) -> Verdict {
+  :measured(percents) = self else return :undecided
+  percent = percents.get(limit) else return :undecided
+  if percent <= most_of(limits, limit) { :within_limit } else { :outside_limit }
+}
+
 // Rounding neither gets a share through its limit, nor fails one that's within it.
 pub proof fn rounding_keeps_verdicts(ledger: Ledger, shares: Shares) {
   require ledger.gives(shares)
-  claim every limit in 0..ledger.limits.named.size + 2 {
-    shares.at(limit).verdict(most_of(ledger.limits, limit)) == ledger.verdict(limit)
+  claim every limit in 0..ledger.limit_count() {
+    shares.verdict_at(limit, ledger.limits) == ledger.verdict(limit)
   }
 }
