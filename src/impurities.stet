@@ -3,7 +3,8 @@ part proofs/impurities
 
 import ./breakdown { Breakdown, ledger_of }
 import ./limits { Limits }
-import ./peaks { Integration, Peak, edited }
+import ./peaks { Integration, Peak, area_of, edited }
+import ./purity { Percent }
 import ./replay { peaks_after }
 import ./roles { Classifier, Role, role_of }
 import ./runs { Entry }
@@ -230,4 +231,58 @@ spec fn second_ledger(
   cut = edited(edited(peaks, :split(start), signal), :split(end), signal)
   areas = cut.map(peak => exact_filled_area(signal, peak.start, peak.end, peak.baseline))
   Ledger { ..ledger_of(limits, main_peak_at, signal, cut), areas }
+}
+
+// ## What must never happen
+
+// Whatever the windows and the threshold, a pass has no impurity that's larger than every limit on
+// a single one, unless it's wholly inside an ignore window. And with no threshold, all of those
+// impurities together are within the total.
+pub proof fn no_impurity_escapes(
+  limits: Limits,
+  at: Position,
+  integration: Integration,
+  loosest: Percent,
+) {
+  spec signal = integration.signal
+  spec peaks = integration.peaks
+  spec impure =
+    peaks.sum(peak => if is_impurity(peak, limits, at, signal) { area_of(signal, peak) } else { 0 })
+  spec main = peaks.sum(peak => if peak.start <= at < peak.end { area_of(signal, peak) } else { 0 })
+
+  require ledger_of(limits, at, signal, peaks).passes()
+  require limits.unnamed <= loosest and every limit in limits.named { limit.most <= loosest }
+
+  claim every peak in peaks {
+    if is_impurity(peak, limits, at, signal) {
+      0 <= area_of(signal, peak) * 100_000 <= loosest.units * (main + impure)
+    }
+  }
+
+  claim if limits.threshold == 0 { impure * 100_000 <= limits.total.units * (main + impure) }
+
+  spec ledger = ledger_of(limits, at, signal, peaks)
+  prove every i, peak in peaks {
+    (ledger.roles[i] is :main) == (peak.start <= at < peak.end)
+      and (ledger.roles[i] is :named(_) | :unnamed) == is_impurity(peak, limits, at, signal)
+      and if ledger.roles[i] is :named(name) { name < limits.named.size }
+  }
+
+  prove ledger.whole() == main + impure
+  prove every i, peak in peaks {
+    if is_impurity(peak, limits, at, signal) {
+      0 <= area_of(signal, peak) * 100_000 <= loosest.units * ledger.whole()
+    }
+  } by {
+    shares.peak_is_limited(ledger, i, loosest)
+  }
+
+  if limits.threshold == 0 { shares.total_is_limited(ledger) }
+}
+
+spec fn is_impurity(peak: Peak, limits: Limits, main_peak_at: Position, signal: Signal) -> Bool {
+  not (peak.start <= main_peak_at < peak.end) and every window in limits.ignored {
+    peak.start * signal.interval_ms < window.from.units
+      or peak.end * signal.interval_ms > window.to.units
+  }
 }

@@ -1,5 +1,7 @@
 // The share of the area that each impurity limit applies to, and its verdict. Peaks are given here
 // by their roles and their areas, in two lists of the same size.
+part proofs/shares
+
 import ./limits { Limits, most_of }
 import ./purity { Defect, Percent, Thousandths, Verdict, thousandths_in_whole }
 import ./roles { Role }

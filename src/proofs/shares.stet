@@ -1,0 +1,46 @@
+// Lemmas about what a pass says of each peak.
+part of shares
+
+// A peak is never more than the area that its limit applies to.
+pub proof fn peak_is_limited(ledger: Ledger, i: Int, loosest: Percent) {
+  spec names = ledger.limits.named.size
+
+  require ledger.passes() and 0 <= i < ledger.roles.size == ledger.areas.size
+  require ledger.roles[i] is :unnamed or (ledger.roles[i] is :named(name) and name < names)
+  require ledger.limits.unnamed <= loosest
+  require every limit in ledger.limits.named { limit.most <= loosest }
+
+  claim 0 <= ledger.areas[i] * 100_000 <= loosest.units * ledger.whole()
+
+  spec limit = if ledger.roles[i] is :named(name) { name } else { names }
+  prove ledger.verdict(limit) is :within_limit
+  prove every each in 0..ledger.roles.size {
+    ledger.role(each) is :ignored or ledger.area(each) >= 0
+  }
+
+  prove ledger.whole() > 0
+  prove 0 <= ledger.area(i) <= ledger.area_for(limit)
+  prove most_of(ledger.limits, limit).units * ledger.whole() <= loosest.units * ledger.whole()
+}
+
+// With no threshold, the total has every impurity.
+pub proof fn total_is_limited(ledger: Ledger) {
+  spec count = ledger.roles.size
+  spec impure = range_list(0, count).sum(i => if ledger.roles.get(i) is some(:named(_) | :unnamed) {
+    ledger.areas.get(i) else 0
+  } else {
+    0
+  })
+
+  require ledger.passes() and ledger.limits.threshold == 0
+
+  claim impure * 100_000 <= ledger.limits.total.units * ledger.whole()
+
+  prove ledger.verdict(ledger.limit_count() - 1) is :within_limit
+  prove every i in 0..count { ledger.role(i) is :ignored or ledger.area(i) >= 0 }
+  prove every i in 0..count {
+    if ledger.role(i) is :named(name) { ledger.area(i) <= ledger.named_up_to(name, count) }
+  }
+
+  prove ledger.total_up_to(count) == impure
+}
