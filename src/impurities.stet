@@ -25,7 +25,11 @@ pub data ImpurityAudit {
   doubts: List<Failure>,   // the limits that fail the second look at a final pass
 }
 
-pub fn ImpurityAudit.has_flag(self) -> Bool { not @moves.is_empty() or not @doubts.is_empty() }
+pub fn ImpurityAudit.has_flag(self) -> Bool {
+  claim result == (@moves.size + @doubts.size > 0)
+
+  not @moves.is_empty() or not @doubts.is_empty()
+}
 
 pub fn audit(
   start: Integration,

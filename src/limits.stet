@@ -26,7 +26,7 @@ pub data Limit { name: Str, most: Percent }
 
 pub fn Limits.at(self, index: Int) -> Limit {
   require 0 <= index < @count()
-  claim result.most == most_of(self, index)
+  claim result.most == most_of(self, index) and result.name.bytes == name_of(self, index)
 
   if @named.get(index) is some(limit) { return Limit { name: limit.name, most: limit.most } }
   if index == @named.size { return Limit { name: "unnamed", most: @unnamed } }
@@ -36,4 +36,9 @@ pub fn Limits.at(self, index: Int) -> Limit {
 pub spec fn most_of(limits: Limits, index: Int) -> Percent {
   if limits.named.get(index) is some(limit) { return limit.most }
   if index == limits.named.size { limits.unnamed } else { limits.total }
+}
+
+pub spec fn name_of(limits: Limits, index: Int) -> [u8] {
+  if limits.named.get(index) is some(limit) { return limit.name.bytes }
+  if index == limits.named.size { "unnamed".bytes } else { "total".bytes }
 }

@@ -140,12 +140,43 @@ fn print_report(path: Path, limits_path: Path?) -> u8 {
     }
   }
 
-  // A whole file is never refused its report.
-  claim if fails and limits_path is none {
+  // With limits, that same report comes first, and keeps its flags. Then the same history is
+  // replayed against just the limits in their file.
+  claim if succeeds and limits_path is some(source) {
+    any io.read(from, _) returned file {
+      from == path
+        and lab_file.decode(file) returns run
+        and any replay.audit(start, criterion, least_height, history) returned audit {
+          run.starts_as(start)
+            and criterion == run.settings.criterion
+            and least_height == run.settings.detection.least_height
+            and history == run.history
+            and any impurities.audit(peaks, limits, at, height, entries) returned checked {
+              first = report.audit_report(run, audit).bytes
+              second = impurity_report.text_of(checked, limits, run.settings).bytes
+              (peaks == start and entries == history)
+                and (at == criterion.main_peak_at and height == least_height)
+                and (any io.read(other, _) returned given {
+                  other == source and limits_file.parse(given) returns parsed and parsed == limits
+                })
+                and io.printed() == first + second
+                and report.shows_flags(first.parts('\n'), audit.findings)
+                and report.shows_doubt(first.parts('\n'), audit.doubt is not none)
+                and impurity_report.shows_flags(second.parts('\n'), checked, limits)
+                and result == if audit.has_flag() or checked.has_flag() { 1 } else { 0 }
+            }
+        }
+    }
+  }
+
+  // A whole file is never refused its report, unless it's for its limits.
+  claim if fails {
     (io.read(path, _) failed _)
       or (any io.read(from, _) returned file {
         from == path and not (lab_file.decode(file) succeeds)
       })
+      or (limits_path is some(source)
+        and ((io.read(source, _) failed _) or limits_file.parse failed _))
       or io.write_stdout failed _
   }
 

@@ -229,7 +229,7 @@ spec fn is_flagged_at(lines: [[u8]], at: Int, number: Int, words: [u8]) -> Bool 
       or (begins(lines, at + 1, "     \"") and begins(lines, at + 2, words)))
 }
 
-spec fn begins(lines: [[u8]], at: Int, start: [u8]) -> Bool {
+pub spec fn begins(lines: [[u8]], at: Int, start: [u8]) -> Bool {
   0 <= at < lines.size and lines[at].starts_with(start)
 }
 
