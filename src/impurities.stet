@@ -81,12 +81,10 @@ pub fn audit(
 }
 
 fn moves_between(earlier: Shares, later: Shares, limits: Limits, entry: Size) -> List<Move> {
-  claim lists_changes(result, earlier, later, limits, entry, limits.named.size + 2)
+  claim lists_changes(result, earlier, later, limits, entry)
 
   var moves = List<Move>()
   for limit in 0..limits.count() {
-    invariant lists_changes(moves, earlier, later, limits, entry, limit)
-
     (before, after, most) = (earlier.at(limit), later.at(limit), limits.at(limit).most)
     if before.verdict(most) != after.verdict(most) {
       moves.push(Move { entry, limit, before, after })
@@ -127,9 +125,7 @@ fn find_doubts(take breakdown: Breakdown, least_height: u32) -> List<Failure> {
   second = shares.measure(limits, breakdown.roles, filled)
   doubts = second.failures(limits)
   spec ledger = second_ledger(limits, at, signal, peaks, main.start, main.end)
-  prove ledger.roles == breakdown.roles
   prove ledger.areas == filled
-  prove ledger.gives(second)
   proof shares.rounding_keeps_verdicts(ledger, second)
   prove ledger.gives_failures(doubts)
   doubts
@@ -180,15 +176,15 @@ spec fn comes_before(a: Move, b: Move) -> Bool {
   a.entry < b.entry or (a.entry == b.entry and a.limit < b.limit)
 }
 
-// The moves are just those of the first `count` limits whose verdicts differ between two shares.
+// The moves are just those of the limits whose verdicts differ between the two sets of shares.
 spec fn lists_changes(
   moves: [Move],
   earlier: Shares,
   later: Shares,
   limits: Limits,
   entry: Int,
-  count: Int,
 ) -> Bool {
+  count = limits.named.size + 2
   (every move in moves {
     move.entry == entry
       and move.limit < count

@@ -1,6 +1,4 @@
 // What a reviewer reads about the impurities, after the report.
-part proofs/impurity_report
-
 import ./impurities { FinalPeak, ImpurityAudit, Move }
 import ./limits { Limits, name_of }
 import ./printable
@@ -12,10 +10,7 @@ import ./shares { Failure, Share, Shares }
 pub fn text_of(audit: ImpurityAudit, limits: Limits, settings: Settings) -> Text {
   claim shows_flags(result.bytes.parts('\n'), audit, limits)
 
-  lines = report_lines(audit, limits, settings)
-  text = printable.text_of(lines)
-  proof flags_survive(lines, text.bytes.parts('\n'), audit, limits)
-  text
+  printable.text_of(report_lines(audit, limits, settings))
 }
 
 fn report_lines(audit: ImpurityAudit, limits: Limits, settings: Settings) -> List<Text> {

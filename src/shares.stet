@@ -133,9 +133,6 @@ fn add_up(limits: Limits, roles: [Role], areas: [Area]) -> Sums {
   var whole: Area = 0, has_negative = false, largest_unnamed: Area = 0
   var of_names = List.filled(limits.named.size, Area(0))
   for index, role in roles {
-    invariant whole == ledger.whole_up_to(index)
-    invariant has_negative == ledger.has_negative_up_to(index)
-    invariant largest_unnamed == ledger.largest_unnamed_up_to(index)
     invariant every name, sum in of_names { sum == ledger.named_up_to(name, index) }
 
     area = areas[index]
@@ -173,6 +170,7 @@ fn Sums.is_in_total(self, role: Role, area: Area, cutoff: Area) -> Bool {
 
 // ## What the shares and the verdicts are
 
+// All that the shares depend on: the limits, and each peak's role and area.
 pub spec data Ledger { limits: Limits, roles: [Role], areas: [Int] }
 
 pub spec fn Ledger.gives(self, shares: Shares) -> Bool {

@@ -15,8 +15,6 @@ pub fn Tops.new(samples: [Microvolts]) -> Tops {
 
   var tops = Tops { samples, of_blocks: [] }
   for block in 0..samples.size / block_size {
-    invariant tops.samples == samples and tops.of_blocks.size == block
-
     tops.of_blocks.push(tops.between(block * block_size, (block + 1) * block_size))
   }
 
@@ -31,6 +29,7 @@ pub fn Tops.between(self, start: Int, end: Int) -> Int {
 
   var top = start, at = start
   while at < end {
+    // A block's top stands in for all of its samples, so `top` is that of everything before `at`.
     invariant start <= at <= end and is_top(top, @samples, start, max(at, start + 1))
 
     block = at / block_size

@@ -34,7 +34,7 @@ proof fn doubt_survives(lines: [Text], shown: [[u8]], findings: [Finding], is_do
   }
 }
 
-pub proof fn start_survives(lines: [Text], shown: [[u8]], start: [u8]) {
+proof fn start_survives(lines: [Text], shown: [[u8]], start: [u8]) {
   require printable.shows(shown, lines) and printable.is_plain(start)
   claim every at, line in lines {
     if line.bytes.starts_with(start) { shown[at].starts_with(start) }

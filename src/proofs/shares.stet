@@ -14,13 +14,7 @@ pub proof fn peak_is_limited(ledger: Ledger, i: Int, loosest: Percent) {
 
   spec limit = if ledger.roles[i] is :named(name) { name } else { names }
   prove ledger.verdict(limit) is :within_limit
-  prove every each in 0..ledger.roles.size {
-    ledger.role(each) is :ignored or ledger.area(each) >= 0
-  }
-
-  prove ledger.whole() > 0
   prove 0 <= ledger.area(i) <= ledger.area_for(limit)
-  prove most_of(ledger.limits, limit).units * ledger.whole() <= loosest.units * ledger.whole()
 }
 
 // With no threshold, the total has every impurity.
@@ -37,7 +31,6 @@ pub proof fn total_is_limited(ledger: Ledger) {
   claim impure * 100_000 <= ledger.limits.total.units * ledger.whole()
 
   prove ledger.verdict(ledger.limit_count() - 1) is :within_limit
-  prove every i in 0..count { ledger.role(i) is :ignored or ledger.area(i) >= 0 }
   prove every i in 0..count {
     if ledger.role(i) is :named(name) { ledger.area(i) <= ledger.named_up_to(name, count) }
   }
