@@ -18,8 +18,8 @@
 6. A damaged file is refused, and never reported as if it were whole. (One that's cut back exactly to
    an earlier version of itself can't be told from that version.)
 7. A final pass that doesn't survive the second look, which README.md defines, is always flagged, and
-   no other batch is called doubtful. So no dip is taken off an impurity in a pass that's unflagged.
-   The purity's pass and the impurities' each get their own second look.
+   no other is called doubtful. So no dip is taken off an impurity in a pass that's unflagged. That
+   goes for the purity's pass, and for the impurities'.
 8. The second look changes no peak, area, purity, share or verdict, and no entry's flag.
 9. No text in a laboratory file or a limits file can fake or hide a `!` line.
 10. No impurity limit passes when its exact share is above it.
@@ -50,6 +50,7 @@
   mistake, even if that place is 0. So is anything after a line's last field, even a `#` or a `|`.
 - A name is any word without a space or a tab, and its case matters, so `Total` is allowed.
 - If a limits file has several mistakes, the first line with one is named.
+- If `--limits` is given twice, the last is used.
 - A named peak is shown as "not in the total" by its name's share, and not by its own.
 - `pack` never replaces a file.
 - Control characters in a file's text are shown as U+FFFD.

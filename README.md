@@ -3,13 +3,15 @@
 Recalculates a chromatogram's peak areas from the raw signal in a binary laboratory file. It replays
 the analysts' splits and redrawn baselines in order, shows which of them moved the batch across its
 purity limit, and flags each saved result that they don't explain. It also flags a pass that rests on
-a dip in the signal, or on an impurity that's joined to the main peak.
+a dip in the signal, or on an impurity that's joined to the main peak. Given a specification's
+limits on impurities, it checks each of those in the same way.
 
 ## Running it
 `stet build` writes the program to tmp/main. With that on your PATH as `recheck`:
 
     recheck pack examples/batch.txt batch.lab    # make a laboratory file from a text listing
     recheck report batch.lab                     # replay its history
+    recheck report batch.lab --limits usual.lim  # and check each impurity too
     recheck peaks batch.lab --after 1            # the areas after entry 1, or without it the latest
     recheck note batch.lab --by "Cy Okafor" "Entry 4 needs an investigation"
 
@@ -42,8 +44,8 @@ The report marks what needs attention with `!`:
 any doubtful pass, so a batch that simply fails exits with 0. Every command exits with 2 for a damaged
 file or another error.
 
-[FORMAT.md](FORMAT.md) defines the file, the listing and the arithmetic. [NOTES.md](NOTES.md) has the
-choices that were made where the specification is silent.
+[FORMAT.md](FORMAT.md) defines the file, the listing, the limits file and the arithmetic.
+[NOTES.md](NOTES.md) has the choices that were made where the specification is silent.
 
 ## The second look
 When the verdict after all edits is PASS, `report` works the purity out once more from the final
@@ -66,13 +68,58 @@ cut main peak:
 
 The verdict stays as it was, and so do the areas that `peaks` lists and that saved results must match.
 
+## Impurities
+`report --limits` takes a text file such as this, with times in seconds and limits in percent:
+
+    ignore 0 2
+    named A 5.5 7 0.2
+    unnamed 0.1
+    total 0.5
+    threshold 0.05
+
+After the usual report and an empty line, it adds:
+
+    Impurities before any edit: FAIL
+    ! Entry 1 moved unnamed: 0.160% FAIL -> 0.080% PASS
+    ! Entry 2 moved A: 0.240% FAIL -> 0.181% PASS
+    Impurities after all edits: PASS
+    ! DOUBTFUL IMPURITY: A 0.211% FAIL
+      A: 0.181% PASS, limit 0.200%
+      unnamed: 0.081% PASS, limit 0.100%
+      total: 0.341% PASS, limit 0.500%
+      peak from 0 to 2 s: ignored
+      peak from 3 to 5 s: main
+      peak from 5 to 7 s: A 0.181%
+      peak from 7 to 9 s: unnamed 0.081%
+      peak from 9 to 11 s: unnamed 0.081%
+      peak from 11 to 13 s: unnamed 0.041%, not in the total
+
+- **Peaks.** The main peak is always main. Another is ignored if it lies wholly inside one ignore
+  window, ends included. Otherwise it takes the name whose window holds its top (FROM ≤ top < TO), or
+  is unnamed. Its top is its highest raw sample, leaving out its last, and the earliest on a tie.
+- **Shares** are of the area of all the peaks that aren't ignored, rounded up to 0.001%, and pass at or
+  under their limits. A name's is that of its peaks' summed area, and `unnamed` is the largest unnamed
+  peak's. With no such peaks, either is 0. `total` is the share of the summed area of the names and
+  unnamed peaks whose share is above the threshold.
+- **The impurities pass** if every limit does. The purity's three reasons for NO VERDICT apply to every
+  limit at once, without the ignored peaks. A final NO VERDICT ends the output.
+- **Each edit** gets a `!` line for each limit whose verdict it changes, to or from NO VERDICT too.
+- **A final PASS gets the second look,** whatever the purity's verdict. All that's cut off before the
+  main peak counts as one more peak, and all that's cut off after it as another. Each limit that then
+  fails gets a `DOUBTFUL IMPURITY` line.
+
+Any `!` line makes `report` exit with 1, and a plain FAIL doesn't. A mistake in the limits file exits
+with 2, prints no report, and names the line or what's missing.
+
 ## Limits
 - A shoulder with no valley, or an impurity under the least height, isn't found. A notch that's
   shallower than the least height on either side is no valley.
 - The second look rounds a filled sample up, so each one gives its peak up to 1 µV that isn't there.
   That can carry a pass if the main peak is small and has a long tail under a sloping baseline. Take
   `0 600`, a thousand 1s and `0 20 -38 0`, with the main peak's baseline redrawn from 1 to 2 µV. It
-  passes a limit of 98% unflagged, and filled exactly it would be under 97%.
+  passes a limit of 98% unflagged, and filled exactly it would be under 97%. The impurities'
+  second look has the same rounding.
+- A time in a limits file has to fit in 64 bits as milliseconds, which is far beyond the longest run.
 - Other software has to close a file before a note is added, or its later edits are lost. `note`
   replaces the file, and a program that has it open goes on writing to the old copy.
 - A listing that's cut short may still pack, since it has no count or last line.
@@ -92,7 +139,7 @@ These hold for any file, unless one of the checks at run time, below, stops the 
 - A batch passes only if no peak's area is negative, and the main peak's unrounded share reaches the
   limit. Within a peak, signal that's below the baseline does count against the rest.
 
-**The report**
+**The report,** up to where the impurities begin
 - `report` replays the whole history of the file that it's given, over that file's samples and
   automatic peaks, and against that file's limit.
 - A saved result is flagged exactly when its peaks, areas, purity or verdict differ from what the
@@ -104,9 +151,10 @@ These hold for any file, unless one of the checks at run time, below, stops the 
   whatever text the file holds. The rest of the wording and the numbers are only tested.
 - A finished report exits with 1 if anything is flagged, and otherwise with 0. If the file can't be
   read or the report can't be written, it exits with 2.
-- A file that's whole and can be read is never refused a report, unless that can't be written.
+- A file that's whole and can be read is never refused a report, unless that can't be written, or a
+  limits file can't be read or is refused.
 
-**The second look**
+**The second look** at the purity
 - A batch is called doubtful exactly when its verdict after all edits is PASS, and the second look at
   its final peaks, with the file's least height, is below the limit.
 - There's then one line that begins `! DOUBTFUL PASS:`, directly under "After all edits", and the
@@ -115,6 +163,21 @@ These hold for any file, unless one of the checks at run time, below, stops the 
 - In a pass that isn't doubtful, no stretch of another peak, or of the main peak beyond a valley, has
   a larger share of the filled total than the limit leaves room for, whatever dips are beside it.
 - A batch with no dip, and no valley in its main peak, is never doubtful.
+
+**Impurities,** by the limits as they were read
+- Each peak is main, ignored, named or unnamed as described above, before and after every edit. So only
+  a peak that's wholly inside an ignore window is ignored.
+- Each limit's share is the exact one rounded up, and it passes just when the exact share is at or
+  under the limit.
+- In a pass, no impurity's exact share is above the loosest of the named and unnamed limits, unless it's
+  wholly inside an ignore window. With no threshold, all of those together are within the total.
+- An edit is found to move a limit exactly when it changes that limit's verdict. A limit is found
+  doubtful exactly when the impurities pass after all edits, and it fails their second look.
+- Each of those gets one line, in order, that begins with `! Entry N moved` or `! DOUBTFUL IMPURITY:`,
+  and then the limit's name if that's printable ASCII. No other line about the impurities begins with
+  `!`, whatever text either file holds.
+- The report that comes first is just the one without limits. The exit code is 1 if either part has a
+  flag, and otherwise 0.
 
 **The file**
 - A file is read exactly when it's laid out as FORMAT.md says, with every checksum right and a close
@@ -126,8 +189,8 @@ These hold for any file, unless one of the checks at run time, below, stops the 
 - The only other way that the program writes a file is to make a new one.
 
 The proofs start from the parsed command line and the bytes that were read, and stop at the bytes
-that are handed over to be printed or saved. They take FORMAT.md and the second look as they're
-restated in the claims, such as those in src/layout.stet and src/valleys.stet.
+that are handed over to be printed or saved. They take FORMAT.md and the rules above as they're
+restated in the claims, such as those in src/layout.stet, src/valleys.stet and src/shares.stet.
 
 ## What's only tested
 - That those claims say what FORMAT.md does. A separate model in exact fractions writes 1,000 random
@@ -136,16 +199,22 @@ restated in the claims, such as those in src/layout.stet and src/valleys.stet.
 - The rest of the printed text: the settings, the summary, the purities and verdicts, that unflagged
   entries are shown, who did what and when, and how a saved result differs. The model checks all of
   these.
+- The rest of what's printed about impurities: the shares and verdicts as they're written, the lists of
+  limits and peaks, each peak's own share, and "not in the total". A model in exact fractions has to
+  agree with every line of 3,000 random reports, whose windows and limits are drawn on their edges.
 - That a flipped bit, a cut or a missing record leaves a file that's refused. No checksum can catch
   all damage.
-- Reading the command line and the listing, and that `pack` saves the listing's run.
+- Reading the command line, the listing and the limits file, and that `pack` saves the listing's run.
 - That a note gets the computer's time, and that crashes and simultaneous reviewers lose nothing.
 - Size: a run of 5 million samples with 1,000 peaks and 4,000 edits takes under a second and about
   140 MB. With a million peaks, a split takes about 1 ms, and a baseline under all of them 50 ms.
   A report with a second look at 5 million samples takes about 0.3 s in each of eight hard shapes,
   and 170 MB, or 260 MB with 2.5 million peaks.
+  With `--limits`, 5 million samples with 1,000 peaks and 4,000 edits take about 0.2 s, or 1.1 s if
+  most edits are baselines under all the peaks. Each edit then adds up every peak, so 4,000 splits among
+  100,000 peaks take 1.5 s. Listing 2.5 million peaks takes 1.5 s and 530 MB.
 
 ## What's checked at run time
 Overflow in the arithmetic, that positions and percentages are in range, that a pass has a main peak,
-and that the report has a finding for each entry. Any of these would stop the program rather than give
-a wrong answer.
+and that the report has a finding for each entry and a share for each limit. Any of these would stop
+the program rather than give a wrong answer.
