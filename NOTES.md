@@ -27,7 +27,8 @@
 12. `--limits` only adds to the end of a report, and never clears a flag.
 
 ## Other rules
-- A file's own limit is one least purity. A batch that's exactly on it passes, and 97.9999% fails one of 98%.
+- A file's own limit is one least purity. A batch that's exactly on it passes, and 97.9999% fails
+  one of 98%.
 - A negative area is kept as it is, so that a split can't change the total, and gives no verdict. A
   dip beside a tiny peak can leave a good batch with none.
 - A saved result has to match exactly. There's no tolerance.

@@ -210,7 +210,7 @@ restated in the claims, such as those in src/layout.stet, src/valleys.stet and s
   140 MB. With a million peaks, a split takes about 1 ms, and a baseline under all of them 50 ms.
   A report with a second look at 5 million samples takes about 0.3 s in each of eight hard shapes,
   and 170 MB, or 260 MB with 2.5 million peaks.
-  With `--limits`, 5 million samples with 1,000 peaks and 4,000 edits take about 0.2 s, or 1.1 s if
+  With `--limits`, 5 million samples with 1,000 peaks and 4,000 edits take up to 0.5 s, or 1.1 s if
   most edits are baselines under all the peaks. Each edit then adds up every peak, so 4,000 splits among
   100,000 peaks take 1.5 s. Listing 2.5 million peaks takes 1.5 s and 530 MB.
 
