@@ -1,16 +1,20 @@
 # Notes
 
 ## Open questions
-- **Should an impurity PASS be flagged if its second look has no area at all?** That happens when all
-  of the main peak's area is cut off into an ignore window, and no other peak has any. The second look
-  then has no verdict, so no limit fails it, and there's no `DOUBTFUL IMPURITY` line.
+- **Should `--brief` leave out an earlier try that changed a verdict?** The ticket prints none of an
+  earlier try's lines, but rule 3 shows every such edit, so the rule was kept. A try that changed the
+  purity's verdict is listed in full, and isn't named as left out. One that only moved an impurity limit
+  is left out of the list, by rule 12, but keeps its `! Entry N moved` lines among the impurities.
+- **Should `--brief` list an earlier try that can't be replayed?** It's left out, as the ticket says.
+  The summary still names it, the report still exits with 1, and the series' last try is listed with
+  the same flag.
 
 ## Rules that must always hold
 1. Splitting a peak never changes the total area, not even in the last digit.
 2. A saved result that the edits before it can't reproduce is always flagged, and one that they do
    reproduce never is.
 3. Every edit that changes the purity's verdict, or any impurity limit's, is shown to the reviewer,
-   even if another limit still fails or a later edit changes it back.
+   even if another limit still fails, a later edit changes it back, or the report is brief.
 4. A batch never passes when its purity is below the limit, or because one peak's negative area
    cancels another's, or because a peak that the settings define was left out or joined to another.
 5. Adding a review note changes no raw sample, setting, edit, result or earlier note, and adds
@@ -25,6 +29,8 @@
 10. No impurity limit passes when its exact share is above it.
 11. Only a peak that's wholly inside one ignore window is ignored, and the main peak never is.
 12. `--limits` only adds to the end of a report, and never clears a flag.
+13. `--brief` changes no area, purity, verdict or exit code. Each entry is either listed, just as in
+    the full report, or named as left out, and never both.
 
 ## Other rules
 - A file's own limit is one least purity. A batch that's exactly on it passes, and 97.9999% fails

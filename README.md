@@ -119,6 +119,8 @@ with 2, prints no report, and names the line or what's missing.
   `0 600`, a thousand 1s and `0 20 -38 0`, with the main peak's baseline redrawn from 1 to 2 µV. It
   passes a limit of 98% unflagged, and filled exactly it would be under 97%. The impurities'
   second look has the same rounding.
+- An impurity second look that's left with no area fails no limit, and gets no line. That happens when
+  all of the main peak's area is cut off into an ignore window, and no other peak has any.
 - A time in a limits file has to fit in 64 bits as milliseconds, which is far beyond the longest run.
 - Other software has to close a file before a note is added, or its later edits are lost. `note`
   replaces the file, and a program that has it open goes on writing to the old copy.
