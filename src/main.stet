@@ -12,6 +12,7 @@ import ./replay
 import ./report
 import ./runs { Entry, EntryTime, Settings }
 import ./text_line
+import ./tries { omissions }
 
 // A file is only ever written by making a new one, or by adding a note to the end of one.
 claim never uses files except [files.read, io.save_new, io.update]
@@ -28,6 +29,7 @@ type Command =
 
 data ReportOptions {
   limits: cli.File?,  // also check each impurity against the limits in this file
+  brief: Bool,        // leave out baselines that were drawn again, unless they changed the verdict
 }
 
 data PeaksOptions {
@@ -86,12 +88,15 @@ fn main() -> u8 {
 
 fn perform(command: Command) -> u8 {
   claim if fails and command is :report(file, options) {
-    print_report(file.path(), options.limits?.path()) failed _
+    print_report(file.path(), options.limits?.path(), options.brief) failed _
   }
 
   claim if succeeds and command is :report(file, options) {
-    any print_report(path, limits_path) returned code {
-      path == file.path() and limits_path == options.limits?.path() and result == code
+    any print_report(path, limits_path, is_brief) returned code {
+      path == file.path()
+        and limits_path == options.limits?.path()
+        and is_brief == options.brief
+        and result == code
     }
   }
 
@@ -112,16 +117,16 @@ fn perform(command: Command) -> u8 {
   }
 
   match command {
-    :report(file, options) => print_report(file.path(), options.limits?.path())
+    :report(file, options) => print_report(file.path(), options.limits?.path(), options.brief)
     :peaks(file, options) => print_peaks(file.path(), options.after)
     :note(file, text, options) => add_note(file.path(), options.by, text)
     :pack(source, file) => pack(source.path(), file.path())
   }
 }
 
-fn print_report(path: Path, limits_path: Path?) -> u8 {
+fn print_report(path: Path, limits_path: Path?, is_brief: Bool) -> u8 {
   // The whole history in this file is replayed, over its own signal and against its own limit.
-  // Each flag that's found is printed, and sets the exit code.
+  // Each flag that's found sets the exit code, and is printed unless its entry is left out.
   claim if succeeds and limits_path is none {
     any io.read(from, _) returned file {
       from == path
@@ -131,9 +136,13 @@ fn print_report(path: Path, limits_path: Path?) -> u8 {
             and criterion == run.settings.criterion
             and least_height == run.settings.detection.least_height
             and history == run.history
-            and io.printed() == report.audit_report(run, audit).bytes
+            and io.printed() == report.audit_report(run, audit, is_brief).bytes
             and io.printed() is some(output)
-            and report.shows_flags(output.parts('\n'), audit.findings)
+            and report.shows_flags(
+              output.parts('\n'),
+              audit.findings,
+              omissions(history, audit.findings, is_brief),
+            )
             and report.shows_doubt(output.parts('\n'), audit.doubt is not none)
             and result == if audit.has_flag() { 1 } else { 0 }
         }
@@ -152,7 +161,7 @@ fn print_report(path: Path, limits_path: Path?) -> u8 {
             and least_height == run.settings.detection.least_height
             and history == run.history
             and any impurities.audit(peaks, limits, at, height, entries) returned checked {
-              first = report.audit_report(run, audit).bytes
+              first = report.audit_report(run, audit, is_brief).bytes
               second = impurity_report.text_of(checked, limits, run.settings).bytes
               (peaks == start and entries == history)
                 and (at == criterion.main_peak_at and height == least_height)
@@ -160,7 +169,11 @@ fn print_report(path: Path, limits_path: Path?) -> u8 {
                   other == source and limits_file.parse(given) returns parsed and parsed == limits
                 })
                 and io.printed() == first + second
-                and report.shows_flags(first.parts('\n'), audit.findings)
+                and report.shows_flags(
+                  first.parts('\n'),
+                  audit.findings,
+                  omissions(history, audit.findings, is_brief),
+                )
                 and report.shows_doubt(first.parts('\n'), audit.doubt is not none)
                 and impurity_report.shows_flags(second.parts('\n'), checked, limits)
                 and result == if audit.has_flag() or checked.has_flag() { 1 } else { 0 }
@@ -184,7 +197,7 @@ fn print_report(path: Path, limits_path: Path?) -> u8 {
   Settings { criterion, detection, .. } = run.settings
   automatic = run.automatic_integration()
   audit = replay.audit(automatic, criterion, detection.least_height, run.history)
-  var text = report.audit_report(run, audit), has_flag = audit.has_flag()
+  var text = report.audit_report(run, audit, is_brief), has_flag = audit.has_flag()
   if limits_path is some(source) {
     limits = limits_file.parse(io.read(source))
     checked = impurities.audit(

@@ -10,22 +10,31 @@ import ./replay { Audit, Finding, Shift }
 import ./runs { Entry, PeakArea, Result, Run, Settings }
 import ./second_look { Doubt }
 import ./signal { Area, Position }
+import ./tries { omissions }
 
-pub fn audit_report(run: Run, audit: Audit) -> Text {
+pub fn audit_report(run: Run, audit: Audit, is_brief: Bool) -> Text {
   require audit.findings.size == run.history.size
-  claim shows_flags(result.bytes.parts('\n'), audit.findings)
+  spec omitted = omissions(run.history, audit.findings, is_brief)
+  claim shows_flags(result.bytes.parts('\n'), audit.findings, omitted)
   claim shows_doubt(result.bytes.parts('\n'), audit.doubt is not none)
 
-  lines = report_lines(run, audit)
+  lines = report_lines(run, audit, is_brief)
   text = printable.text_of(lines)
-  proof flags_survive(lines, text.bytes.parts('\n'), audit.findings)
-  proof doubt_survives(lines, text.bytes.parts('\n'), audit.findings, audit.doubt is not none)
+  proof flags_survive(lines, text.bytes.parts('\n'), audit.findings, omitted)
+  proof doubt_survives(
+    lines,
+    text.bytes.parts('\n'),
+    audit.findings,
+    omitted,
+    audit.doubt is not none,
+  )
   text
 }
 
-fn report_lines(run: Run, audit: Audit) -> List<Text> {
+fn report_lines(run: Run, audit: Audit, is_brief: Bool) -> List<Text> {
   require audit.findings.size == run.history.size
-  claim shows_flags(result, audit.findings)
+  spec omitted = omissions(run.history, audit.findings, is_brief)
+  claim shows_flags(result, audit.findings, omitted)
   claim shows_doubt(result, audit.doubt is not none)
   claim every line in result { line.is_empty() or printable.is_plain(line.bytes[..1]) }
 
@@ -41,12 +50,18 @@ fn report_lines(run: Run, audit: Audit) -> List<Text> {
     "",
   ]
 
+  var left_out = List<Text>()
   for index, entry in run.history {
-    invariant shows_flags(lines, audit.findings[..index])
+    invariant shows_flags(lines, audit.findings[..index], omitted)
     invariant every line in lines { not line.bytes.starts_with(doubt_mark) }
     invariant every line in lines { line.is_empty() or printable.is_plain(line.bytes[..1]) }
 
-    lines.append(entry_lines(index + 1, entry, audit.findings[index], settings))
+    finding = audit.findings[index]
+    if is_brief and tries.is_left_out(run.history, index, finding) {
+      left_out.push("{index + 1}")
+    } else {
+      lines.append(entry_lines(index + 1, entry, finding, settings))
+    }
   }
 
   if not run.history.is_empty() { lines.push("") }
@@ -54,6 +69,10 @@ fn report_lines(run: Run, audit: Audit) -> List<Text> {
   lines.push("After all edits: {purity_text(audit.final, criterion)}")
   if audit.doubt is some(doubt) { lines.push(doubt_line(doubt, settings)) }
   lines.append(summary(audit.findings))
+  if is_brief {
+    lines.push("Tries that were left out: {list_text(left_out)}")
+  }
+
   prove shows_doubt_under(lines, final, audit.doubt is not none)
   lines
 }
@@ -78,6 +97,10 @@ fn numbers_of(findings: [Finding], is_wanted: fn(Finding) -> Bool) -> Text {
     if is_wanted(finding) { numbers.push("{index + 1}") }
   }
 
+  list_text(numbers)
+}
+
+fn list_text(numbers: [Text]) -> Text {
   match numbers {
     [] => "none"
     [number] => "entry {number}"
@@ -190,11 +213,11 @@ fn differences(
 
 // ## What a report has to show
 
-// Each finding that needs attention has a marked line. No other line is marked, apart from the one
-// that `shows_doubt` allows.
-pub spec fn shows_flags(lines: [[u8]], findings: [Finding]) -> Bool {
+// Each finding that needs attention has a marked line, unless its entry is omitted. No other line
+// is marked, apart from the one that `shows_doubt` allows.
+pub spec fn shows_flags(lines: [[u8]], findings: [Finding], omitted: [Bool]) -> Bool {
   (every i, finding in findings {
-    if warning(finding) is some(words) {
+    if warning(finding) is some(words) and omitted.get(i) != true {
       any at in 0..lines.size { is_flagged_at(lines, at, i + 1, words) }
     }
   })

@@ -2,10 +2,10 @@
 part of report
 
 // Replacing control characters neither takes a flag away nor makes one.
-proof fn flags_survive(lines: [Text], shown: [[u8]], findings: [Finding]) {
-  require shows_flags(lines, findings) and printable.shows(shown, lines)
+proof fn flags_survive(lines: [Text], shown: [[u8]], findings: [Finding], omitted: [Bool]) {
+  require shows_flags(lines, findings, omitted) and printable.shows(shown, lines)
   require every line in lines { line.is_empty() or printable.is_plain(line.bytes[..1]) }
-  claim shows_flags(shown, findings)
+  claim shows_flags(shown, findings, omitted)
 
   prove every i in 0..findings.size { printable.is_plain(mark_of(i + 1)) }
 
@@ -21,8 +21,14 @@ proof fn flags_survive(lines: [Text], shown: [[u8]], findings: [Finding]) {
 }
 
 // Nor does it make a doubt, since any other line that begins with "!" goes on with a number.
-proof fn doubt_survives(lines: [Text], shown: [[u8]], findings: [Finding], is_doubtful: Bool) {
-  require shows_flags(lines, findings) and printable.shows(shown, lines)
+proof fn doubt_survives(
+  lines: [Text],
+  shown: [[u8]],
+  findings: [Finding],
+  omitted: [Bool],
+  is_doubtful: Bool,
+) {
+  require shows_flags(lines, findings, omitted) and printable.shows(shown, lines)
   require every line in lines { line.is_empty() or printable.is_plain(line.bytes[..1]) }
   require shows_doubt(lines, is_doubtful)
   claim shows_doubt(shown, is_doubtful)
