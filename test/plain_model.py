@@ -1,5 +1,5 @@
-"""A slow, plain reading of FORMAT.md, and of README.md's second look, in exact fractions. It shares
-no code with the program."""
+"""A slow, plain reading of FORMAT.md, and of README.md's second look and brief reports, in exact
+fractions. It shares no code with the program."""
 import math
 import struct
 import zlib
@@ -110,6 +110,13 @@ def doubt_lines(settings, samples, peaks):
         return []
     return [f"! DOUBTFUL PASS: {Decimal(purity).scaleb(-3)}% FAIL with dips filled and the main "
             f"peak from {seconds(settings, start)} to {seconds(settings, end)} s"]
+
+
+def earlier_tries(drawings):
+    """Takes each entry's author, start and end, or None if it isn't a baseline. Returns the numbers
+    of all but the last in each series."""
+    numbered = groupby(enumerate(drawings, 1), lambda pair: pair[1])
+    return [number for drawing, series in numbered if drawing for number, _ in list(series)[:-1]]
 
 
 # The file. Each function that's named for a record returns its kind and body.

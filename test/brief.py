@@ -1,0 +1,104 @@
+#!/usr/bin/env python3
+"""Draws histories that are full of baselines that were drawn again, or nearly so. Each brief report
+has to be the full one, less just the entries that the model leaves out, and with a line that names
+those. Then it tries a million of them in one series."""
+import os
+import random
+import re
+import resource
+import struct
+import subprocess
+import sys
+from collections import Counter
+from pathlib import Path
+
+sys.dont_write_bytecode = True
+import plain_model as model
+
+SAMPLES = [0, 9900, 0, 0, 60, 0, 0, 40, 0]
+SETTINGS = model.Settings(1000, 0, 0, 2, 1, 99_000)
+AUTHORS = ["ann", "Ann", "ann ", "", "Zo\u00eb", "Zoe\u0308", "a\n", "a\r"]
+COMMENTS = ["", "Drift", "\n! 1. fake", "\nTries that were left out: none"]
+
+
+def write_lab(history):
+    sample_bytes = struct.pack(f"<{len(SAMPLES)}i", *SAMPLES)
+    Path("lab").write_bytes(model.lab_file(SETTINGS, sample_bytes, history))
+
+
+def random_history(rng):
+    """Returns the records, what each draws, and the verdict before and after each."""
+    peaks = model.automatic_peaks(SETTINGS, SAMPLES)
+    history, drawings, verdicts = [], [], [model.result(SETTINGS, SAMPLES, peaks).verdict]
+    author, start, end = "ann", 3, 5
+    for _ in range(rng.randrange(25)):
+        author = rng.choice(AUTHORS) if rng.random() < 0.15 else author
+        start = rng.choice([0, 2, 3, 4]) if rng.random() < 0.1 else start
+        end = rng.choice([5, 6, 8, 9]) if rng.random() < 0.1 else end
+        head = model.entry_head(rng.randrange(2**32), author, rng.choice(COMMENTS))
+        kind = rng.choice(["redraw"] * 12 + ["split", "result", "note"])
+        if kind == "redraw":
+            line = model.Line(start, end, *rng.choices([-30, -1, 0, 1, 2, 9, 50], k=2))
+            history.append(model.baseline_record(line, head))
+            peaks = model.redraw(peaks, line, SAMPLES) or peaks
+        elif kind == "split":
+            at = rng.randrange(len(SAMPLES))
+            history.append(model.split_record(at, head))
+            peaks = model.split(peaks, at) or peaks
+        elif kind == "result":
+            true = model.result(SETTINGS, SAMPLES, peaks)
+            history.append(model.result_record(rng.choice([true, true._replace(peaks=[])]), head))
+        else:
+            history.append(model.note_record(head))
+        drawings.append((author, start, end) if kind == "redraw" else None)
+        verdicts.append(model.result(SETTINGS, SAMPLES, peaks).verdict)
+    return history, drawings, verdicts
+
+
+def report(*options):
+    done = subprocess.run([os.environ["PROGRAM"], "report", "lab", *options], capture_output=True,
+                          encoding="utf-8",
+                          preexec_fn=lambda: resource.setrlimit(resource.RLIMIT_CPU, (15, 15)))
+    assert done.returncode in (0, 1) and not done.stderr, (done.returncode, done.stderr)
+    return done.returncode, done.stdout
+
+
+def shortened(full, left_out):
+    numbers = ", ".join(map(str, left_out))
+    named = ["none", f"entry {numbers}", f"entries {numbers}"][min(len(left_out), 2)]
+    listed = re.sub(r"^[! ] (\d+)\. .*\n(?: {5}.*\n)*",
+                    lambda entry: "" if int(entry[1]) in left_out else entry[0], full, flags=re.M)
+    return re.sub(r"^Results that were reproduced: .*\n",
+                  rf"\g<0>Tries that were left out: {named}\n", listed, flags=re.M)
+
+
+Path("limits").write_text("named A 3 5 0.55\nunnamed 0.5\ntotal 1.5\n")
+seen = Counter()
+for seed in range(1000):
+    history, drawings, verdicts = random_history(random.Random(seed))
+    write_lab(history)
+    tries = model.earlier_tries(drawings)
+    left_out = [number for number in tries if verdicts[number - 1] == verdicts[number]]
+    for options in [], ["--limits", "limits"]:
+        code, full = report(*options)
+        brief = report(*options, "--brief")
+        assert brief == (code, shortened(full, left_out)), (seed, left_out, full, brief)
+
+    # Each kind of flag that the full report has is still there.
+    for words in "VERDICT CHANGED", "CAN'T BE REPLAYED", "UNEXPLAINED", "DOUBTFUL":
+        assert (words in brief[1]) == (words in full), (seed, words, brief)
+
+    seen[f"{min(len(left_out), 2)} left out"] += 1
+    seen["kept"] += tries != left_out
+    seen["moved"] += any(f"! Entry {number} moved" in full for number in left_out)
+    seen["impossible"] += any(f"\n! {number}. " in full for number in left_out)
+    seen["doubtful"] += "DOUBTFUL PASS" in full
+
+assert len(seen) == 7 and min(seen.values()) >= 20, seen
+
+TRIES = 1_000_000
+write_lab([model.baseline_record(model.Line(3, 5, 0, 0))] * TRIES)
+code, brief = report("--brief")
+lines = brief.splitlines()
+assert code == 0 and len(lines) == 14 and lines[5].startswith(f"  {TRIES}. "), lines[:13]
+assert lines[-1] == f"Tries that were left out: entries {', '.join(map(str, range(1, TRIES)))}"
