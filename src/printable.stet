@@ -32,11 +32,13 @@ pub spec fn shows(parts: [[u8]], lines: [Text]) -> Bool {
     and every i, line in lines { is_shown_as(line.bytes, parts[i]) }
 }
 
-// Whatever plain words a line begins with are still there.
+// Whatever plain words a line begins with are still there, and a plain line is unchanged.
 pub spec fn is_shown_as(line: [u8], shown: [u8]) -> Bool {
-  line.is_empty() == shown.is_empty() and every n in 0..=line.size {
-    if is_plain(line[..n]) { shown.starts_with(line[..n]) }
-  }
+  line.is_empty() == shown.is_empty()
+    and (not is_plain(line) or shown == line)
+    and every n in 0..=line.size {
+      if is_plain(line[..n]) { shown.starts_with(line[..n]) }
+    }
 }
 
 pub spec fn is_plain(text: [u8]) -> Bool {

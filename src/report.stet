@@ -17,6 +17,18 @@ pub fn audit_report(run: Run, audit: Audit, is_brief: Bool) -> Text {
   spec omitted = omissions(run.history, audit.findings, is_brief)
   claim shows_flags(result.bytes.parts('\n'), audit.findings, omitted)
   claim shows_doubt(result.bytes.parts('\n'), audit.doubt is not none)
+  claim lists_the_rest(result.bytes.parts('\n'), omitted)
+  claim if is_brief {
+    ends_with_line(result.bytes.parts('\n'), omissions_line(omitted))
+  }
+
+  // Whatever is left out, the reviewer sees each change of verdict and each unexplained result.
+  claim every i, finding in audit.findings {
+    if finding is :changed_verdict(_)
+        or (finding.is_flag() and run.history[i].action is :saved(_)) {
+      result.bytes.parts('\n').any(line => line.starts_with(mark_of(i + 1)))
+    }
+  }
 
   lines = report_lines(run, audit, is_brief)
   text = printable.text_of(lines)
@@ -28,6 +40,8 @@ pub fn audit_report(run: Run, audit: Audit, is_brief: Bool) -> Text {
     omitted,
     audit.doubt is not none,
   )
+  proof headings_survive(lines, text.bytes.parts('\n'), omitted)
+  proof list_is_plain(omitted_numbers(omitted))
   text
 }
 
@@ -36,6 +50,8 @@ fn report_lines(run: Run, audit: Audit, is_brief: Bool) -> List<Text> {
   spec omitted = omissions(run.history, audit.findings, is_brief)
   claim shows_flags(result, audit.findings, omitted)
   claim shows_doubt(result, audit.doubt is not none)
+  claim has_headings(result, omitted)
+  claim if is_brief { result[result.size - 1].bytes == omissions_line(omitted) }
   claim every line in result { line.is_empty() or printable.is_plain(line.bytes[..1]) }
 
   settings = run.settings
@@ -53,6 +69,8 @@ fn report_lines(run: Run, audit: Audit, is_brief: Bool) -> List<Text> {
   var left_out = List<Text>()
   for index, entry in run.history {
     invariant shows_flags(lines, audit.findings[..index], omitted)
+    invariant has_headings(lines, omitted[..index])
+    invariant left_out.map(number => number.bytes) == omitted_numbers(omitted[..index])
     invariant every line in lines { not line.bytes.starts_with(doubt_mark) }
     invariant every line in lines { line.is_empty() or printable.is_plain(line.bytes[..1]) }
 
@@ -101,6 +119,8 @@ fn numbers_of(findings: [Finding], is_wanted: fn(Finding) -> Bool) -> Text {
 }
 
 fn list_text(numbers: [Text]) -> Text {
+  claim result.bytes == entry_list(numbers.map(number => number.bytes))
+
   match numbers {
     [] => "none"
     [number] => "entry {number}"
@@ -133,10 +153,10 @@ fn entry_lines(number: Int, entry: Entry, finding: Finding, settings: Settings) 
   claim if warning(finding) is some(words) {
     is_flagged_at(result, 0, number, words)
   } else {
-    result[0].bytes.starts_with(" ")
+    result[0].bytes.starts_with(unmarked(number))
   }
 
-  claim every i in 1..result.size { result[i].bytes.starts_with(" ") }
+  claim every i in 1..result.size { result[i].bytes.starts_with("     ") }
 
   mark = if finding.is_flag() { "!" } else { " " }
   var lines: List<Text> = ["{mark} {number}. {headline(entry, settings)}"]
@@ -245,6 +265,38 @@ spec fn shows_doubt_under(lines: [[u8]], final: Int, is_doubtful: Bool) -> Bool 
     }
 }
 
+// An entry has a line with its number just when it isn't omitted.
+spec fn lists_the_rest(lines: [[u8]], omitted: [Bool]) -> Bool {
+  every i, is_omitted in omitted {
+    is_omitted != any line in lines { is_heading(line, i + 1) }
+  }
+}
+
+spec fn is_heading(line: [u8], number: Int) -> Bool {
+  line.starts_with(mark_of(number)) or line.starts_with(unmarked(number))
+}
+
+spec fn ends_with_line(parts: [[u8]], line: [u8]) -> Bool {
+  parts.size >= 2 and parts[parts.size - 2] == line and parts[parts.size - 1].is_empty()
+}
+
+spec fn omissions_line(omitted: [Bool]) -> [u8] {
+  "Tries that were left out: ".bytes + entry_list(omitted_numbers(omitted))
+}
+
+spec fn omitted_numbers(omitted: [Bool]) -> [[u8]] {
+  claim every number in result { printable.is_plain(number) }
+
+  is_last_omitted = omitted.last() else return []
+  earlier = omitted_numbers(omitted[..omitted.size - 1])
+  if is_last_omitted { earlier + [signed_decimal(omitted.size)] } else { earlier }
+}
+
+spec fn entry_list(numbers: [[u8]]) -> [u8] {
+  if numbers.is_empty() { return "none".bytes }
+  (if numbers.size == 1 { "entry ".bytes } else { "entries ".bytes }) + numbers.join(", ".bytes)
+}
+
 // The entry's line is marked, and its warning is below that, after any comment.
 spec fn is_flagged_at(lines: [[u8]], at: Int, number: Int, words: [u8]) -> Bool {
   begins(lines, at, mark_of(number))
@@ -257,6 +309,8 @@ pub spec fn begins(lines: [[u8]], at: Int, start: [u8]) -> Bool {
 }
 
 spec fn mark_of(number: Int) -> [u8] { "! ".bytes + signed_decimal(number) + ". ".bytes }
+
+spec fn unmarked(number: Int) -> [u8] { "  ".bytes + signed_decimal(number) + ". ".bytes }
 
 spec fn warning(finding: Finding) -> [u8]? {
   match finding {

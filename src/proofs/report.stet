@@ -46,3 +46,55 @@ proof fn start_survives(lines: [Text], shown: [[u8]], start: [u8]) {
     if line.bytes.starts_with(start) { shown[at].starts_with(start) }
   }
 }
+
+// Each entry that isn't omitted has a heading. Any other line shows that it's no heading by its
+// first few characters, which no text from a file can be among.
+spec fn has_headings(lines: [[u8]], omitted: [Bool]) -> Bool {
+  (every i, is_omitted in omitted {
+    is_omitted or any line in lines { is_heading(line, i + 1) }
+  })
+    and every line in lines {
+      is_no_heading(line)
+        or any i, is_omitted in omitted { not is_omitted and is_heading(line, i + 1) }
+    }
+}
+
+spec fn is_no_heading(line: [u8]) -> Bool {
+  line.is_empty()
+    or 'A' <= line[0] <= 'Z'
+    or line.starts_with("     ")
+    or line.starts_with(doubt_mark)
+}
+
+proof fn headings_survive(lines: [Text], shown: [[u8]], omitted: [Bool]) {
+  require has_headings(lines, omitted) and printable.shows(shown, lines)
+  claim lists_the_rest(shown, omitted)
+
+  prove every i in 0..omitted.size {
+    printable.is_plain(mark_of(i + 1)) and printable.is_plain(unmarked(i + 1))
+  }
+
+  prove has_headings(shown, omitted)
+  prove every line in shown {
+    every i in 0..omitted.size {
+      every j in 0..omitted.size {
+        if is_heading(line, i + 1) and is_heading(line, j + 1) { i == j }
+      }
+    }
+  } by {
+    one_number(line, i + 1, j + 1)
+  }
+}
+
+// The point after a number ends it, so entry 1 can't be taken for entry 12.
+proof fn one_number(line: [u8], a: Int, b: Int) {
+  require a > 0 and b > 0
+  claim if is_heading(line, a) and is_heading(line, b) { a == b }
+}
+
+proof fn list_is_plain(numbers: [[u8]]) {
+  require every number in numbers { printable.is_plain(number) }
+  claim printable.is_plain(numbers.join(", ".bytes))
+
+  if numbers.size > 1 { list_is_plain(numbers[..numbers.size - 1]) }
+}
