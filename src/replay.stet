@@ -71,6 +71,7 @@ pub fn audit(
   automatic = criterion.purity(start)
   var integration = copy start, purity = automatic, findings = List<Finding>()
   for done, entry in history {
+    // Each entry is judged against the peaks that just the earlier ones leave.
     invariant integration.peaks == peaks_after(start, history[..done])
 
     findings.push(replay_action(edit integration, edit purity, criterion, entry.action))

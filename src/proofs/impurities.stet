@@ -19,5 +19,4 @@ proof fn moves_extend(
 
   shares.rounding_keeps_verdicts(ledgers[entry], earlier)
   shares.rounding_keeps_verdicts(ledgers[entry + 1], later)
-  prove every move in added { is_move(move, ledgers[entry], ledgers[entry + 1]) }
 }

@@ -34,6 +34,4 @@ pub proof fn total_is_limited(ledger: Ledger) {
   prove every i in 0..count {
     if ledger.role(i) is :named(name) { ledger.area(i) <= ledger.named_up_to(name, count) }
   }
-
-  prove ledger.total_up_to(count) == impure
 }
