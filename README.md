@@ -12,6 +12,7 @@ limits on impurities, it checks each of those in the same way.
     recheck pack examples/batch.txt batch.lab    # make a laboratory file from a text listing
     recheck report batch.lab                     # replay its history
     recheck report batch.lab --limits usual.lim  # and check each impurity too
+    recheck report batch.lab --brief             # leave out baselines that were drawn again
     recheck peaks batch.lab --after 1            # the areas after entry 1, or without it the latest
     recheck note batch.lab --by "Cy Okafor" "Entry 4 needs an investigation"
 
@@ -46,6 +47,17 @@ file or another error.
 
 [FORMAT.md](FORMAT.md) defines the file, the listing, the limits file and the arithmetic.
 [NOTES.md](NOTES.md) has the choices that were made where the specification is silent.
+
+## Brief reports
+`report --brief` leaves out the earlier tries. An entry is one if it's a baseline, and the very next
+entry is a baseline with exactly the same author, start and end. The other entries keep their numbers
+and their wording, and the summary gets one more line:
+
+    Tries that were left out: entries 1, 2
+
+**A try that changed the purity's verdict is still listed,** and isn't named in that line. The rest of
+the summary, the exit code and all that `--limits` adds are as in the full report. So they may name a
+try that was left out, if it can't be replayed or if it moved an impurity limit.
 
 ## The second look
 When the verdict after all edits is PASS, `report` works the purity out once more from the final
@@ -148,11 +160,15 @@ These hold for any file, unless one of the checks at run time, below, stops the 
   edits before it give.
 - An edit is marked as changing the verdict exactly when it does. If the final verdict isn't the
   automatic one, some edit is marked.
-- Each flagged entry is printed with `!` and its number, and under that `VERDICT CHANGED`,
-  `CAN'T BE REPLAYED` or `UNEXPLAINED`, whichever applies. No other entry's number gets a `!`,
-  whatever text the file holds. The rest of the wording and the numbers are only tested.
-- A finished report exits with 1 if anything is flagged, and otherwise with 0. If the file can't be
-  read or the report can't be written, it exits with 2.
+- Every entry has a line with its number, unless `--brief` leaves it out, and then it has none. That
+  happens to just the earlier tries that didn't change the purity's verdict. A brief report's last
+  line names just those, in order.
+- Each flagged entry that isn't left out is printed with `!` and its number, and under that
+  `VERDICT CHANGED`, `CAN'T BE REPLAYED` or `UNEXPLAINED`, whichever applies. No change of verdict or
+  unexplained result is ever left out. No unflagged entry's number gets a `!`, whatever text the file
+  holds. The rest of the wording and the numbers are only tested.
+- A finished report exits with 1 if anything is flagged, even an entry that's left out, and otherwise
+  with 0. If the file can't be read or the report can't be written, it exits with 2.
 - A file that's whole and can be read is never refused a report, unless that can't be written, or a
   limits file can't be read or is refused.
 
@@ -198,9 +214,10 @@ restated in the claims, such as those in src/layout.stet, src/valleys.stet and s
 - That those claims say what FORMAT.md does. A separate model in exact fractions writes 1,000 random
   files, and has to agree with each report, and with the table from `peaks`. It also takes its
   own second look at 1,000 more, against limits on both sides of the answer.
-- The rest of the printed text: the settings, the summary, the purities and verdicts, that unflagged
-  entries are shown, who did what and when, and how a saved result differs. The model checks all of
-  these.
+- The rest of the printed text: the settings, the summary, the purities and verdicts, who did what and
+  when, and how a saved result differs. The model checks all of these.
+- That the rest of a brief report reads just as the full one does, and that a series that can't be
+  replayed still shows that flag. They're compared on 1,000 random histories, with and without limits.
 - The rest of what's printed about impurities: the shares and verdicts as they're written, the lists of
   limits and peaks, each peak's own share, and "not in the total". A model in exact fractions has to
   agree with every line of 3,000 random reports, whose windows and limits are drawn on their edges.
@@ -215,6 +232,7 @@ restated in the claims, such as those in src/layout.stet, src/valleys.stet and s
   With `--limits`, 5 million samples with 1,000 peaks and 4,000 edits take up to 0.5 s, or 1.1 s if
   most edits are baselines under all the peaks. Each edit then adds up every peak, so 4,000 splits among
   100,000 peaks take 1.5 s. Listing 2.5 million peaks takes 1.5 s and 530 MB.
+  `--brief` adds no time to speak of, and a series of a million tries takes 0.2 s and 240 MB.
 
 ## What's checked at run time
 Overflow in the arithmetic, that positions and percentages are in range, that a pass has a main peak,
