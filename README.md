@@ -142,7 +142,9 @@ with 2, prints no report, and names the line or what's missing.
   analysts can't.
 
 ## What's proved
-These hold for any file, unless one of the checks at run time, below, stops the program.
+These hold for any file, unless one of the checks at run time, below, stops the program. They cover
+what's calculated, and which lines are printed and flagged. The numbers, names and verdicts as
+they're printed are only tested, and so is reading the command line, a listing or a limits file.
 
 **Peaks and areas**
 - The automatic peaks are just those that FORMAT.md defines. No sample that's tall enough is left
@@ -158,44 +160,45 @@ These hold for any file, unless one of the checks at run time, below, stops the 
   automatic peaks, and against that file's limit.
 - A saved result is flagged exactly when its peaks, areas, purity or verdict differ from what the
   edits before it give.
-- An edit is marked as changing the verdict exactly when it does. If the final verdict isn't the
-  automatic one, some edit is marked.
-- Every entry has a line with its number, unless `--brief` leaves it out, and then it has none. That
-  happens to just the earlier tries that didn't change the purity's verdict. A brief report's last
-  line names just those, in order.
-- Each flagged entry that isn't left out is printed with `!` and its number, and under that
-  `VERDICT CHANGED`, `CAN'T BE REPLAYED` or `UNEXPLAINED`, whichever applies. No change of verdict or
-  unexplained result is ever left out. No unflagged entry's number gets a `!`, whatever text the file
-  holds. The rest of the wording and the numbers are only tested.
+- An edit is marked as changing the purity's verdict exactly when it does. If the verdict after all
+  edits differs from the one before any, some edit is marked.
+- A full report lists every entry by its number. `--brief` leaves out just the earlier tries that
+  didn't change the purity's verdict, and names just those, in order, in its last line. So a try that
+  only moved an impurity limit is left out.
+- Each listed entry that's flagged has `!` before its number, and under that `VERDICT CHANGED`,
+  `CAN'T BE REPLAYED` or `UNEXPLAINED`, whichever applies. No other entry gets a `!`, whatever text the
+  file holds.
+- An edit that changed the purity's verdict is always listed, and so is an unexplained result.
 - A finished report exits with 1 if anything is flagged, even an entry that's left out, and otherwise
   with 0. If the file can't be read or the report can't be written, it exits with 2.
-- A file that's whole and can be read is never refused a report, unless that can't be written, or a
-  limits file can't be read or is refused.
+- A whole, readable file always gets a report, unless the output can't be written, or the limits file
+  can't be read or is refused.
 
 **The second look** at the purity
 - A batch is called doubtful exactly when its verdict after all edits is PASS, and the second look at
   its final peaks, with the file's least height, is below the limit.
 - There's then one line that begins `! DOUBTFUL PASS:`, directly under "After all edits", and the
-  report exits with 1. Otherwise there's none, whatever text the file holds. That the rest of the
-  line shows the purity and the ends that were found is only tested.
-- In a pass that isn't doubtful, no stretch of another peak, or of the main peak beyond a valley, has
-  a larger share of the filled total than the limit leaves room for, whatever dips are beside it.
+  report exits with 1. Otherwise there's none, whatever text the file holds.
+- If a batch passes a limit of, say, 98% and isn't doubtful, no stretch of another peak has over 2% of
+  the total area, whatever dips are beside it. Nor does a stretch of the main peak beyond a valley. That
+  total has its dips filled and rounded up, which can flatter a small main peak (see "Limits").
 - A batch with no dip, and no valley in its main peak, is never doubtful.
 
-**Impurities,** by the limits as they were read
+**Impurities**
 - Each peak is main, ignored, named or unnamed as described above, before and after every edit. So only
   a peak that's wholly inside an ignore window is ignored.
 - Each limit's share is the exact one rounded up, and it passes just when the exact share is at or
   under the limit.
-- In a pass, no impurity's exact share is above the loosest of the named and unnamed limits, unless it's
-  wholly inside an ignore window. With no threshold, all of those together are within the total.
-- An edit is found to move a limit exactly when it changes that limit's verdict. A limit is found
-  doubtful exactly when the impurities pass after all edits, and it fails their second look.
-- Each of those gets one line, in order, that begins with `! Entry N moved` or `! DOUBTFUL IMPURITY:`,
-  and then the limit's name if that's printable ASCII. No other line about the impurities begins with
-  `!`, whatever text either file holds.
-- The report that comes first is just the one without limits. The exit code is 1 if either part has a
-  flag, and otherwise 0.
+- In a pass, no named or unnamed peak has an exact share above the loosest of the named and unnamed
+  limits. With no threshold, those peaks together are within the `total` limit.
+- An edit gets one `! Entry N moved` line for each limit whose verdict it changes, even in a brief
+  report.
+- If the impurities pass after all edits, each limit that fails their second look gets one
+  `! DOUBTFUL IMPURITY:` line.
+- Those lines come in order, and no other line about the impurities begins with `!`, whatever text
+  either file holds. That they name the right limit is proved for names in printable ASCII.
+- `--limits` only adds to the end of the report. The exit code is 1 if either part has a flag, and
+  otherwise 0.
 
 **The file**
 - A file is read exactly when it's laid out as FORMAT.md says, with every checksum right and a close
@@ -206,9 +209,15 @@ These hold for any file, unless one of the checks at run time, below, stops the 
   that the reader refuses gets no note. If `note` succeeds, it has made just one such save.
 - The only other way that the program writes a file is to make a new one.
 
-The proofs start from the parsed command line and the bytes that were read, and stop at the bytes
-that are handed over to be printed or saved. They take FORMAT.md and the rules above as they're
-restated in the claims, such as those in src/layout.stet, src/valleys.stet and src/shares.stet.
+**The rules on passes take the peaks and baselines as the analysts left them,** so an unflagged pass
+doesn't prove that a batch is pure. An impurity that's split in two counts as two, and two that are
+joined to each other count as one, under one limit. Only the final peaks get a second look, so an
+edit that removes a doubt, such as a baseline drawn through an impurity, is flagged only if it also
+changes a verdict.
+
+The proofs go from the bytes that were read to the bytes that are handed over to be printed or saved.
+They rely on FORMAT.md and the rules above being restated correctly in the claims, such as those in
+src/layout.stet, src/valleys.stet and src/shares.stet.
 
 ## What's only tested
 - That those claims say what FORMAT.md does. A separate model in exact fractions writes 1,000 random
