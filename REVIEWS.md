@@ -52,3 +52,41 @@ main peak at 1 and a least purity of 98%.
 Items 4 to 7 are deliberate, by README.md and NOTES.md. Two other named gaps seem harmless. A left-out
 try that can't be replayed still gives exit code 1, and its series shows the flag. An impurity second
 look with no area gets no line, but a purity that passes is then doubtful, unless its limit is 0.
+
+## 2027-01-09, at 635eade
+**No bug was found.** This looked where the review above didn't. The code is the same, so its gaps stand.
+
+### What was tried
+- `pack` on 3,000 random listings, with lines interleaved, tabs, time zones, extreme numbers, and
+  comments that look like keywords. Each file matched test/plain_model.py's, byte for byte.
+- 300 runs built from known bell-shaped peaks, with noise and drift. Each purity was within 0.003 points
+  of the true one, none was doubtful at a limit 0.01 below it, and 400 splits never changed a total.
+- Saved results with peaks repeated, reversed or out of order, or with a verdict that contradicts their
+  purity. Odd spellings of numbers and times. Notes with Unicode line breaks, or that look like options.
+- Long and non-UTF-8 file names, dangling links, folders, a named pipe, a write that fails partway, and
+  20 `pack`s to one name at once. No file was damaged, and `note` kept an ACL and extended attributes.
+- 5 million samples packed from one line (0.1 s), a wrong result with 2.5 million peaks (2 s), and
+  100,000 results (0.8 s). 100,000 splits of one peak take 1.3 s, or 16 s with `--limits`.
+
+### For the owner to decide, worst first
+These follow the written rules too. They go on from the list above, with the same settings. Each report
+has no `!` and exits with 0, unless it says otherwise.
+
+9. **A second impurity on the main peak can hide the first,** since the second look takes all that's cut
+   off on one side as one peak. With `named G 4.5 6 0.01`, `unnamed 0.2` and `total 1`,
+   `0 9900 1 1 1 5 0` has a DOUBTFUL IMPURITY, G. The less pure `0 9900 1 8 1 5 0` passes, with G at
+   0.000%. Split at its two valleys, G fails at 0.056%. Unlike item 2, this is all inside the main peak.
+   Should each part between valleys count by itself?
+10. **A drifting baseline can hide a joined impurity,** since valleys are sought in the raw signal.
+    `0 900 50 60 0` is a DOUBTFUL PASS at 91.584%. `40 930 70 70 0`, with `baseline 40 0`, has the very
+    same heights above its baseline, and passes at 100%. Should valleys be measured from the baseline?
+11. **A mistaken window gives a pass, and the report shows no windows** or threshold to check.
+    - `0 9900 0 0 8 0` fails `named G 3 4.8 0.01`. Give that window in minutes, as `0.05 0.08`, or put it
+      past the end of the run, and it reads `G: 0.000% PASS`. The peak then passes `unnamed 0.1`.
+    - `0 9900 0 0 150 0` passes `unnamed 0.1` with `ignore 0 20`, which covers the whole run. The 1.5%
+      impurity is listed as `ignored`, with no size.
+12. **A run that stops partway up a peak isn't flagged.** `0 9900 0 10 100 400 100 10 0` fails at 94.106%.
+    Stopped early, as `0 9900 0 10 100`, it passes at 99.397%. Should a peak that's still above the
+    baseline at the run's first or last sample get a `!`? That would catch some of item 4 as well.
+13. **`--limits strict.lim --limits loose.lim` drops the first file without a word,** as NOTES.md says.
+    `0 9900 0 0 8 0` passes if they have `unnamed 0.01` and `unnamed 1`. Should a second one be refused?
