@@ -944,3 +944,41 @@ test "tries that can't be replayed stay in the summary, and the last is flagged"
     expect run_command("report lab --brief") == CommandResult { exit_code: 1, stdout: brief }
   })
 }
+
+// ## Runs that are cut off
+
+// A run with a sample each second, whose main peak is at 1 s.
+fn listing_of(batch: Str, samples: Str, history: Str = "") -> Text {
+  """
+    batch {batch}
+    interval_ms 1000
+    baseline 0 0
+    least_height 2
+    main_peak_at 1
+    least_purity 98
+    samples {samples}
+    {history}
+    """
+}
+
+const usual_settings = """
+  Limit: at least 98.000% of the area in the peak at 1 s
+  Settings: baseline from 0 to 0 µV, least height 2 µV
+  """
+
+const short_report = """
+  Batch SHORT
+  {usual_settings}
+  ! CUT-OFF PEAK: the run ends 100 µV above its baseline
+  Before any edit: 99.397% PASS
+
+  After all edits: 99.397% PASS
+  {empty_summary}
+  """
+
+test "a run that stops partway up a peak is flagged" with scenarios {
+  expect_report(listing_of("SHORT", "0 9900 0 10 100"), CommandResult {
+    exit_code: 1,
+    stdout: short_report,
+  })
+}
