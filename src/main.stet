@@ -8,6 +8,7 @@ import ./impurity_report
 import ./lab_file
 import ./limits_file
 import ./listing
+import ./peaks { are_whole }
 import ./replay
 import ./report
 import ./runs { Entry, EntryTime, Settings }
@@ -179,6 +180,15 @@ fn print_report(path: Path, limits_path: Path?, is_brief: Bool) -> u8 {
                 and result == if audit.has_flag() or checked.has_flag() { 1 } else { 0 }
             }
         }
+    }
+  }
+
+  // Whatever the verdict or the edits, a report with no flag is of peaks that were recorded whole.
+  claim if succeeds and result == 0 {
+    any lab_file.decode(_) returned run {
+      any replay.audit(start, _, _, _) returned _ {
+        run.starts_as(start) and are_whole(start.peaks, run.samples, run.settings.detection)
+      }
     }
   }
 

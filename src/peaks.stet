@@ -229,6 +229,13 @@ pub spec fn are_automatic(peaks: [Peak], samples: [Microvolts], detection: Detec
   }
 }
 
+// None of the peaks is still tall where it starts or ends, with more of it that wasn't recorded.
+pub spec fn are_whole(peaks: [Peak], samples: [Microvolts], detection: Detection) -> Bool {
+  every peak in peaks {
+    not is_tall(samples, detection, peak.start) and not is_tall(samples, detection, peak.end)
+  }
+}
+
 // The peak is over the settings' baseline, and is tall enough. It ends on each side just where the
 // signal first comes down to that baseline, or else where the run does.
 spec fn is_automatic(peak: Peak, samples: [Microvolts], detection: Detection) -> Bool {

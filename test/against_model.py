@@ -25,7 +25,7 @@ LABELS = ["PASS", "FAIL", "NO VERDICT"]
 
 # `listed` has the entries under each topic, `shown` each result in the order that the report
 # mentions it, and `states` the true result before the first entry and after each one.
-Case = namedtuple("Case", "file settings listed shown states entries doubts")
+Case = namedtuple("Case", "file settings listed shown states entries doubts cut_offs")
 
 # What the report has to say of an entry, apart from its flag.
 Entry = namedtuple("Entry", "time author comment deed differences", defaults=[[]])
@@ -128,7 +128,8 @@ def random_case(rng):
 
     file = model.lab_file(settings, struct.pack(f"<{count}i", *samples), history)
     doubts = model.doubt_lines(settings, samples, peaks)
-    return Case(file, settings, expected, shown + [states[-1]], states, entries, doubts)
+    return Case(file, settings, expected, shown + [states[-1]], states, entries, doubts,
+                model.cut_off_lines(settings, samples))
 
 
 def recheck(*arguments):
@@ -147,7 +148,9 @@ def check_report(seed, case):
     listed = {topic: [int(n) for n in re.findall(r"\d+", entries)] for topic, entries in summary}
     assert listed == case.listed, (seed, case.listed, done.stdout, done.stderr)
     is_flagged = any(case.listed[topic] for topic in (CHANGED, IMPOSSIBLE, UNEXPLAINED))
-    assert done.returncode == int(is_flagged or bool(case.doubts)), (seed, done.returncode)
+    assert done.returncode == int(any([is_flagged, case.doubts, case.cut_offs])), (seed, done)
+    below_settings = done.stdout.split("\nBefore any edit: ")[0].splitlines()[3:]
+    assert below_settings == case.cut_offs, (seed, case.cut_offs, done.stdout)
     below_final = done.stdout.split("\nAfter all edits: ")[1].splitlines()[1:-4]
     assert below_final == case.doubts, (seed, case.doubts, done.stdout)
     outcomes = [(each.verdict, each.purity) for each in case.shown]
@@ -198,6 +201,8 @@ for seed in range(1000):
     check_peaks(seed, case, rng.randrange(len(case.states)))
     seen.update({topic: len(entries) for topic, entries in case.listed.items()})
     seen[LABELS[case.states[-1].verdict]] += 1
+    seen[f"{len(case.cut_offs)} cut off"] += 1
     seen["counted"] += sum("more unsaved" in "".join(entry.differences) for entry in case.entries)
 
 assert all(seen[topic] >= 50 for topic in TOPICS + LABELS) and seen["counted"] >= 10, seen
+assert all(seen[f"{count} cut off"] >= 50 for count in range(3)), seen

@@ -24,7 +24,7 @@ def expect_doubt(shape, samples, main_at, doubt, least_purity=100_000, history=(
     done = subprocess.run([os.environ["PROGRAM"], "report", "lab"], capture_output=True,
                           encoding="utf-8", preexec_fn=limit)
     context = shape, done.returncode, done.stdout, done.stderr
-    assert done.returncode == int(doubt is not None), context
+    assert done.returncode == int(any([doubt, model.cut_off_lines(settings, samples)])), context
     doubts = ["! DOUBTFUL PASS: {}% FAIL with dips filled and the main peak from {} to {} s"
               .format(*doubt)] if doubt else []
     final, *below = done.stdout.split("\nAfter all edits: ")[1].splitlines()[:-4]

@@ -1,5 +1,5 @@
-"""A slow, plain reading of FORMAT.md, and of README.md's second look and brief reports, in exact
-fractions. It shares no code with the program."""
+"""A slow, plain reading of FORMAT.md, and of README.md's second look, cut-off peaks and brief reports,
+in exact fractions. It shares no code with the program."""
 import math
 import struct
 import zlib
@@ -110,6 +110,13 @@ def doubt_lines(settings, samples, peaks):
         return []
     return [f"! DOUBTFUL PASS: {Decimal(purity).scaleb(-3)}% FAIL with dips filled and the main "
             f"peak from {seconds(settings, start)} to {seconds(settings, end)} s"]
+
+
+def cut_off_lines(settings, samples):
+    """Returns what a report has between the settings and the first verdict."""
+    heights = {"starts": samples[0] - settings.start_level, "ends": samples[-1] - settings.end_level}
+    return [f"! CUT-OFF PEAK: the run {verb} {above} µV above its baseline"
+            for verb, above in heights.items() if above >= settings.least_height and above >= 1]
 
 
 def earlier_tries(drawings):

@@ -49,7 +49,8 @@ def check(seed, settings, samples, history, stages):
     context = seed, settings, samples, doubts, done.stdout, done.stderr
     assert done.stdout.split("\nAfter all edits: ")[1].splitlines()[1:-4] == doubts, context
     verdicts = {model.result(settings, samples, peaks).verdict for peaks in stages}
-    assert done.returncode == int(bool(doubts) or len(verdicts) > 1), context
+    cut_offs = model.cut_off_lines(settings, samples)
+    assert done.returncode == int(any([doubts, len(verdicts) > 1, cut_offs])), context
     return bool(doubts)
 
 
