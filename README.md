@@ -41,12 +41,21 @@ The report marks what needs attention with `!`:
     Results that are unexplained: entry 4
     Results that were reproduced: entry 2
 
-`report` exits with 0 if nothing is flagged, and with 1 if anything is. That's about the history and
-any doubtful pass, so a batch that simply fails exits with 0. Every command exits with 2 for a damaged
+`report` exits with 0 if nothing is flagged, and with 1 if anything is. A FAIL isn't a flag, so
+a batch that simply fails exits with 0. Every command exits with 2 for a damaged
 file or another error.
 
 [FORMAT.md](FORMAT.md) defines the file, the listing, the limits file and the arithmetic.
 [NOTES.md](NOTES.md) has the choices that were made where the specification is silent.
+
+## Runs that are cut off
+If the last sample is above the settings' baseline by at least the least height, and by at least 1 µV,
+the rest of its peak wasn't recorded. Whatever the verdict or the edits, the report says so directly
+under "Settings":
+
+    ! CUT-OFF PEAK: the run ends 100 µV above its baseline
+
+The first sample gets the same check, with `starts`, and its line comes first.
 
 ## Brief reports
 `report --brief` leaves out the earlier tries. An entry is one if it's a baseline, and the very next
@@ -136,7 +145,8 @@ with 2, prints no report, and names the line or what's missing.
 - A time in a limits file has to fit in 64 bits as milliseconds, which is far beyond the longest run.
 - Other software has to close a file before a note is added, or its later edits are lost. `note`
   replaces the file, and a program that has it open goes on writing to the old copy.
-- A listing that's cut short may still pack, since it has no count or last line.
+- A listing that's cut short may still pack, since it has no count or last line. A run that stops
+  between two peaks isn't flagged as cut off.
 - Forgery, or a file that's cut back to an earlier version, isn't detected. The checksums catch
   damage, but anyone who can rewrite the file can recalculate them, so keep the originals where
   analysts can't.
@@ -169,6 +179,9 @@ they're printed are only tested, and so is reading the command line, a listing o
   `CAN'T BE REPLAYED` or `UNEXPLAINED`, whichever applies. No other entry gets a `!`, whatever text the
   file holds.
 - An edit that changed the purity's verdict is always listed, and so is an unexplained result.
+- There's a `! CUT-OFF PEAK:` line, directly under "Settings", for just those ends of the run that are
+  cut off. So in a report with no flag, no automatic peak is still at the least height where it starts
+  or ends.
 - A finished report exits with 1 if anything is flagged, even an entry that's left out, and otherwise
   with 0. If the file can't be read or the report can't be written, it exits with 2.
 - A whole, readable file always gets a report, unless the output can't be written, or the limits file
@@ -223,8 +236,8 @@ src/layout.stet, src/valleys.stet and src/shares.stet.
 - That those claims say what FORMAT.md does. A separate model in exact fractions writes 1,000 random
   files, and has to agree with each report, and with the table from `peaks`. It also takes its
   own second look at 1,000 more, against limits on both sides of the answer.
-- The rest of the printed text: the settings, the summary, the purities and verdicts, who did what and
-  when, and how a saved result differs. The model checks all of these.
+- The rest of the printed text: the settings, a cut-off peak's height, the summary, the purities and
+  verdicts, who did what and when, and how a saved result differs. The model checks all of these.
 - That the rest of a brief report reads just as the full one does, and that a series that can't be
   replayed still shows that flag. They're compared on 1,000 random histories, with and without limits.
 - The rest of what's printed about impurities: the shares and verdicts as they're written, the lists of

@@ -92,6 +92,7 @@ fn share_text(share: Share, most: Percent) -> Text {
 // The moves are marked between the two verdicts, and the doubts directly under the second. No other
 // line is marked.
 pub spec fn shows_flags(lines: [[u8]], audit: ImpurityAudit, limits: Limits) -> Bool {
+  opaque
   final = 2 + audit.moves.size
   lines.size > 0
     and lines[0].is_empty()

@@ -132,19 +132,18 @@ fn print_report(path: Path, limits_path: Path?, is_brief: Bool) -> u8 {
     any io.read(from, _) returned file {
       from == path
         and lab_file.decode(file) returns run
-        and any replay.audit(start, criterion, least_height, history) returned audit {
+        and any replay.audit(start, criterion, detection, history) returned audit {
           run.starts_as(start)
             and criterion == run.settings.criterion
-            and least_height == run.settings.detection.least_height
+            and detection == run.settings.detection
             and history == run.history
             and io.printed() == report.audit_report(run, audit, is_brief).bytes
             and io.printed() is some(output)
-            and report.shows_flags(
+            and report.shows_audit(
               output.parts('\n'),
-              audit.findings,
+              audit,
               omissions(history, audit.findings, is_brief),
             )
-            and report.shows_doubt(output.parts('\n'), audit.doubt is not none)
             and result == if audit.has_flag() { 1 } else { 0 }
         }
     }
@@ -156,26 +155,25 @@ fn print_report(path: Path, limits_path: Path?, is_brief: Bool) -> u8 {
     any io.read(from, _) returned file {
       from == path
         and lab_file.decode(file) returns run
-        and any replay.audit(start, criterion, least_height, history) returned audit {
+        and any replay.audit(start, criterion, detection, history) returned audit {
           run.starts_as(start)
             and criterion == run.settings.criterion
-            and least_height == run.settings.detection.least_height
+            and detection == run.settings.detection
             and history == run.history
             and any impurities.audit(peaks, limits, at, height, entries) returned checked {
               first = report.audit_report(run, audit, is_brief).bytes
               second = impurity_report.text_of(checked, limits, run.settings).bytes
               (peaks == start and entries == history)
-                and (at == criterion.main_peak_at and height == least_height)
+                and (at == criterion.main_peak_at and height == detection.least_height)
                 and (any io.read(other, _) returned given {
                   other == source and limits_file.parse(given) returns parsed and parsed == limits
                 })
                 and io.printed() == first + second
-                and report.shows_flags(
+                and report.shows_audit(
                   first.parts('\n'),
-                  audit.findings,
+                  audit,
                   omissions(history, audit.findings, is_brief),
                 )
-                and report.shows_doubt(first.parts('\n'), audit.doubt is not none)
                 and impurity_report.shows_flags(second.parts('\n'), checked, limits)
                 and result == if audit.has_flag() or checked.has_flag() { 1 } else { 0 }
             }
@@ -206,7 +204,7 @@ fn print_report(path: Path, limits_path: Path?, is_brief: Bool) -> u8 {
   run = lab_file.decode(io.read(path))
   Settings { criterion, detection, .. } = run.settings
   automatic = run.automatic_integration()
-  audit = replay.audit(automatic, criterion, detection.least_height, run.history)
+  audit = replay.audit(automatic, criterion, detection, run.history)
   var text = report.audit_report(run, audit, is_brief), has_flag = audit.has_flag()
   if limits_path is some(source) {
     limits = limits_file.parse(io.read(source))

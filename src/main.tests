@@ -307,11 +307,13 @@ test "a damaged or missing file gets no report" with scenarios {
 
 test "whatever a file holds, it gets a report with no control characters" (run: runs.Run) {
   Settings { criterion, detection, .. } = run.settings
-  audit = replay.audit(run.automatic_integration(), criterion, detection.least_height, run.history)
+  audit = replay.audit(run.automatic_integration(), criterion, detection, run.history)
   text = report.audit_report(run, audit, is_brief: false)
   expect text.bytes.all(byte => byte >= ' ' or byte == '\n')
   expect text.lines().count(line => line.starts_with("!"))
-    == audit.findings.count(finding => finding.is_flag()) + if audit.doubt is none { 0 } else { 1 }
+    == audit.cut_offs.size
+      + audit.findings.count(finding => finding.is_flag())
+      + if audit.doubt is none { 0 } else { 1 }
 }
 
 test "no text in a file can fake or hide a doubtful pass" with scenarios {
@@ -980,5 +982,19 @@ test "a run that stops partway up a peak is flagged" with scenarios {
   expect_report(listing_of("SHORT", "0 9900 0 10 100"), CommandResult {
     exit_code: 1,
     stdout: short_report,
+  })
+}
+
+test "a cut-off start comes first, and neither a verdict nor an edit clears one" with scenarios {
+  history = each("", "redraw 2027-01-09T09:00:00Z ann 0 3 2 50")
+  with_limits(listing_of("BOTH", "2 {each(90, 9900)} 0 50", history), "", () => {
+    report = run_command("report lab {each("", "--brief")}")
+    expect report.exit_code == 1 and report.stdout.starts_with("""
+      Batch BOTH
+      {usual_settings}
+      ! CUT-OFF PEAK: the run starts 2 µV above its baseline
+      ! CUT-OFF PEAK: the run ends 50 µV above its baseline
+      Before any edit:
+      """)
   })
 }

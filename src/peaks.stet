@@ -253,7 +253,7 @@ spec fn rises(samples: [Microvolts], detection: Detection, at: Int) -> Bool {
   reaches(samples, detection, at, 1)
 }
 
-spec fn is_tall(samples: [Microvolts], detection: Detection, at: Int) -> Bool {
+pub spec fn is_tall(samples: [Microvolts], detection: Detection, at: Int) -> Bool {
   rises(samples, detection, at) and reaches(samples, detection, at, detection.least_height)
 }
 

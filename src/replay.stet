@@ -1,5 +1,6 @@
 // Replays a run's history in order, and says what each entry did.
-import ./peaks { Integration, Obstacle, Peak, area_of, edited, is_possible }
+import ./cut_offs { CutOff, are_cut_offs_of, find_cut_offs }
+import ./peaks { Detection, Integration, Obstacle, Peak, area_of, edited, is_possible }
 import ./purity { Criterion, Purity, is_purity_of, purity_of, verdict_of }
 import ./runs { Action, Entry, PeakArea, Result }
 import ./second_look { Doubt, find_doubt, is_doubt_of }
@@ -25,21 +26,30 @@ pub fn Finding.is_flag(self) -> Bool {
 }
 
 // There's a finding for each entry of the history, in the same order.
-pub data Audit { automatic: Purity, findings: List<Finding>, final: Purity, doubt: Doubt? }
+pub data Audit {
+  cut_offs: List<CutOff>,
+  automatic: Purity,
+  findings: List<Finding>,
+  final: Purity,
+  doubt: Doubt?,
+}
 
 pub fn Audit.has_flag(self) -> Bool {
-  claim result == (@doubt is not none or any finding in @findings { finding.is_flag() })
+  claim result
+    == (@cut_offs.size > 0 or @doubt is not none or any finding in @findings { finding.is_flag() })
 
-  @doubt is not none or @findings.any(finding => finding.is_flag())
+  not @cut_offs.is_empty() or @doubt is not none or @findings.any(finding => finding.is_flag())
 }
 
 pub fn audit(
   start: Integration,
   criterion: Criterion,
-  least_height: u32,
+  detection: Detection,
   history: [Entry],
 ) -> Audit {
   spec signal = start.signal
+  spec least_height = detection.least_height
+  claim are_cut_offs_of(result.cut_offs, signal.samples, detection)
   claim is_purity_of(result.automatic, criterion, signal, start.peaks)
   claim is_purity_of(result.final, criterion, signal, peaks_after(start, history))
   claim is_doubt_of(result.doubt, criterion, least_height, signal, peaks_after(start, history))
@@ -68,6 +78,7 @@ pub fn audit(
     result.findings.any(finding => finding is :changed_verdict(_))
   }
 
+  cut_offs = find_cut_offs(start.signal.samples, detection)
   automatic = criterion.purity(start)
   var integration = copy start, purity = automatic, findings = List<Finding>()
   for done, entry in history {
@@ -77,8 +88,8 @@ pub fn audit(
     findings.push(replay_action(edit integration, edit purity, criterion, entry.action))
   }
 
-  doubt = find_doubt(integration, criterion, least_height)
-  Audit { automatic, findings, final: purity, doubt }
+  doubt = find_doubt(integration, criterion, detection.least_height)
+  Audit { cut_offs, automatic, findings, final: purity, doubt }
 }
 
 // Returns the peaks as the history leaves them.

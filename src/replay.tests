@@ -1,4 +1,3 @@
-import ./peaks { Detection }
 import ./signal { Baseline, Microvolts }
 
 const criterion = Criterion { main_peak_at: 1, least_purity: 98 }
@@ -8,7 +7,7 @@ fn audit_of(actions: [Action]) -> Audit {
   detection = Detection { start_level: 0, end_level: 0, least_height: 1 }
   start = Integration.automatic(Signal([0, 97, 0, 3, 0], 1000), detection)
   history = actions.map(action => Entry { time: 0, author: "", action, comment: "" })
-  audit(start, criterion, detection.least_height, history)
+  audit(start, criterion, detection, history)
 }
 
 fn impurity_baseline(level: Microvolts) -> Action {

@@ -3,6 +3,7 @@ part proofs/report
 
 import time
 import unicode
+import ./cut_offs { CutOff }
 import ./peaks { Integration }
 import ./printable
 import ./purity { Criterion, Defect, Purity, Thousandths, Verdict }
@@ -15,8 +16,7 @@ import ./tries { omissions }
 pub fn audit_report(run: Run, audit: Audit, is_brief: Bool) -> Text {
   require audit.findings.size == run.history.size
   spec omitted = omissions(run.history, audit.findings, is_brief)
-  claim shows_flags(result.bytes.parts('\n'), audit.findings, omitted)
-  claim shows_doubt(result.bytes.parts('\n'), audit.doubt is not none)
+  claim shows_audit(result.bytes.parts('\n'), audit, omitted)
   claim lists_the_rest(result.bytes.parts('\n'), omitted)
   claim if is_brief {
     ends_with_line(result.bytes.parts('\n'), omissions_line(omitted))
@@ -40,6 +40,7 @@ pub fn audit_report(run: Run, audit: Audit, is_brief: Bool) -> Text {
     omitted,
     audit.doubt is not none,
   )
+  proof cut_offs_survive(lines, text.bytes.parts('\n'), audit.findings, omitted, audit.cut_offs)
   proof headings_survive(lines, text.bytes.parts('\n'), omitted)
   proof list_is_plain(omitted_numbers(omitted))
   text
@@ -50,25 +51,17 @@ fn report_lines(run: Run, audit: Audit, is_brief: Bool) -> List<Text> {
   spec omitted = omissions(run.history, audit.findings, is_brief)
   claim shows_flags(result, audit.findings, omitted)
   claim shows_doubt(result, audit.doubt is not none)
+  claim shows_cut_offs(result, audit.cut_offs)
   claim has_headings(result, omitted)
   claim if is_brief { result[result.size - 1].bytes == omissions_line(omitted) }
   claim every line in result { line.is_empty() or printable.is_plain(line.bytes[..1]) }
 
   settings = run.settings
-  Settings { criterion, detection, .. } = settings
-  var lines: List<Text> = [
-    "Batch {settings.batch}",
-    "Limit: at least {criterion.least_purity}% of the area in the peak at "
-      + "{seconds(criterion.main_peak_at, settings)} s",
-    "Settings: baseline from {detection.start_level} to {detection.end_level} µV, "
-      + "least height {detection.least_height} µV",
-    "Before any edit: {purity_text(audit.automatic, criterion)}",
-    "",
-  ]
-
+  var lines = opening_lines(settings, audit)
   var left_out = List<Text>()
   for index, entry in run.history {
     invariant shows_flags(lines, audit.findings[..index], omitted)
+    invariant shows_cut_offs(lines, audit.cut_offs)
     invariant has_headings(lines, omitted[..index])
     invariant left_out.map(number => number.bytes) == omitted_numbers(omitted[..index])
     invariant every line in lines { not line.bytes.starts_with(doubt_mark) }
@@ -84,7 +77,7 @@ fn report_lines(run: Run, audit: Audit, is_brief: Bool) -> List<Text> {
 
   if not run.history.is_empty() { lines.push("") }
   spec final = lines.size
-  lines.push("After all edits: {purity_text(audit.final, criterion)}")
+  lines.push("After all edits: {purity_text(audit.final, settings.criterion)}")
   if audit.doubt is some(doubt) { lines.push(doubt_line(doubt, settings)) }
   lines.append(summary(audit.findings))
   if is_brief {
@@ -93,6 +86,33 @@ fn report_lines(run: Run, audit: Audit, is_brief: Bool) -> List<Text> {
 
   prove shows_doubt_under(lines, final, audit.doubt is not none)
   lines
+}
+
+fn opening_lines(settings: Settings, audit: Audit) -> List<Text> {
+  claim shows_cut_offs(result, audit.cut_offs)
+  claim every line in result {
+    line.is_empty() or 'A' <= line.bytes[0] <= 'Z' or line.bytes.starts_with(cut_off_mark)
+  }
+
+  Settings { criterion, detection, .. } = settings
+  var lines: List<Text> = [
+    "Batch {settings.batch}",
+    "Limit: at least {criterion.least_purity}% of the area in the peak at "
+      + "{seconds(criterion.main_peak_at, settings)} s",
+    "Settings: baseline from {detection.start_level} to {detection.end_level} µV, "
+      + "least height {detection.least_height} µV",
+  ]
+
+  for cut_off in audit.cut_offs { lines.push(cut_off_line(cut_off)) }
+  lines.push("Before any edit: {purity_text(audit.automatic, criterion)}")
+  lines.push("")
+  lines
+}
+
+fn cut_off_line(cut_off: CutOff) -> Text {
+  claim result.bytes.starts_with(cut_off_mark.bytes + cut_off.edge.verb.bytes)
+
+  "! CUT-OFF PEAK: the run {cut_off.edge.verb} {cut_off.height} µV above its baseline"
 }
 
 fn doubt_line(doubt: Doubt, settings: Settings) -> Text {
@@ -233,16 +253,23 @@ fn differences(
 
 // ## What a report has to show
 
+pub spec fn shows_audit(lines: [[u8]], audit: Audit, omitted: [Bool]) -> Bool {
+  opaque
+  shows_flags(lines, audit.findings, omitted)
+    and shows_cut_offs(lines, audit.cut_offs)
+    and shows_doubt(lines, audit.doubt is not none)
+}
+
 // Each finding that needs attention has a marked line, unless its entry is omitted. No other line
-// is marked, apart from the one that `shows_doubt` allows.
-pub spec fn shows_flags(lines: [[u8]], findings: [Finding], omitted: [Bool]) -> Bool {
+// is marked, apart from those about the whole run.
+spec fn shows_flags(lines: [[u8]], findings: [Finding], omitted: [Bool]) -> Bool {
   (every i, finding in findings {
     if warning(finding) is some(words) and omitted.get(i) != true {
       any at in 0..lines.size { is_flagged_at(lines, at, i + 1, words) }
     }
   })
     and every line in lines {
-      if line.starts_with("!") and not line.starts_with(doubt_mark) {
+      if line.starts_with("!") and not is_run_flag(line) {
         any i, finding in findings {
           warning(finding) is not none and line.starts_with(mark_of(i + 1))
         }
@@ -250,10 +277,26 @@ pub spec fn shows_flags(lines: [[u8]], findings: [Finding], omitted: [Bool]) -> 
     }
 }
 
+const cut_off_mark = "! CUT-OFF PEAK: the run "
 const doubt_mark = "! DOUBTFUL PASS: "
 
+spec fn is_run_flag(line: [u8]) -> Bool {
+  line.starts_with(cut_off_mark) or line.starts_with(doubt_mark)
+}
+
+// The edges that are cut off are marked directly under the settings, and nowhere else.
+spec fn shows_cut_offs(lines: [[u8]], cut_offs: [CutOff]) -> Bool {
+  begins(lines, 2, "Settings: ")
+    and (every i, cut_off in cut_offs {
+      begins(lines, 3 + i, cut_off_mark.bytes + cut_off.edge.verb.bytes)
+    })
+    and every at, line in lines {
+      if line.starts_with(cut_off_mark) { 3 <= at < 3 + cut_offs.size }
+    }
+}
+
 // A doubtful pass is marked directly under the final verdict, and no other line calls it doubtful.
-pub spec fn shows_doubt(lines: [[u8]], is_doubtful: Bool) -> Bool {
+spec fn shows_doubt(lines: [[u8]], is_doubtful: Bool) -> Bool {
   any final in 0..lines.size { shows_doubt_under(lines, final, is_doubtful) }
 }
 

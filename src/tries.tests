@@ -1,5 +1,6 @@
 import ./listing
 import ./replay
+import ./runs { Settings }
 
 // Returns the numbers of the entries that are left out. The batch passes, unless the baseline of
 // its impurity, from 3 to 5, is drawn at -51 µV or lower.
@@ -16,7 +17,8 @@ fn left_out_of(history: [Str]) -> List<Int> {
     samples 0 9800 0 0 100 0 0
     {entries.join("\n")}
     """)
-  audit = replay.audit(run.automatic_integration(), run.settings.criterion, 2, run.history)
+  Settings { criterion, detection, .. } = run.settings
+  audit = replay.audit(run.automatic_integration(), criterion, detection, run.history)
   var numbers = List<Int>()
   for index, finding in audit.findings {
     if is_left_out(run.history, index, finding) { numbers.push(index + 1) }

@@ -40,6 +40,27 @@ proof fn doubt_survives(
   }
 }
 
+proof fn cut_offs_survive(
+  lines: [Text],
+  shown: [[u8]],
+  findings: [Finding],
+  omitted: [Bool],
+  cut_offs: [CutOff],
+) {
+  require shows_flags(lines, findings, omitted) and printable.shows(shown, lines)
+  require every line in lines { line.is_empty() or printable.is_plain(line.bytes[..1]) }
+  require shows_cut_offs(lines, cut_offs)
+  claim shows_cut_offs(shown, cut_offs)
+
+  start_survives(lines, shown, "Settings: ")
+  start_survives(lines, shown, cut_off_mark.bytes + "starts".bytes)
+  start_survives(lines, shown, cut_off_mark.bytes + "ends".bytes)
+  prove every i in 0..findings.size { printable.is_plain(mark_of(i + 1)) }
+  prove every at, line in lines {
+    if shown[at].starts_with(cut_off_mark) { line.bytes.starts_with(cut_off_mark) }
+  }
+}
+
 proof fn start_survives(lines: [Text], shown: [[u8]], start: [u8]) {
   require printable.shows(shown, lines) and printable.is_plain(start)
   claim every at, line in lines {
@@ -60,10 +81,7 @@ spec fn has_headings(lines: [[u8]], omitted: [Bool]) -> Bool {
 }
 
 spec fn is_no_heading(line: [u8]) -> Bool {
-  line.is_empty()
-    or 'A' <= line[0] <= 'Z'
-    or line.starts_with("     ")
-    or line.starts_with(doubt_mark)
+  line.is_empty() or 'A' <= line[0] <= 'Z' or line.starts_with("     ") or is_run_flag(line)
 }
 
 proof fn headings_survive(lines: [Text], shown: [[u8]], omitted: [Bool]) {
