@@ -998,3 +998,32 @@ test "a cut-off start comes first, and neither a verdict nor an edit clears one"
       """)
   })
 }
+
+// ## Mistaken windows
+
+test "a window that ends after the run is flagged" with scenarios {
+  short_run = Sample { listing: listing_of("SHORT", "0 9900 0 10 100"), report: short_report }
+  expect_impurities(short_run, "named G 5 7 0.01\nunnamed 1\ntotal 1\nthreshold 0.05\n", 1, """
+    ! WINDOW PAST THE RUN: G ends at 7 s, and the run at 4 s
+    Impurities before any edit: PASS
+    Impurities after all edits: PASS
+      G: 0.000% PASS, limit 0.010%, window 5 to 7 s
+      unnamed: 0.603% PASS, limit 1.000%
+      total: 0.603% PASS, limit 1.000%, threshold 0.050%
+      peak from 0 to 2 s: main
+      peak from 2 to 4 s: unnamed 0.603%
+
+    """)
+}
+
+test "a window in minutes, or one that ignores the whole run, can be seen" with scenarios {
+  (window, line) = each(
+    ("named G 0.05 0.08 0.01", "  G: 0.000% PASS, limit 0.010%, window 0.05 to 0.08 s"),
+    ("ignore 0 20", "  peak from 3 to 5 s: ignored, window 0 to 20 s"),
+  )
+
+  with_limits(listing_of("G", "0 9900 0 0 8 0"), "{window}\nunnamed 0.1\ntotal 1", () => {
+    report = run_command("report lab --limits limits")
+    expect report.exit_code == 0 and report.stdout.lines().has(line)
+  })
+}
