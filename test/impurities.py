@@ -1,7 +1,7 @@
 #!/usr/bin/env python3
 """Draws small runs that are full of dips, valleys and ties, with windows that end on or beside a
-sample, and limits on or beside a share. Each report has to be the one without limits, and then just
-what the model gives."""
+sample, or after the last, and limits on or beside a share. Each report has to be the one without
+limits, and then just what the model gives."""
 import math
 import os
 import random
@@ -49,8 +49,9 @@ def random_run(rng):
 
 
 def random_limits(rng, settings, samples, stages):
-    times = sorted({max(rng.randrange(len(samples)) * settings.ms + rng.choice([-1, 0, 0, 0, 1]), 0)
-                    for _ in range(rng.randrange(8))})
+    positions = [rng.randrange(len(samples)) for _ in range(rng.randrange(8))]
+    positions += rng.sample([len(samples) - 1, len(samples), 10**6], rng.choice([0, 0, 0, 1, 2]))
+    times = sorted({max(at * settings.ms + rng.choice([-1, 0, 0, 0, 1]), 0) for at in positions})
     windows = list(zip(times, times[1:]))
     rng.shuffle(windows)
     ignored = windows[:rng.randrange(3)]
@@ -83,7 +84,7 @@ def report(*options):
 WANTED = ["PASS -> ", "FAIL -> ", ") -> ", "-> NO VERDICT", "DOUBTFUL IMPURITY: N",
           "DOUBTFUL IMPURITY: unnamed", "DOUBTFUL IMPURITY: total", "all edits: PASS",
           "all edits: FAIL", "no main peak", "negative area", "area is zero", ": ignored",
-          "not in the total"]
+          "not in the total", "PAST THE RUN: N0", "PAST THE RUN: N1"]
 
 seen = Counter()
 for seed in range(3000):

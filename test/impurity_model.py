@@ -29,11 +29,15 @@ def allowed(limits):
             "unnamed": limits.unnamed, "total": limits.total}
 
 
+def ignoring(settings, limits, peak):
+    return [(start, end) for start, end in limits.ignored
+            if start <= peak.start * settings.ms and peak.end * settings.ms <= end]
+
+
 def role(settings, samples, limits, peak):
     if peak.start <= settings.main_at < peak.end:
         return "main"
-    if any(start <= peak.start * settings.ms and peak.end * settings.ms <= end
-           for start, end in limits.ignored):
+    if ignoring(settings, limits, peak):
         return "ignored"
     levels = samples[peak.start:peak.end]
     top = (peak.start + levels.index(max(levels))) * settings.ms
@@ -92,11 +96,22 @@ def overall(limits, rows):
     return no_verdict(rows) or ("PASS" if verdicts == {"PASS"} else "FAIL")
 
 
+def seconds(ms):
+    return f"{thousandths(ms).normalize():f}"
+
+
+def window_text(start, end):
+    return f", window {seconds(start)} to {seconds(end)} s"
+
+
 def peak_line(settings, limits, row, rows):
     start, end = (model.seconds(settings, at) for at in row.peak[:2])
     line = f"  peak from {start} to {end} s: {row.role}"
-    if row.role in ("main", "ignored"):
+    if row.role == "main":
         return line
+    if row.role == "ignored":
+        [window] = ignoring(settings, limits, row.peak)
+        return line + window_text(*window)
     own = share(row.area, rows)
     judged = own if row.role == "unnamed" else exact_shares(limits, rows)[row.role]
     return f"{line} {thousandths(own)}%" + ", not in the total" * (judged <= limits.threshold)
@@ -106,7 +121,10 @@ def report_lines(settings, samples, limits, stages):
     """`stages` has the peaks before the first entry, and after each one."""
     states = [rows_of(settings, samples, limits, peaks) for peaks in stages]
     judged = [outcomes(limits, rows) for rows in states]
-    lines = [f"Impurities before any edit: {overall(limits, states[0])}"]
+    run_end = (len(samples) - 1) * settings.ms
+    lines = [f"! WINDOW PAST THE RUN: {name} ends at {seconds(end)} s, and the run at "
+             f"{seconds(run_end)} s" for name, _, end, _ in limits.named if end > run_end]
+    lines.append(f"Impurities before any edit: {overall(limits, states[0])}")
     for number, (before, after) in enumerate(zip(judged, judged[1:]), 1):
         lines += [f"! Entry {number} moved {name}: {before[name][1]} -> {after[name][1]}"
                   for name in before if before[name][0] != after[name][0]]
@@ -119,6 +137,8 @@ def report_lines(settings, samples, limits, stages):
         second = outcomes(limits, second_look(settings, samples, limits, stages[-1]))
         lines += [f"! DOUBTFUL IMPURITY: {name} {text}"
                   for name, (verdict, text) in second.items() if verdict == "FAIL"]
-    lines += [f"  {name}: {judged[-1][name][1]}, limit {thousandths(most)}%"
+    endings = {name: window_text(start, end) for name, start, end, _ in limits.named}
+    endings |= {"unnamed": "", "total": f", threshold {thousandths(limits.threshold)}%"}
+    lines += [f"  {name}: {judged[-1][name][1]}, limit {thousandths(most)}%{endings[name]}"
               for name, most in allowed(limits).items()]
     return lines + [peak_line(settings, limits, row, final) for row in final]
