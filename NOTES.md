@@ -32,6 +32,7 @@
 13. `--brief` changes no area, purity, verdict or exit code. Each entry is either listed, just as in
     the full report, or named as left out, and never both.
 14. A run that starts or ends partway up a peak is always flagged, whatever its verdict or edits.
+15. A named window that ends after the run is always flagged, whatever the verdict.
 
 ## Other rules
 - A file's own limit is one least purity. A batch that's exactly on it passes, and 97.9999% fails

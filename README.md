@@ -105,10 +105,10 @@ After the usual report and an empty line, it adds:
     ! Entry 2 moved A: 0.240% FAIL -> 0.181% PASS
     Impurities after all edits: PASS
     ! DOUBTFUL IMPURITY: A 0.211% FAIL
-      A: 0.181% PASS, limit 0.200%
+      A: 0.181% PASS, limit 0.200%, window 5.5 to 7 s
       unnamed: 0.081% PASS, limit 0.100%
-      total: 0.341% PASS, limit 0.500%
-      peak from 0 to 2 s: ignored
+      total: 0.341% PASS, limit 0.500%, threshold 0.050%
+      peak from 0 to 2 s: ignored, window 0 to 2 s
       peak from 3 to 5 s: main
       peak from 5 to 7 s: A 0.181%
       peak from 7 to 9 s: unnamed 0.081%
@@ -124,6 +124,9 @@ After the usual report and an empty line, it adds:
   unnamed peaks whose share is above the threshold.
 - **The impurities pass** if every limit does. The purity's three reasons for NO VERDICT apply to every
   limit at once, without the ignored peaks. A final NO VERDICT ends the output.
+- **A named window that ends after the last sample** is flagged, whatever the verdict. Its line is
+  directly above "Impurities before any edit", in the limits' order, and reads
+  `! WINDOW PAST THE RUN: G ends at 9 s, and the run at 5 s`.
 - **Each edit** gets a `!` line for each limit whose verdict it changes, to or from NO VERDICT too.
 - **A final PASS gets the second look,** whatever the purity's verdict. All that's cut off before the
   main peak counts as one more peak, and all that's cut off after it as another. Each limit that then
@@ -142,6 +145,7 @@ with 2, prints no report, and names the line or what's missing.
   second look has the same rounding.
 - An impurity second look that's left with no area fails no limit, and gets no line. That happens when
   all of the main peak's area is cut off into an ignore window, and no other peak has any.
+- A mistaken window that's within the run, or an ignore window that's too wide, is shown but not flagged.
 - A time in a limits file has to fit in 64 bits as milliseconds, which is far beyond the longest run.
 - Other software has to close a file before a note is added, or its later edits are lost. `note`
   replaces the file, and a program that has it open goes on writing to the old copy.
@@ -204,6 +208,7 @@ they're printed are only tested, and so is reading the command line, a listing o
   under the limit.
 - In a pass, no named or unnamed peak has an exact share above the loosest of the named and unnamed
   limits. With no threshold, those peaks together are within the `total` limit.
+- Just the named windows that end after the last sample get a `! WINDOW PAST THE RUN:` line.
 - An edit gets one `! Entry N moved` line for each limit whose verdict it changes, even in a brief
   report.
 - If the impurities pass after all edits, each limit that fails their second look gets one
@@ -240,9 +245,10 @@ src/layout.stet, src/valleys.stet and src/shares.stet.
   verdicts, who did what and when, and how a saved result differs. The model checks all of these.
 - That the rest of a brief report reads just as the full one does, and that a series that can't be
   replayed still shows that flag. They're compared on 1,000 random histories, with and without limits.
-- The rest of what's printed about impurities: the shares and verdicts as they're written, the lists of
-  limits and peaks, each peak's own share, and "not in the total". A model in exact fractions has to
-  agree with every line of 3,000 random reports, whose windows and limits are drawn on their edges.
+- The rest of what's printed about impurities: the shares, verdicts, windows and threshold as they're
+  written, the lists of limits and peaks, each peak's own share, and "not in the total". A model in
+  exact fractions has to agree with every line of 3,000 random reports, whose windows and limits are
+  drawn on their edges.
 - That a flipped bit, a cut or a missing record leaves a file that's refused. No checksum can catch
   all damage.
 - Reading the command line, the listing and the limits file, and that `pack` saves the listing's run.

@@ -18,6 +18,7 @@ pub data Move { entry: Size, limit: Size, before: Share, after: Share }
 pub data FinalPeak { start: Position, end: Position, role: Role, share: PeakShare? }
 
 pub data ImpurityAudit {
+  late_windows: List<Size>,  // the named limits whose windows end after the run does
   automatic: Shares,
   moves: List<Move>,  // by entry, and then by limit
   final: Shares,
@@ -26,9 +27,9 @@ pub data ImpurityAudit {
 }
 
 pub fn ImpurityAudit.has_flag(self) -> Bool {
-  claim result == (@moves.size + @doubts.size > 0)
+  claim result == (@late_windows.size + @moves.size + @doubts.size > 0)
 
-  not @moves.is_empty() or not @doubts.is_empty()
+  not @late_windows.is_empty() or not @moves.is_empty() or not @doubts.is_empty()
 }
 
 pub fn audit(
@@ -40,6 +41,7 @@ pub fn audit(
 ) -> ImpurityAudit {
   spec signal = start.signal
   spec final_peaks = peaks_after(start, history)
+  claim are_late_windows(result.late_windows, limits, signal)
   claim ledger_of(limits, main_peak_at, signal, start.peaks).gives(result.automatic)
   claim ledger_of(limits, main_peak_at, signal, final_peaks).gives(result.final)
   claim are_moves_of(result.moves, ledgers_of(start, limits, main_peak_at, history))
@@ -77,7 +79,20 @@ pub fn audit(
 
   peaks = if latest is :measured(_) { list_peaks(breakdown) } else { [] }
   doubts = find_doubts(breakdown, least_height)
-  ImpurityAudit { automatic, moves, final: latest, peaks, doubts }
+  late_windows = find_late_windows(limits, start.signal)
+  ImpurityAudit { late_windows, automatic, moves, final: latest, peaks, doubts }
+}
+
+fn find_late_windows(limits: Limits, signal: Signal) -> List<Size> {
+  claim are_late_windows(result, limits, signal)
+
+  run_end_ms = Int(signal.last_position()) * signal.interval_ms
+  var late = List<Size>()
+  for index, limit in limits.named {
+    if limit.window.to.units > run_end_ms { late.push(index) }
+  }
+
+  late
 }
 
 fn moves_between(earlier: Shares, later: Shares, limits: Limits, entry: Size) -> List<Move> {
@@ -129,6 +144,17 @@ fn find_doubts(take breakdown: Breakdown, least_height: u32) -> List<Failure> {
   proof shares.rounding_keeps_verdicts(ledger, second)
   prove ledger.gives_failures(doubts)
   doubts
+}
+
+// ## Which windows are late
+
+// They're just the named windows that end after the last sample, each once and in order.
+spec fn are_late_windows(late: [Size], limits: Limits, signal: Signal) -> Bool {
+  (every index in late { index < limits.named.size })
+    and (every index, limit in limits.named {
+      late.has(index) == (limit.window.to.units > (signal.samples.size - 1) * signal.interval_ms)
+    })
+    and every later in 1..late.size { late[later - 1] < late[later] }
 }
 
 // ## Which edits are moves

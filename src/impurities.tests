@@ -43,7 +43,7 @@ test "a split can move an impurity's part into another window" {
   limits = "named A 3 4 10\nignore 4 6\nunnamed 0\ntotal 99"
   found = audit_of("0 90 0 9 2 8 0", limits, ["split 4"])
   expect found.moves == [moved(0, 0, :measured(17.432), :measured(10))]
-  expect found.peaks.map(peak => peak.role) == [:main, :named(0), :ignored]
+  expect found.peaks.map(peak => peak.role) == [:main, :named(0), :ignored(0)]
 }
 
 test "every limit moves to no verdict and back, but not from one reason to another" {

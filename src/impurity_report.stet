@@ -1,34 +1,45 @@
 // What a reviewer reads about the impurities, after the report.
 import ./impurities { FinalPeak, ImpurityAudit, Move }
-import ./limits { Limits, name_of }
+import ./limits { Limits, Window, name_of }
 import ./printable
 import ./purity { Percent }
-import ./report { begins, no_verdict_text, outcome_text, seconds }
-import ./runs { Settings }
+import ./report { begins, no_verdict_text, outcome_text, seconds, seconds_text }
+import ./runs { Run, Settings }
 import ./shares { Failure, Share, Shares }
+import ./signal { Position }
 
-pub fn text_of(audit: ImpurityAudit, limits: Limits, settings: Settings) -> Text {
+pub fn text_of(audit: ImpurityAudit, limits: Limits, run: Run) -> Text {
   claim shows_flags(result.bytes.parts('\n'), audit, limits)
 
-  printable.text_of(report_lines(audit, limits, settings))
+  printable.text_of(report_lines(audit, limits, run))
 }
 
-fn report_lines(audit: ImpurityAudit, limits: Limits, settings: Settings) -> List<Text> {
+fn report_lines(audit: ImpurityAudit, limits: Limits, run: Run) -> List<Text> {
   claim shows_flags(result, audit, limits)
   claim every line in result { line.is_empty() or printable.is_plain(line.bytes[..1]) }
 
-  var lines: List<Text> = [
-    "",
-    "Impurities before any edit: {verdict_text(audit.automatic, limits)}",
-  ]
-  for move in audit.moves { lines.push(move_line(move, limits)) }
+  var lines: List<Text> = [""]
+  lines.append(audit.late_windows.map(index => late_window_line(index, limits, run)))
+  lines.push("Impurities before any edit: {verdict_text(audit.automatic, limits)}")
+  lines.append(audit.moves.map(move => move_line(move, limits)))
   lines.push("Impurities after all edits: {verdict_text(audit.final, limits)}")
-  for doubt in audit.doubts { lines.push(doubt_line(doubt, limits)) }
+  lines.append(audit.doubts.map(doubt => doubt_line(doubt, limits)))
+
+  // Every flag is in place by now, and the lines that follow are indented.
+  prove shows_flags(lines, audit, limits)
   if audit.final is :unmeasurable(_) { return lines }
 
   for index in 0..limits.count() { lines.push(limit_line(index, audit.final, limits)) }
-  for peak in audit.peaks { lines.push(peak_line(peak, limits, settings)) }
+  for peak in audit.peaks { lines.push(peak_line(peak, limits, run.settings)) }
   lines
+}
+
+fn late_window_line(index: Size, limits: Limits, run: Run) -> Text {
+  claim result.bytes.starts_with(late_window_mark(index, limits))
+
+  limit = limits.named[index]
+  "! WINDOW PAST THE RUN: {limit.name} ends at {seconds_text(limit.window.to)} s, "
+    + "and the run at {seconds(Position(run.samples.size - 1), run.settings)} s"
 }
 
 fn move_line(move: Move, limits: Limits) -> Text {
@@ -49,27 +60,34 @@ fn limit_line(index: Int, final: Shares, limits: Limits) -> Text {
   claim result.bytes.starts_with(" ")
 
   limit = limits.at(index)
-  "  {limit.name}: {share_text(final.at(index), limit.most)}, limit {limit.most}%"
+  var line = "  {limit.name}: {share_text(final.at(index), limit.most)}, limit {limit.most}%"
+  if limits.named.get(index) is some(named) { line.add(", {window_text(named.window)}") }
+  if index == limits.count() - 1 { line.add(", threshold {limits.threshold}%") }
+  line
 }
 
 fn peak_line(peak: FinalPeak, limits: Limits, settings: Settings) -> Text {
   claim result.bytes.starts_with(" ")
 
-  name: Str = match peak.role {
+  role: Text = match peak.role {
     :main => "main"
-    :ignored => "ignored"
+    :ignored(index) => "ignored, {window_text(limits.ignored[index])}"
     :named(index) => limits.named[index].name
     :unnamed => "unnamed"
   }
 
   var line =
-    "  peak from {seconds(peak.start, settings)} to {seconds(peak.end, settings)} s: {name}"
+    "  peak from {seconds(peak.start, settings)} to {seconds(peak.end, settings)} s: {role}"
   if peak.share is some(share) {
     line.add(" {share.percent}%")
     if not share.is_in_total { line.add(", not in the total") }
   }
 
   line
+}
+
+fn window_text(window: Window) -> Text {
+  "window {seconds_text(window.from)} to {seconds_text(window.to)} s"
 }
 
 fn verdict_text(shares: Shares, limits: Limits) -> Text {
@@ -89,20 +107,34 @@ fn share_text(share: Share, most: Percent) -> Text {
 
 // ## What has to be shown
 
-// The moves are marked between the two verdicts, and the doubts directly under the second. No other
-// line is marked.
+// The late windows are marked directly above the first verdict, the moves between the two, and the
+// doubts directly under the second. No other line is marked.
 pub spec fn shows_flags(lines: [[u8]], audit: ImpurityAudit, limits: Limits) -> Bool {
   opaque
-  final = 2 + audit.moves.size
+  first = 1 + audit.late_windows.size
+  final = first + 1 + audit.moves.size
   lines.size > 0
     and lines[0].is_empty()
-    and begins(lines, 1, "Impurities before any edit: ")
-    and (every i, move in audit.moves { begins(lines, 2 + i, move_mark(move, limits)) })
+    and (every i, index in audit.late_windows {
+      begins(lines, 1 + i, late_window_mark(index, limits))
+    })
+    and begins(lines, first, "Impurities before any edit: ")
+    and (every i, move in audit.moves { begins(lines, first + 1 + i, move_mark(move, limits)) })
     and begins(lines, final, "Impurities after all edits: ")
     and (every i, doubt in audit.doubts { begins(lines, final + 1 + i, doubt_mark(doubt, limits)) })
     and every at, line in lines {
-      if line.starts_with("!") { 2 <= at < final or final < at <= final + audit.doubts.size }
+      if line.starts_with("!") {
+        at != first and at != final and at <= final + audit.doubts.size
+      }
     }
+}
+
+spec fn late_window_mark(index: Int, limits: Limits) -> [u8] {
+  opaque
+
+  claim printable.is_plain(result) and result.starts_with("!")
+
+  "! WINDOW PAST THE RUN: ".bytes + plain_name(limits, index, " ")
 }
 
 spec fn move_mark(move: Move, limits: Limits) -> [u8] {

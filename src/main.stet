@@ -162,7 +162,7 @@ fn print_report(path: Path, limits_path: Path?, is_brief: Bool) -> u8 {
             and history == run.history
             and any impurities.audit(peaks, limits, at, height, entries) returned checked {
               first = report.audit_report(run, audit, is_brief).bytes
-              second = impurity_report.text_of(checked, limits, run.settings).bytes
+              second = impurity_report.text_of(checked, limits, run).bytes
               (peaks == start and entries == history)
                 and (at == criterion.main_peak_at and height == detection.least_height)
                 and (any io.read(other, _) returned given {
@@ -211,7 +211,7 @@ fn print_report(path: Path, limits_path: Path?, is_brief: Bool) -> u8 {
     checked = impurities.audit(
       automatic, limits, criterion.main_peak_at, detection.least_height, run.history,
     )
-    text.add(impurity_report.text_of(checked, limits, run.settings))
+    text.add(impurity_report.text_of(checked, limits, run))
     has_flag = has_flag or checked.has_flag()
   }
 

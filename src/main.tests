@@ -559,10 +559,10 @@ test "a share that's exactly on its limit passes" with scenarios {
   expect_impurities(solvent_run, limits, 0, """
     Impurities before any edit: PASS
     Impurities after all edits: PASS
-      A: 0.181% PASS, limit 0.240%
+      A: 0.181% PASS, limit 0.240%, window 6 to 7 s
       unnamed: 0.081% PASS, limit 0.160%
-      total: 0.381% PASS, limit 0.411%
-      peak from 0 to 2 s: ignored
+      total: 0.381% PASS, limit 0.411%, threshold 0.040%
+      peak from 0 to 2 s: ignored, window 0 to 2 s
       peak from 3 to 5 s: main
       peak from 5 to 7 s: A 0.181%
       peak from 7 to 9 s: unnamed 0.081%
@@ -585,10 +585,10 @@ test "a peak that pokes out of an ignore window counts, and a plain FAIL isn't a
   expect_impurities(solvent_run, limits, 0, """
     Impurities before any edit: FAIL
     Impurities after all edits: FAIL
-      Late: 0.107% PASS, limit 0.200%
-      Early: 0.000% PASS, limit 0.000%
+      Late: 0.107% PASS, limit 0.200%, window 8 to 12 s
+      Early: 0.000% PASS, limit 0.000%, window 3 to 6 s
       unnamed: 33.347% FAIL, limit 1.000%
-      total: 33.601% PASS, limit 40.000%
+      total: 33.601% PASS, limit 40.000%, threshold 0.000%
       peak from 0 to 2 s: unnamed 33.347%
       peak from 3 to 5 s: main
       peak from 5 to 7 s: unnamed 0.121%
@@ -658,10 +658,10 @@ test "a split and a baseline move their limits, and a dip leaves a name doubtful
     ! Entry 2 moved A: 0.240% FAIL -> 0.181% PASS
     Impurities after all edits: PASS
     ! DOUBTFUL IMPURITY: A 0.211% FAIL
-      A: 0.181% PASS, limit 0.200%
+      A: 0.181% PASS, limit 0.200%, window 5.5 to 7 s
       unnamed: 0.081% PASS, limit 0.100%
-      total: 0.341% PASS, limit 0.500%
-      peak from 0 to 2 s: ignored
+      total: 0.341% PASS, limit 0.500%, threshold 0.050%
+      peak from 0 to 2 s: ignored, window 0 to 2 s
       peak from 3 to 5 s: main
       peak from 5 to 7 s: A 0.181%
       peak from 7 to 9 s: unnamed 0.081%
@@ -684,10 +684,10 @@ test "the impurities get a second look even if the purity has no verdict" with s
     Impurities after all edits: PASS
     ! DOUBTFUL IMPURITY: B 0.950% FAIL
     ! DOUBTFUL IMPURITY: total 0.950% FAIL
-      B: 0.000% PASS, limit 0.500%
+      B: 0.000% PASS, limit 0.500%, window 3 to 4 s
       unnamed: 0.000% PASS, limit 0.100%
-      total: 0.000% PASS, limit 0.900%
-      peak from 0 to 1 s: ignored
+      total: 0.000% PASS, limit 0.900%, threshold 0.000%
+      peak from 0 to 1 s: ignored, window 0 to 1 s
       peak from 1.5 to 4 s: main
 
     """)
@@ -789,9 +789,9 @@ test "a brief report lists only the last try, as the full one does" with scenari
   impurity_lines = """
     Impurities before any edit: PASS
     Impurities after all edits: PASS
-      A: 0.551% PASS, limit 0.700%
+      A: 0.551% PASS, limit 0.700%, window 3 to 5 s
       unnamed: 0.401% PASS, limit 0.500%
-      total: 0.951% PASS, limit 1.500%
+      total: 0.951% PASS, limit 1.500%, threshold 0.000%
       peak from 0 to 2 s: main
       peak from 3 to 5 s: A 0.551%
       peak from 6 to 8 s: unnamed 0.401%
@@ -864,9 +864,9 @@ test "a brief report says when nothing was left out" with scenarios {
 
     Impurities before any edit: PASS
     Impurities after all edits: PASS
-      A: 0.600% PASS, limit 0.700%
+      A: 0.600% PASS, limit 0.700%, window 3 to 5 s
       unnamed: 0.400% PASS, limit 0.500%
-      total: 1.000% PASS, limit 1.500%
+      total: 1.000% PASS, limit 1.500%, threshold 0.000%
       peak from 0 to 2 s: main
       peak from 3 to 5 s: A 0.600%
       peak from 6 to 8 s: unnamed 0.400%
@@ -1025,5 +1025,22 @@ test "a window in minutes, or one that ignores the whole run, can be seen" with 
   with_limits(listing_of("G", "0 9900 0 0 8 0"), "{window}\nunnamed 0.1\ntotal 1", () => {
     report = run_command("report lab --limits limits")
     expect report.exit_code == 0 and report.stdout.lines().has(line)
+  })
+}
+
+test "each late name is flagged in order, whatever the verdict, and nothing else is"
+    with scenarios {
+  limits = "named Z 7 9 1\nnamed On 4 5 1\nnamed A 5 5.001 1\nignore 10 20\nunnamed 0.1\ntotal 1"
+  samples = each("0 9900 0 0 8 0", "0 9900 0 0 80 0", "0 0 0 0 0 0")
+  with_limits(listing_of("LATE", samples), limits, () => {
+    report = run_command("report lab --limits limits")
+    expect report.exit_code == 1 and report.stdout.count("!") == 2
+    expect report.stdout.contains("""
+      Results that were reproduced: none
+
+      ! WINDOW PAST THE RUN: Z ends at 9 s, and the run at 5 s
+      ! WINDOW PAST THE RUN: A ends at 5.001 s, and the run at 5 s
+      Impurities before any edit:
+      """)
   })
 }

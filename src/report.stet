@@ -384,8 +384,10 @@ pub fn outcome_text(purity: Thousandths?, verdict: Verdict) -> Text {
 }
 
 pub fn seconds(at: Position, settings: Settings) -> Text {
-  Thousandths.units(Int(at) * settings.interval_ms).text().without_trailing_zeros()
+  seconds_text(Thousandths.units(Int(at) * settings.interval_ms))
 }
+
+pub fn seconds_text(elapsed: Thousandths) -> Text { elapsed.text().without_trailing_zeros() }
 
 // Shows every digit, in µV·s.
 fn area_text(area: Area) -> Text {

@@ -6,8 +6,8 @@ import ./tops { Tops, is_top }
 
 pub type Role =
   | main
-  | ignored
-  | named(index: Size)  // among the named limits
+  | ignored(index: Size)  // among the ignore windows
+  | named(index: Size)    // among the named limits
   | unnamed
 
 pub type Classifier {
@@ -31,9 +31,10 @@ pub fn Classifier.role(self, peak: Peak) -> Role {
   if peak.start <= @main_peak_at < peak.end { return :main }
 
   (start_ms, end_ms) = (@ms_at(peak.start), @ms_at(peak.end))
-  if @limits.ignored.any(window => window.from.units <= start_ms and end_ms <= window.to.units) {
-    return :ignored
-  }
+  ignoring = @limits.ignored.find_where(
+    window => window.from.units <= start_ms and end_ms <= window.to.units
+  )
+  if ignoring is some(index) { return :ignored(index) }
 
   top_ms = @ms_at(@tops.between(peak.start, peak.end))
   index = @limits.named.find_where(
@@ -56,11 +57,10 @@ pub spec fn role_of(
   opaque
   ms = signal.interval_ms
   if start <= main_peak_at < end { return :main }
-  if any window in limits.ignored {
-    window.from.units <= start * ms and end * ms <= window.to.units
-  } {
-    return :ignored
-  }
+  ignoring = limits.ignored.find_where(
+    window => window.from.units <= start * ms and end * ms <= window.to.units
+  )
+  if ignoring is some(index) { return :ignored(index) }
 
   index = limits.named.find_where(limit => any top in start..end {
     is_top(top, signal.samples, start, end)

@@ -18,7 +18,8 @@ test "the main peak is main in any window" {
 }
 
 test "a peak is ignored only if it's wholly inside one window" {
-  expect role_with(each("ignore 1 3", "ignore 0 9", "ignore 4 5\nignore 1 3")) == :ignored
+  expect role_with(each("ignore 1 3", "ignore 0 9")) == :ignored(0)
+  expect role_with("ignore 4 5\nignore 1 3") == :ignored(1)
   expect role_with(each("ignore 1.001 3", "ignore 1 2.999", "ignore 1 2\nignore 2 3")) == :unnamed
 }
 

@@ -103,7 +103,7 @@ pub fn peak_shares(limits: Limits, roles: [Role], areas: [Area]) -> List<PeakSha
   cutoff = sums.cutoff(limits.threshold)
   List.filled_by(roles.size, index => {
     (role, area) = (roles[index], areas[index])
-    if role is :main | :ignored { return none }
+    if role is :main | :ignored(_) { return none }
 
     is_in_total = sums.is_in_total(role, area, cutoff)
     PeakShare { percent: share_of(area, sums.whole), is_in_total }
@@ -137,7 +137,7 @@ fn add_up(limits: Limits, roles: [Role], areas: [Area]) -> Sums {
 
     area = areas[index]
     match role {
-      :ignored => continue
+      :ignored(_) => continue
       :main => {}
       :named(name) => of_names[name] += area
       :unnamed => largest_unnamed = max(largest_unnamed, area)
@@ -162,7 +162,7 @@ fn Sums.cutoff(self, threshold: Percent) -> Area {
 // A name's peaks are in the total or out of it together.
 fn Sums.is_in_total(self, role: Role, area: Area, cutoff: Area) -> Bool {
   match role {
-    :main | :ignored => false
+    :main | :ignored(_) => false
     :named(name) => @of_names[name] > cutoff
     :unnamed => area > cutoff
   }
@@ -235,11 +235,11 @@ pub spec fn Ledger.whole(self) -> Int { @whole_up_to(@roles.size) }
 // Each of these is of the first `count` peaks.
 
 spec fn Ledger.whole_up_to(self, count: Int) -> Int {
-  range_list(0, count).sum(i => if @role(i) is :ignored { 0 } else { @area(i) })
+  range_list(0, count).sum(i => if @role(i) is :ignored(_) { 0 } else { @area(i) })
 }
 
 spec fn Ledger.has_negative_up_to(self, count: Int) -> Bool {
-  any i in 0..count { @role(i) is not :ignored and @area(i) < 0 }
+  any i in 0..count { @role(i) is not :ignored(_) and @area(i) < 0 }
 }
 
 spec fn Ledger.named_up_to(self, name: Int, count: Int) -> Int {
@@ -264,13 +264,13 @@ spec fn Ledger.total_up_to(self, count: Int) -> Int {
 
 spec fn Ledger.is_in_total(self, i: Int) -> Bool {
   match @role(i) {
-    :main | :ignored => false
+    :main | :ignored(_) => false
     :named(name) => is_above(@named_up_to(name, @roles.size), @whole(), @limits.threshold)
     :unnamed => is_above(@area(i), @whole(), @limits.threshold)
   }
 }
 
-spec fn Ledger.role(self, i: Int) -> Role { @roles.get(i) else :ignored }
+spec fn Ledger.role(self, i: Int) -> Role { @roles.get(i) else :ignored(0) }
 
 spec fn Ledger.area(self, i: Int) -> Int { @areas.get(i) else 0 }
 

@@ -20,7 +20,7 @@ test "with no impurities every share is 0, which meets a limit of 0" {
 }
 
 test "an ignored peak counts for nothing, even if its area is negative" {
-  expect shares_of([(:ignored, each(-500, 0, 500)), (:main, 99), (:unnamed, 1)])
+  expect shares_of([(:ignored(0), each(-500, 0, 500)), (:main, 99), (:unnamed, 1)])
     == :measured([0, 0, 1, 1])
 }
 
@@ -38,7 +38,7 @@ test "the total is rounded once, and isn't the sum of rounded shares" {
 }
 
 test "the total has just the names and unnamed peaks that are above the threshold" {
-  roles: List<Role> = [:main, :named(0), :named(0), :named(1), :unnamed, :unnamed, :ignored]
+  roles: List<Role> = [:main, :named(0), :named(0), :named(1), :unnamed, :unnamed, :ignored(0)]
   areas: List<Area> = [997_998, 250, 251, 500, 500, 501, 9]
   expect measure(usual(), roles, areas) == :measured([0.051, 0.05, 0.051, 0.101])
   expect peak_shares(usual(), roles, areas) == [
@@ -57,6 +57,6 @@ test "the reasons for no verdict come in the purity's order" {
   expect shares_of([(:unnamed, -1)]) == :unmeasurable(:no_main_peak)
   expect shares_of([(:main, 1), (:unnamed, -1)]) == :unmeasurable(:negative_area)
   expect shares_of([(:main, 9), (:named(0), 5), (:named(0), -5)]) == :unmeasurable(:negative_area)
-  expect shares_of([(:main, 0), (:ignored, 5)]) == :unmeasurable(:no_area)
+  expect shares_of([(:main, 0), (:ignored(0), 5)]) == :unmeasurable(:no_area)
   expect shares_of([]).verdict(usual()) == :undecided
 }

@@ -47,7 +47,9 @@ names = [f"named N{at} {at * 65} {(at + WIDTH) * 65} 0.1" for at in starts[1:]]
 lines = impurity_lines("a name for each peak", even_peaks, history,
                        names + ["unnamed 0", "total 99.9"], LOW, 65_000)
 assert lines[:2] == BOTH_PASS and len(lines) == 2 + PEAKS + 1 + 4 * PEAKS - 3, lines[:9]
-assert sum(line.endswith(": 0.100% PASS, limit 0.100%") for line in lines) == PEAKS - 1
+assert lines[2:PEAKS + 1] == [
+    f"  N{at}: 0.100% PASS, limit 0.100%, window {at * 65} to {(at + WIDTH) * 65} s"
+    for at in starts[1:]]
 
 # Each baseline changes the area of every peak.
 wide_lines = [model.baseline_record(model.Line(0, LAST, LOW, LOW + number % 7))
