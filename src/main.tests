@@ -925,6 +925,45 @@ test "a try that's left out is still shown to have moved an impurity limit" with
   })
 }
 
+test "a brief report says who moved an impurity limit, and why" with scenarios {
+  history = """
+    redraw 2027-01-09T09:00:00Z ann 3 5 1 1
+    redraw 2027-01-09T09:01:00Z ann 3 5 10 10 | To get A under
+    redraw 2027-01-09T09:02:00Z ann 3 5 9 9
+    """
+  brief = """
+    Batch TRIES
+    {usual_settings}
+    Before any edit: 99.397% PASS
+
+      2. 2027-01-09T09:01:00Z ann drew a baseline from 3 s (10 µV) to 5 s (10 µV)
+         "To get A under"
+         99.417% PASS -> 99.597% PASS
+      3. 2027-01-09T09:02:00Z ann drew a baseline from 3 s (9 µV) to 5 s (9 µV)
+         99.597% PASS -> 99.577% PASS
+
+    After all edits: 99.577% PASS
+    {empty_summary}Tries that were left out: entry 1
+
+    Impurities before any edit: FAIL
+    ! Entry 2 moved A: 0.583% FAIL -> 0.403% PASS
+    Impurities after all edits: PASS
+    ! DOUBTFUL IMPURITY: A 0.513% FAIL
+      A: 0.423% PASS, limit 0.500%, window 3 to 5 s
+      unnamed: 0.000% PASS, limit 0.500%
+      total: 0.423% PASS, limit 1.500%, threshold 0.000%
+      peak from 0 to 2 s: main
+      peak from 3 to 5 s: A 0.423%
+
+    """
+
+  limits = "named A 3 5 0.5\nunnamed 0.5\ntotal 1.5\n"
+  with_limits(listing_of("TRIES", "0 9900 0 0 60 0", history), limits, () => {
+    expect run_command("report lab --limits limits --brief")
+      == CommandResult { exit_code: 1, stdout: brief }
+  })
+}
+
 test "tries that can't be replayed stay in the summary, and the last is flagged" with scenarios {
   brief = """
     Batch HALF
