@@ -181,6 +181,15 @@ fn print_report(path: Path, limits_path: Path?, is_brief: Bool) -> u8 {
     }
   }
 
+  // Each edit that moved a limit is listed, however brief the report.
+  claim if succeeds and limits_path is not none {
+    any impurities.audit(_, _, _, _, _) returned checked {
+      any report.audit_report returned listed {
+        every move in checked.moves { report.lists(listed.bytes.parts('\n'), move.entry + 1) }
+      }
+    }
+  }
+
   // Whatever the verdict or the edits, a report with no flag is of peaks that were recorded whole.
   claim if succeeds and result == 0 {
     any lab_file.decode(_) returned run {

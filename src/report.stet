@@ -310,9 +310,11 @@ spec fn shows_doubt_under(lines: [[u8]], final: Int, is_doubtful: Bool) -> Bool 
 
 // An entry has a line with its number just when it isn't omitted.
 spec fn lists_the_rest(lines: [[u8]], omitted: [Bool]) -> Bool {
-  every i, is_omitted in omitted {
-    is_omitted != any line in lines { is_heading(line, i + 1) }
-  }
+  every i, is_omitted in omitted { is_omitted != lists(lines, i + 1) }
+}
+
+pub spec fn lists(lines: [[u8]], number: Int) -> Bool {
+  any line in lines { is_heading(line, number) }
 }
 
 spec fn is_heading(line: [u8], number: Int) -> Bool {

@@ -13,10 +13,12 @@ from collections import Counter
 from pathlib import Path
 
 sys.dont_write_bytecode = True
+import impurity_model
 import plain_model as model
 
 SAMPLES = [0, 9900, 0, 0, 60, 0, 0, 40, 0]
 SETTINGS = model.Settings(1000, 0, 0, 2, 1, 99_000)
+LIMITS = impurity_model.Limits([], [impurity_model.Named("A", 3000, 5000, 550)], 500, 1500, 0)
 AUTHORS = ["ann", "Ann", "ann ", "", "Zo\u00eb", "Zoe\u0308", "a\n", "a\r"]
 COMMENTS = ["", "Drift", "\n! 1. fake", "\nTries that were left out: none"]
 
@@ -26,10 +28,19 @@ def write_lab(history):
     Path("lab").write_bytes(model.lab_file(SETTINGS, sample_bytes, history))
 
 
+def verdicts_of(peaks, options):
+    """Returns the purity's verdict, and with --limits each limit's."""
+    purity = [model.result(SETTINGS, SAMPLES, peaks).verdict]
+    if not options:
+        return purity
+    rows = impurity_model.rows_of(SETTINGS, SAMPLES, LIMITS, peaks)
+    return purity + [verdict for verdict, _ in impurity_model.outcomes(LIMITS, rows).values()]
+
+
 def random_history(rng):
-    """Returns the records, what each draws, and the verdict before and after each."""
+    """Returns the records, what each draws, and the peaks before and after each."""
     peaks = model.automatic_peaks(SETTINGS, SAMPLES)
-    history, drawings, verdicts = [], [], [model.result(SETTINGS, SAMPLES, peaks).verdict]
+    history, drawings, stages = [], [], [peaks]
     author, start, end = "ann", 3, 5
     for _ in range(rng.randrange(25)):
         author = rng.choice(AUTHORS) if rng.random() < 0.15 else author
@@ -51,8 +62,8 @@ def random_history(rng):
         else:
             history.append(model.note_record(head))
         drawings.append((author, start, end) if kind == "redraw" else None)
-        verdicts.append(model.result(SETTINGS, SAMPLES, peaks).verdict)
-    return history, drawings, verdicts
+        stages.append(peaks)
+    return history, drawings, stages
 
 
 def report(*options):
@@ -72,14 +83,15 @@ def shortened(full, left_out):
                   rf"\g<0>Tries that were left out: {named}\n", listed, flags=re.M)
 
 
-Path("limits").write_text("named A 3 5 0.55\nunnamed 0.5\ntotal 1.5\n")
+Path("limits").write_text("\n".join(impurity_model.file_lines(LIMITS)))
 seen = Counter()
 for seed in range(1000):
-    history, drawings, verdicts = random_history(random.Random(seed))
+    history, drawings, stages = random_history(random.Random(seed))
     write_lab(history)
     tries = model.earlier_tries(drawings)
-    left_out = [number for number in tries if verdicts[number - 1] == verdicts[number]]
     for options in [], ["--limits", "limits"]:
+        verdicts = [verdicts_of(peaks, options) for peaks in stages]
+        left_out = [number for number in tries if verdicts[number - 1] == verdicts[number]]
         code, full = report(*options)
         brief = report(*options, "--brief")
         assert brief == (code, shortened(full, left_out)), (seed, left_out, full, brief)
@@ -89,8 +101,9 @@ for seed in range(1000):
         assert (words in brief[1]) == (words in full), (seed, words, brief)
 
     seen[f"{min(len(left_out), 2)} left out"] += 1
-    seen["kept"] += tries != left_out
-    seen["moved"] += any(f"! Entry {number} moved" in full for number in left_out)
+    seen["kept"] += any(verdicts[number - 1][0] != verdicts[number][0] for number in tries)
+    seen["moved"] += any(f"! Entry {number} moved" in full and f"\n  {number}. " in full
+                         for number in tries)
     seen["impossible"] += any(f"\n! {number}. " in full for number in left_out)
     seen["doubtful"] += "DOUBTFUL PASS" in full
 
