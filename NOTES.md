@@ -1,19 +1,10 @@
 # Notes
 
-## Open questions
-- **Should `--brief` leave out an earlier try that changed a verdict?** The ticket prints none of an
-  earlier try's lines, but rule 3 shows every such edit, so the rule was kept. A try that changed the
-  purity's verdict is listed in full, and isn't named as left out. One that only moved an impurity limit
-  is left out of the list, by rule 12, but keeps its `! Entry N moved` lines among the impurities.
-- **Should `--brief` list an earlier try that can't be replayed?** It's left out, as the ticket says.
-  The summary still names it, the report still exits with 1, and the series' last try is listed with
-  the same flag.
-
 ## Rules that must always hold
 1. Splitting a peak never changes the total area, not even in the last digit.
 2. A saved result that the edits before it can't reproduce is always flagged, and one that they do
    reproduce never is.
-3. Every edit that changes the purity's verdict, or any impurity limit's, is shown to the reviewer,
+3. Every edit that changes the purity's verdict, or any impurity limit's, is listed for the reviewer,
    even if another limit still fails, a later edit changes it back, or the report is brief.
 4. A batch never passes when its purity is below the limit, or because one peak's negative area
    cancels another's, or because a peak that the settings define was left out or joined to another.
@@ -28,7 +19,8 @@
 9. No text in a laboratory file or a limits file can fake or hide a `!` line.
 10. No impurity limit passes when its exact share is above it.
 11. Only a peak that's wholly inside one ignore window is ignored, and the main peak never is.
-12. `--limits` only adds to the end of a report, and never clears a flag.
+12. `--limits` never clears a flag. It only adds to the end of a report, except that a brief one then
+    also lists the tries that moved a limit.
 13. `--brief` changes no area, purity, verdict or exit code. Each entry is either listed, just as in
     the full report, or named as left out, and never both.
 14. A run that starts or ends partway up a peak is always flagged, whatever its verdict or edits.

@@ -64,9 +64,10 @@ and their wording, and the summary gets one more line:
 
     Tries that were left out: entries 1, 2
 
-**A try that changed the purity's verdict is still listed,** and isn't named in that line. The rest of
-the summary, the exit code and all that `--limits` adds are as in the full report. So they may name a
-try that was left out, if it can't be replayed or if it moved an impurity limit.
+**A try that changed a verdict is still listed,** and isn't named in that line. That goes for the
+purity's verdict, and with `--limits` for any impurity limit's. The rest of the summary, the exit code
+and the lines about impurities are as in the full report. So the summary may name a try that was left
+out, if it can't be replayed.
 
 ## The second look
 When the verdict after all edits is PASS, `report` works the purity out once more from the final
@@ -177,12 +178,12 @@ they're printed are only tested, and so is reading the command line, a listing o
 - An edit is marked as changing the purity's verdict exactly when it does. If the verdict after all
   edits differs from the one before any, some edit is marked.
 - A full report lists every entry by its number. `--brief` leaves out just the earlier tries that
-  didn't change the purity's verdict, and names just those, in order, in its last line. So a try that
-  only moved an impurity limit is left out.
+  changed no verdict, neither the purity's nor a given limit's, and names just those, in order, in the
+  summary's last line.
 - Each listed entry that's flagged has `!` before its number, and under that `VERDICT CHANGED`,
   `CAN'T BE REPLAYED` or `UNEXPLAINED`, whichever applies. No other entry gets a `!`, whatever text the
   file holds.
-- An edit that changed the purity's verdict is always listed, and so is an unexplained result.
+- An edit that changed any verdict is always listed, and so is an unexplained result.
 - There's a `! CUT-OFF PEAK:` line, directly under "Settings", for just those ends of the run that are
   cut off. So in a report with no flag, no automatic peak is still at the least height where it starts
   or ends.
@@ -215,7 +216,7 @@ they're printed are only tested, and so is reading the command line, a listing o
   `! DOUBTFUL IMPURITY:` line.
 - Those lines come in order, and no other line about the impurities begins with `!`, whatever text
   either file holds. That they name the right limit is proved for names in printable ASCII.
-- `--limits` only adds to the end of the report. The exit code is 1 if either part has a flag, and
+- `--limits` only adds to the end of a full report. The exit code is 1 if either part has a flag, and
   otherwise 0.
 
 **The file**

@@ -30,7 +30,7 @@ type Command =
 
 data ReportOptions {
   limits: cli.File?,  // also check each impurity against the limits in this file
-  brief: Bool,        // leave out baselines that were drawn again, unless they changed the verdict
+  brief: Bool,        // leave out baselines that were drawn again, unless they changed a verdict
 }
 
 data PeaksOptions {
@@ -137,20 +137,20 @@ fn print_report(path: Path, limits_path: Path?, is_brief: Bool) -> u8 {
             and criterion == run.settings.criterion
             and detection == run.settings.detection
             and history == run.history
-            and io.printed() == report.audit_report(run, audit, is_brief).bytes
+            and io.printed() == report.audit_report(run, audit, [], is_brief).bytes
             and io.printed() is some(output)
             and report.shows_audit(
               output.parts('\n'),
               audit,
-              omissions(history, audit.findings, is_brief),
+              omissions(history, audit.findings, [], is_brief),
             )
             and result == if audit.has_flag() { 1 } else { 0 }
         }
     }
   }
 
-  // With limits, that same report comes first, and keeps its flags. Then the same history is
-  // replayed against just the limits in their file.
+  // With limits, that same report comes first, and keeps its flags and each try that moved a limit.
+  // Then the same history is replayed against just the limits in their file.
   claim if succeeds and limits_path is some(source) {
     any io.read(from, _) returned file {
       from == path
@@ -161,7 +161,7 @@ fn print_report(path: Path, limits_path: Path?, is_brief: Bool) -> u8 {
             and detection == run.settings.detection
             and history == run.history
             and any impurities.audit(peaks, limits, at, height, entries) returned checked {
-              first = report.audit_report(run, audit, is_brief).bytes
+              first = report.audit_report(run, audit, checked.moves, is_brief).bytes
               second = impurity_report.text_of(checked, limits, run).bytes
               (peaks == start and entries == history)
                 and (at == criterion.main_peak_at and height == detection.least_height)
@@ -172,7 +172,7 @@ fn print_report(path: Path, limits_path: Path?, is_brief: Bool) -> u8 {
                 and report.shows_audit(
                   first.parts('\n'),
                   audit,
-                  omissions(history, audit.findings, is_brief),
+                  omissions(history, audit.findings, checked.moves, is_brief),
                 )
                 and impurity_report.shows_flags(second.parts('\n'), checked, limits)
                 and result == if audit.has_flag() or checked.has_flag() { 1 } else { 0 }
@@ -214,18 +214,18 @@ fn print_report(path: Path, limits_path: Path?, is_brief: Bool) -> u8 {
   Settings { criterion, detection, .. } = run.settings
   automatic = run.automatic_integration()
   audit = replay.audit(automatic, criterion, detection, run.history)
-  var text = report.audit_report(run, audit, is_brief), has_flag = audit.has_flag()
-  if limits_path is some(source) {
-    limits = limits_file.parse(io.read(source))
-    checked = impurities.audit(
-      automatic, limits, criterion.main_peak_at, detection.least_height, run.history,
-    )
-    text.add(impurity_report.text_of(checked, limits, run))
-    has_flag = has_flag or checked.has_flag()
+  source = limits_path else {
+    io.write_stdout(report.audit_report(run, audit, [], is_brief))
+    return if audit.has_flag() { exit_flagged } else { exit_ok }
   }
 
+  limits = limits_file.parse(io.read(source))
+  checked =
+    impurities.audit(automatic, limits, criterion.main_peak_at, detection.least_height, run.history)
+  var text = report.audit_report(run, audit, checked.moves, is_brief)
+  text.add(impurity_report.text_of(checked, limits, run))
   io.write_stdout(text)
-  if has_flag { exit_flagged } else { exit_ok }
+  if audit.has_flag() or checked.has_flag() { exit_flagged } else { exit_ok }
 }
 
 fn print_peaks(path: Path, after: Size?) -> u8 {

@@ -308,7 +308,7 @@ test "a damaged or missing file gets no report" with scenarios {
 test "whatever a file holds, it gets a report with no control characters" (run: runs.Run) {
   Settings { criterion, detection, .. } = run.settings
   audit = replay.audit(run.automatic_integration(), criterion, detection, run.history)
-  text = report.audit_report(run, audit, is_brief: false)
+  text = report.audit_report(run, audit, moves: [], is_brief: false)
   expect text.bytes.all(byte => byte >= ' ' or byte == '\n')
   expect text.lines().count(line => line.starts_with("!"))
     == audit.cut_offs.size
@@ -909,14 +909,16 @@ test "drawing a baseline again can't hide a change of verdict" with scenarios {
   })
 }
 
-test "a try that's left out is still shown to have moved an impurity limit" with scenarios {
+test "a try that moved an impurity limit is listed, but only if the limits are given"
+    with scenarios {
   with_tries("MOVE", tries_at(3, 5, [-10, 0, 0]), () => {
     brief = run_command("report lab --brief")
     expect brief.exit_code == 0 and brief.stdout.ends_with("left out: entries 1, 2\n")
 
     report = run_command("report lab --brief --limits limits")
     expect report.exit_code == 1 and report.stdout.starts_with("""
-      {brief.stdout}
+      {run_command("report lab").stdout}Tries that were left out: none
+
       Impurities before any edit: PASS
       ! Entry 1 moved A: 0.600% PASS -> 0.799% FAIL
       ! Entry 2 moved A: 0.799% FAIL -> 0.600% PASS

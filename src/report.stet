@@ -4,6 +4,7 @@ part proofs/report
 import time
 import unicode
 import ./cut_offs { CutOff }
+import ./impurities { Move }
 import ./peaks { Integration }
 import ./printable
 import ./purity { Criterion, Defect, Purity, Thousandths, Verdict }
@@ -13,9 +14,10 @@ import ./second_look { Doubt }
 import ./signal { Area, Position }
 import ./tries { omissions }
 
-pub fn audit_report(run: Run, audit: Audit, is_brief: Bool) -> Text {
+// `moves` are those of the impurity limits, if any were given. A brief report keeps their entries.
+pub fn audit_report(run: Run, audit: Audit, moves: [Move], is_brief: Bool) -> Text {
   require audit.findings.size == run.history.size
-  spec omitted = omissions(run.history, audit.findings, is_brief)
+  spec omitted = omissions(run.history, audit.findings, moves, is_brief)
   claim shows_audit(result.bytes.parts('\n'), audit, omitted)
   claim lists_the_rest(result.bytes.parts('\n'), omitted)
   claim if is_brief {
@@ -30,7 +32,11 @@ pub fn audit_report(run: Run, audit: Audit, is_brief: Bool) -> Text {
     }
   }
 
-  lines = report_lines(run, audit, is_brief)
+  claim every move in moves {
+    if move.entry < run.history.size { lists(result.bytes.parts('\n'), move.entry + 1) }
+  }
+
+  lines = report_lines(run, audit, moves, is_brief)
   text = printable.text_of(lines)
   proof flags_survive(lines, text.bytes.parts('\n'), audit.findings, omitted)
   proof doubt_survives(
@@ -46,9 +52,9 @@ pub fn audit_report(run: Run, audit: Audit, is_brief: Bool) -> Text {
   text
 }
 
-fn report_lines(run: Run, audit: Audit, is_brief: Bool) -> List<Text> {
+fn report_lines(run: Run, audit: Audit, moves: [Move], is_brief: Bool) -> List<Text> {
   require audit.findings.size == run.history.size
-  spec omitted = omissions(run.history, audit.findings, is_brief)
+  spec omitted = omissions(run.history, audit.findings, moves, is_brief)
   claim shows_flags(result, audit.findings, omitted)
   claim shows_doubt(result, audit.doubt is not none)
   claim shows_cut_offs(result, audit.cut_offs)
@@ -58,6 +64,7 @@ fn report_lines(run: Run, audit: Audit, is_brief: Bool) -> List<Text> {
 
   settings = run.settings
   var lines = opening_lines(settings, audit)
+  movers = Set.of(moves.map(move => move.entry))
   var left_out = List<Text>()
   for index, entry in run.history {
     invariant shows_flags(lines, audit.findings[..index], omitted)
@@ -68,7 +75,7 @@ fn report_lines(run: Run, audit: Audit, is_brief: Bool) -> List<Text> {
     invariant every line in lines { line.is_empty() or printable.is_plain(line.bytes[..1]) }
 
     finding = audit.findings[index]
-    if is_brief and tries.is_left_out(run.history, index, finding) {
+    if is_brief and tries.is_left_out(run.history, index, finding, movers) {
       left_out.push("{index + 1}")
     } else {
       lines.append(entry_lines(index + 1, entry, finding, settings))

@@ -1,15 +1,21 @@
 // Which entries a brief report leaves out.
+import ./impurities { Move }
 import ./replay { Finding }
 import ./runs { Entry }
 
-// An earlier try stays if it changed the verdict, since a reviewer has to see every edit that did.
-pub fn is_left_out(history: [Entry], index: Size, finding: Finding) -> Bool {
+// An earlier try stays if it changed any verdict, since a reviewer has to see every edit that did.
+// `movers` has the entries that moved an impurity limit.
+pub fn is_left_out(history: [Entry], index: Size, finding: Finding, movers: Set<Size>) -> Bool {
   require index < history.size
-  claim result == (is_earlier_try(history, index) and finding is not :changed_verdict(_))
+  claim result
+    == (is_earlier_try(history, index)
+      and finding is not :changed_verdict(_)
+      and not movers.has(index))
 
   history.get(index + 1) is some(next)
     and is_drawn_again(history[index], next)
     and finding is not :changed_verdict(_)
+    and not movers.has(index)
 }
 
 fn is_drawn_again(entry: Entry, next: Entry) -> Bool {
@@ -22,9 +28,17 @@ fn is_drawn_again(entry: Entry, next: Entry) -> Bool {
 // ## What has to be left out
 
 // Says for each entry whether a report leaves it out.
-pub spec fn omissions(history: [Entry], findings: [Finding], is_brief: Bool) -> [Bool] {
+pub spec fn omissions(
+  history: [Entry],
+  findings: [Finding],
+  moves: [Move],
+  is_brief: Bool,
+) -> [Bool] {
   range_list(0, findings.size).map(i => {
-    is_brief and is_earlier_try(history, i) and findings[i] is not :changed_verdict(_)
+    is_brief
+      and is_earlier_try(history, i)
+      and findings[i] is not :changed_verdict(_)
+      and not moves.any(move => move.entry == i)
   })
 }
 

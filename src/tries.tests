@@ -4,7 +4,7 @@ import ./runs { Settings }
 
 // Returns the numbers of the entries that are left out. The batch passes, unless the baseline of
 // its impurity, from 3 to 5, is drawn at -51 µV or lower.
-fn left_out_of(history: [Str]) -> List<Int> {
+fn left_out_of(history: [Str], movers: [Size] = []) -> List<Int> {
   entries =
     history.map(entry => "{entry.cut(' ').0} 2027-01-09T09:00:00Z {entry.cut(' ').1 else ""}")
   run = listing.parse("""
@@ -21,7 +21,7 @@ fn left_out_of(history: [Str]) -> List<Int> {
   audit = replay.audit(run.automatic_integration(), criterion, detection, run.history)
   var numbers = List<Int>()
   for index, finding in audit.findings {
-    if is_left_out(run.history, index, finding) { numbers.push(index + 1) }
+    if is_left_out(run.history, index, finding, Set.of(movers)) { numbers.push(index + 1) }
   }
 
   numbers
@@ -58,6 +58,10 @@ test "a try that changed the verdict stays, even if the next changes it back" {
   expect left_out_of([first_try, each(failing, negative), first_try, first_try, first_try])
     == [1, 4]
   expect left_out_of([failing, failing, failing]) == [2]
+}
+
+test "a try that moved an impurity limit stays" {
+  expect left_out_of([first_try, first_try, first_try, first_try], movers: [1]) == [1, 3]
 }
 
 test "a try that can't be replayed is left out like any other" {
