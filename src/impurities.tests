@@ -85,3 +85,8 @@ test "no limit fails a second look that has no area" {
   found = audit_of("5 5 1 90 1", "ignore 2 4\nunnamed 0\ntotal 0", ["redraw 0 4 5 5"])
   expect found.final == :measured([0, 0]) and not found.has_flag()
 }
+
+test "a second impurity on the main peak doesn't hide the first" {
+  expect audit_of("0 9900 1 8 1 5 0", "named G 4.5 6 0.01\nunnamed 0.2\ntotal 1").doubts
+    == [Failure { limit: 0, share: 0.056 }]
+}

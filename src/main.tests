@@ -1085,3 +1085,33 @@ test "each late name is flagged in order, whatever the verdict, and nothing else
       """)
   })
 }
+
+// ## Joined impurities
+
+test "an impurity that's joined to another is held to its own limit" with scenarios {
+  joined_run = Sample {
+    listing: listing_of("JOINED", "0 9900 0 0 50 1 40 0"),
+    report: """
+      Batch JOINED
+      {usual_settings}
+      Before any edit: 99.089% PASS
+
+      After all edits: 99.089% PASS
+      {empty_summary}
+      """,
+  }
+
+  limits = "named A 3 5 1\nnamed G 0.05 0.08 0.01\nunnamed 0.1\ntotal 2\n"
+  expect_impurities(joined_run, limits, 1, """
+    Impurities before any edit: PASS
+    Impurities after all edits: PASS
+    ! DOUBTFUL IMPURITY: unnamed 0.406% FAIL
+      A: 0.911% PASS, limit 1.000%, window 3 to 5 s
+      G: 0.000% PASS, limit 0.010%, window 0.05 to 0.08 s
+      unnamed: 0.000% PASS, limit 0.100%
+      total: 0.911% PASS, limit 2.000%, threshold 0.000%
+      peak from 0 to 2 s: main
+      peak from 3 to 7 s: A 0.911%
+
+    """)
+}
