@@ -255,8 +255,17 @@ spec fn second_ledger(
   end: Position,
 ) -> Ledger {
   cut = edited(edited(peaks, :split(start), signal), :split(end), signal)
-  areas = cut.map(peak => exact_filled_area(signal, peak.start, peak.end, peak.baseline))
-  Ledger { ..ledger_of(limits, main_peak_at, signal, cut), areas }
+  filled_ledger(limits, main_peak_at, signal, cut)
+}
+
+spec fn filled_ledger(
+  limits: Limits,
+  main_peak_at: Position,
+  signal: Signal,
+  peaks: [Peak],
+) -> Ledger {
+  areas = peaks.map(peak => exact_filled_area(signal, peak.start, peak.end, peak.baseline))
+  Ledger { ..ledger_of(limits, main_peak_at, signal, peaks), areas }
 }
 
 // ## What must never happen
@@ -304,6 +313,26 @@ pub proof fn no_impurity_escapes(
   }
 
   if limits.threshold == 0 { shares.total_is_limited(ledger) }
+}
+
+// In a pass that isn't doubted, no impurity shelters under the limit of one that it's joined to.
+// Each part between valleys is within the limit that it would have as a peak of its own.
+pub proof fn no_joined_impurity_escapes(
+  limits: Limits,
+  at: Position,
+  least_height: u32,
+  integration: Integration,
+) {
+  spec signal = integration.signal
+  spec peaks = integration.peaks
+
+  require ledger_of(limits, at, signal, peaks).passes()
+  require are_doubts_of([], limits, at, least_height, signal, peaks)
+
+  claim any parts: [Peak] {
+    valleys.are_parts_of(parts, signal.samples, peaks, least_height)
+      and filled_ledger(limits, at, signal, parts).limits_each_peak()
+  }
 }
 
 spec fn is_impurity(peak: Peak, limits: Limits, main_peak_at: Position, signal: Signal) -> Bool {

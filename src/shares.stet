@@ -210,6 +210,17 @@ pub spec fn Ledger.passes(self) -> Bool {
   every limit in 0..@limit_count() { @verdict(limit) is :within_limit }
 }
 
+// No single peak is above the limit for its own role.
+pub spec fn Ledger.limits_each_peak(self) -> Bool {
+  every i, role in @roles {
+    match role {
+      :main | :ignored(_) => true
+      :named(name) => not is_above(@area(i), @whole(), most_of(@limits, name))
+      :unnamed => not is_above(@area(i), @whole(), @limits.unnamed)
+    }
+  }
+}
+
 // This is by the exact share, with no rounding.
 pub spec fn Ledger.verdict(self, limit: Int) -> Verdict {
   if @defect() is not none { return :undecided }

@@ -53,6 +53,27 @@ fn find_climbs(levels: [Microvolts], height: u32) -> List<Bool> {
 
 // ## What a valley is
 
+// They're the peaks cut at every valley, with nothing left out and nothing counted twice.
+pub spec fn are_parts_of(
+  parts: [Peak],
+  samples: [Microvolts],
+  peaks: [Peak],
+  least_height: Int,
+) -> Bool {
+  (every part in parts {
+    any peak in peaks {
+      part.baseline == peak.baseline
+        and is_part_at(part.start, part.end, samples, peak, part.start, least_height)
+    }
+  })
+    and (every peak in peaks {
+      every at in peak.start..peak.end {
+        any part in parts { part.start <= at < part.end }
+      }
+    })
+    and every later in 1..parts.size { parts[later - 1].end <= parts[later].start }
+}
+
 // The part holds the position. It ends on each side at the nearest valley, or else where the peak
 // does.
 pub spec fn is_part_at(

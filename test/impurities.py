@@ -61,13 +61,13 @@ def random_limits(rng, settings, samples, stages):
 
     states = [impurity_model.rows_of(settings, samples, limits, peaks) for peaks in stages]
     if not impurity_model.no_verdict(states[-1]):
-        states += [states[-1], impurity_model.second_look(settings, samples, limits, stages[-1])]
+        states += [states[-1], *impurity_model.second_looks(settings, samples, limits, stages[-1])]
     states = [rows for rows in states if not impurity_model.no_verdict(rows)]
     if not states:
         return limits
 
     def near(name):
-        rows = rng.choice(states[-2:] if rng.random() < 0.6 else states)
+        rows = rng.choice(states[-3:] if rng.random() < 0.6 else states)
         share = math.ceil(impurity_model.exact_shares(limits, rows)[name])
         return max(share - (rng.random() < 0.15), 0)
 
@@ -102,5 +102,12 @@ for seed in range(3000):
     assert done.stdout == plain.stdout + section, context
     assert done.returncode == int(plain.returncode == 1 or "\n!" in section), context
     seen.update(words for words in WANTED if words in section)
+    if "DOUBTFUL" in section:
+        first, second = (impurity_model.outcomes(limits, rows) for rows
+                         in impurity_model.second_looks(settings, samples, limits, stages[-1]))
+        seen.update((first[name][0], second[name][0]) for name in first
+                    if first[name] != second[name])
 
-assert all(seen[words] >= 20 for words in WANTED), seen
+# A limit can fail just one way of the second look, or both with different shares.
+WAYS = [("FAIL", "PASS"), ("PASS", "FAIL"), ("FAIL", "FAIL")]
+assert all(seen[kind] >= 20 for kind in WANTED + WAYS), seen

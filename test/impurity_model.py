@@ -4,6 +4,7 @@ import math
 from collections import namedtuple
 from decimal import Decimal
 from fractions import Fraction
+from functools import reduce
 
 import plain_model as model
 
@@ -49,14 +50,17 @@ def rows_of(settings, samples, limits, peaks):
             for peak in peaks]
 
 
-def second_look(settings, samples, limits, peaks):
-    main = model.main_peak(settings, peaks)
-    valleys = model.valleys(settings, samples, main)
+def second_looks(settings, samples, limits, peaks):
+    """Returns the rows with just the main peak's sides cut off, and those with every valley cut."""
+    def filled_rows(cuts):
+        return [Row(peak, role(settings, samples, limits, peak),
+                    model.area(settings, model.filled(samples, peak.line), peak))
+                for peak in reduce(model.split, cuts, peaks)]
+
+    valleys = model.valleys(settings, samples, model.main_peak(settings, peaks))
     before = [at for at in valleys if at <= settings.main_at]
-    for at in before[-1:] + valleys[len(before):][:1]:
-        peaks = model.split(peaks, at)
-    return [Row(peak, role(settings, samples, limits, peak),
-                model.area(settings, model.filled(samples, peak.line), peak)) for peak in peaks]
+    return [filled_rows(before[-1:] + valleys[len(before):][:1]),
+            filled_rows(at for peak in peaks for at in model.valleys(settings, samples, peak))]
 
 
 def no_verdict(rows):
@@ -94,6 +98,15 @@ def outcomes(limits, rows):
 def overall(limits, rows):
     verdicts = {verdict for verdict, _ in outcomes(limits, rows).values()}
     return no_verdict(rows) or ("PASS" if verdicts == {"PASS"} else "FAIL")
+
+
+def doubts(settings, samples, limits, peaks):
+    """Returns how each limit that fails a second look is written, in order."""
+    looks = [exact_shares(limits, rows) for rows in second_looks(settings, samples, limits, peaks)
+             if not no_verdict(rows)]
+    return {name: f"{name} {thousandths(max(shares[name] for shares in looks))}% FAIL"
+            for name, most in allowed(limits).items()
+            if any(shares[name] > most for shares in looks)}
 
 
 def seconds(ms):
@@ -134,9 +147,8 @@ def report_lines(settings, samples, limits, stages):
     if no_verdict(final):
         return lines
     if overall(limits, final) == "PASS":
-        second = outcomes(limits, second_look(settings, samples, limits, stages[-1]))
-        lines += [f"! DOUBTFUL IMPURITY: {name} {text}"
-                  for name, (verdict, text) in second.items() if verdict == "FAIL"]
+        doubtful = doubts(settings, samples, limits, stages[-1])
+        lines += [f"! DOUBTFUL IMPURITY: {text}" for text in doubtful.values()]
     endings = {name: window_text(start, end) for name, start, end, _ in limits.named}
     endings |= {"unnamed": "", "total": f", threshold {thousandths(limits.threshold)}%"}
     lines += [f"  {name}: {judged[-1][name][1]}, limit {thousandths(most)}%{endings[name]}"
