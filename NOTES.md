@@ -13,8 +13,9 @@
 6. A damaged file is refused, and never reported as if it were whole. (One that's cut back exactly to
    an earlier version of itself can't be told from that version.)
 7. A final pass that doesn't survive the second look, which README.md defines, is always flagged, and
-   no other is called doubtful. So no dip is taken off an impurity in a pass that's unflagged. That
-   goes for the purity's pass, and for the impurities'.
+   no other is called doubtful. That goes for the purity's pass, and for the impurities'. So in a pass
+   that's unflagged, no impurity gets under its limit by a dip, beyond the rounding in README.md's
+   limits, or takes the limit of one that's across a valley from it.
 8. The second look changes no peak, area, purity, share or verdict, and no entry's flag.
 9. No text in a laboratory file or a limits file can fake or hide a `!` line.
 10. No impurity limit passes when its exact share is above it.

@@ -129,9 +129,11 @@ After the usual report and an empty line, it adds:
   directly above "Impurities before any edit", in the limits' order, and reads
   `! WINDOW PAST THE RUN: G ends at 9 s, and the run at 5 s`.
 - **Each edit** gets a `!` line for each limit whose verdict it changes, to or from NO VERDICT too.
-- **A final PASS gets the second look,** whatever the purity's verdict. All that's cut off before the
-  main peak counts as one more peak, and all that's cut off after it as another. Each limit that then
-  fails gets a `DOUBTFUL IMPURITY` line.
+- **A final PASS gets the second look,** whatever the purity's verdict, in two ways. Both have the
+  dips filled. In the first, all that's cut off before the main peak counts as one more peak, and all
+  that's cut off after it as another. In the second, every peak, the main one included, is cut at each
+  of its own valleys, and each part counts as a peak. A limit that fails either way gets one
+  `DOUBTFUL IMPURITY` line, with the larger of its two shares.
 
 Any `!` line makes `report` exit with 1, and a plain FAIL doesn't. A mistake in the limits file exits
 with 2, prints no report, and names the line or what's missing.
@@ -139,13 +141,15 @@ with 2, prints no report, and names the line or what's missing.
 ## Limits
 - A shoulder with no valley, or an impurity under the least height, isn't found. A notch that's
   shallower than the least height on either side is no valley.
+- A steep drift can hide a valley, since valleys are sought in the raw signal. `0 900 50 60 0` is a
+  doubtful pass, but the same heights over a baseline from 40 to 0 µV pass unflagged.
 - The second look rounds a filled sample up, so each one gives its peak up to 1 µV that isn't there.
   That can carry a pass if the main peak is small and has a long tail under a sloping baseline. Take
   `0 600`, a thousand 1s and `0 20 -38 0`, with the main peak's baseline redrawn from 1 to 2 µV. It
   passes a limit of 98% unflagged, and filled exactly it would be under 97%. The impurities'
   second look has the same rounding.
-- An impurity second look that's left with no area fails no limit, and gets no line. That happens when
-  all of the main peak's area is cut off into an ignore window, and no other peak has any.
+- A way of the impurities' second look that's left with no area fails no limit. That happens when every
+  part that has any area is inside an ignore window.
 - A mistaken window that's within the run, or an ignore window that's too wide, is shown but not flagged.
 - A time in a limits file has to fit in 64 bits as milliseconds, which is far beyond the longest run.
 - Other software has to close a file before a note is added, or its later edits are lost. `note`
@@ -212,8 +216,9 @@ they're printed are only tested, and so is reading the command line, a listing o
 - Just the named windows that end after the last sample get a `! WINDOW PAST THE RUN:` line.
 - An edit gets one `! Entry N moved` line for each limit whose verdict it changes, even in a brief
   report.
-- If the impurities pass after all edits, each limit that fails their second look gets one
-  `! DOUBTFUL IMPURITY:` line.
+- If the impurities pass after all edits, each limit that fails either way of their second look gets
+  one `! DOUBTFUL IMPURITY:` line. If none does, each part between valleys, with its dips filled, is
+  within the limit that it would have as a peak of its own.
 - Those lines come in order, and no other line about the impurities begins with `!`, whatever text
   either file holds. That they name the right limit is proved for names in printable ASCII.
 - `--limits` only adds to the end of a full report. The exit code is 1 if either part has a flag, and
@@ -230,7 +235,7 @@ they're printed are only tested, and so is reading the command line, a listing o
 
 **The rules on passes take the peaks and baselines as the analysts left them,** so an unflagged pass
 doesn't prove that a batch is pure. An impurity that's split in two counts as two, and two that are
-joined to each other count as one, under one limit. Only the final peaks get a second look, so an
+joined with no valley between them count as one, under one limit. Only the final peaks get a second look, so an
 edit that removes a doubt, such as a baseline drawn through an impurity, is flagged only if it also
 changes a verdict.
 

@@ -9,7 +9,7 @@ import ./replay { peaks_after }
 import ./roles { Classifier, Role, role_of }
 import ./runs { Entry }
 import ./shares { Failure, Ledger, PeakShare, Share, Shares }
-import ./signal { Position, Signal, exact_filled_area }
+import ./signal { Position, Signal, exact_filled_area, filling_only_adds }
 import ./valleys
 
 // An edit that changed a limit's verdict. Both are counted from 0.
@@ -117,8 +117,8 @@ fn list_peaks(breakdown: Breakdown) -> List<FinalPeak> {
   })
 }
 
-// If the impurities pass, returns the limits that fail once the dips are filled and the main peak
-// is cut at the nearest valley on each side.
+// If the impurities pass, returns the limits that fail once the dips are filled, and either the
+// main peak is cut at the nearest valley on each side, or every peak is cut at every valley.
 fn find_doubts(take breakdown: Breakdown, least_height: u32) -> List<Failure> {
   spec given = (old breakdown).classifier
   spec peaks = (old breakdown).integration.peaks
@@ -130,20 +130,30 @@ fn find_doubts(take breakdown: Breakdown, least_height: u32) -> List<Failure> {
   index = breakdown.integration.find_peak_at(at) else panic("a pass has a main peak")
   main = valleys.part_at(signal.samples, breakdown.integration.peaks[index], at, least_height)
 
+  parts = valleys.all_parts(breakdown.integration, least_height)
+  by_parts = filled_shares(breakdown.classifier, parts)
+
   // On a side with no valley, the split is at the peak's own end, and changes nothing.
   breakdown.apply(:split(main.start))
   breakdown.apply(:split(main.end))
-  filled = breakdown.integration.peaks.map(peak => {
-    signal.filled_area(peak.start, peak.end, peak.baseline)
-  })
+  by_sides = filled_shares(breakdown.classifier, breakdown.integration.peaks)
 
-  second = shares.measure(limits, breakdown.roles, filled)
-  doubts = second.failures(limits)
-  spec ledger = second_ledger(limits, at, signal, peaks, main.start, main.end)
-  prove ledger.areas == filled
-  proof shares.rounding_keeps_verdicts(ledger, second)
-  prove ledger.gives_failures(doubts)
+  doubts = by_sides.larger(by_parts).failures(limits)
+  spec sides_ledger = second_ledger(limits, at, signal, peaks, main.start, main.end)
+  spec parts_ledger = filled_ledger(limits, at, signal, parts)
+  proof shares.rounding_keeps_verdicts(sides_ledger, by_sides)
+  proof shares.rounding_keeps_verdicts(parts_ledger, by_parts)
+  prove shares.are_failures_of(doubts, sides_ledger, parts_ledger)
   doubts
+}
+
+fn filled_shares(classifier: Classifier, peaks: [Peak]) -> Shares {
+  claim filled_ledger(classifier.limits, classifier.main_peak_at, classifier.signal, peaks)
+    .gives(result)
+
+  roles = peaks.map(peak => classifier.role(peak))
+  areas = peaks.map(peak => classifier.signal.filled_area(peak.start, peak.end, peak.baseline))
+  shares.measure(classifier.limits, roles, areas)
 }
 
 // ## Which windows are late
@@ -239,9 +249,14 @@ spec fn are_doubts_of(
   if not ledger_of(limits, at, signal, peaks).passes() { return doubts.is_empty() }
 
   main = peaks.first_where(peak => peak.start <= at < peak.end) else return false
-  any start: Position, end: Position {
+  any start: Position, end: Position, parts: [Peak] {
     valleys.is_part_at(start, end, signal.samples, main, at, least_height)
-      and second_ledger(limits, at, signal, peaks, start, end).gives_failures(doubts)
+      and valleys.are_parts_of(parts, signal.samples, peaks, least_height)
+      and shares.are_failures_of(
+        doubts,
+        second_ledger(limits, at, signal, peaks, start, end),
+        filled_ledger(limits, at, signal, parts),
+      )
   }
 }
 
@@ -332,6 +347,16 @@ pub proof fn no_joined_impurity_escapes(
   claim any parts: [Peak] {
     valleys.are_parts_of(parts, signal.samples, peaks, least_height)
       and filled_ledger(limits, at, signal, parts).limits_each_peak()
+  }
+
+  prove any peak in peaks { peak.start <= at < peak.end }
+  prove every parts: [Peak] {
+    if valleys.are_parts_of(parts, signal.samples, peaks, least_height)
+        and filled_ledger(limits, at, signal, parts).fails_none() {
+      filled_ledger(limits, at, signal, parts).limits_each_peak()
+    }
+  } by {
+    parts_are_limited(limits, at, least_height, integration, parts)
   }
 }
 

@@ -69,10 +69,10 @@ test "a dip beside an impurity is filled, and only a pass gets a second look" {
   expect not audit_of(dip, "unnamed 2\ntotal 1").has_flag()
 }
 
-test "all that's cut off one side of the main peak counts as one peak" {
+test "all that's cut off one side of the main peak counts as one peak, and then each part does" {
   found = audit_of("0 84 2 6 2 6 0", "named A 3 4 14\nunnamed 0\ntotal 15")
   expect found.final == :measured([0, 0, 0]) and found.peaks.size == 1
-  expect found.doubts == [Failure { limit: 0, share: 15 }]
+  expect found.doubts == [Failure { limit: 0, share: 15 }, Failure { limit: 1, share: 7 }]
 }
 
 test "what's cut off is ignored only if it's wholly inside a window" {
@@ -89,4 +89,17 @@ test "no limit fails a second look that has no area" {
 test "a second impurity on the main peak doesn't hide the first" {
   expect audit_of("0 9900 1 8 1 5 0", "named G 4.5 6 0.01\nunnamed 0.2\ntotal 1").doubts
     == [Failure { limit: 0, share: 0.056 }]
+}
+
+test "a limit that fails both ways gets the larger share" {
+  limits = "named A 5 6 99\nunnamed 0\ntotal 99"
+  expect audit_of("0 84 2 6 2 6 0", "unnamed 0\ntotal 99").doubts
+    == [Failure { limit: 0, share: 15 }]
+  expect audit_of("0 70 2 4 0 12 2 10 0", limits).doubts == [Failure { limit: 1, share: 11 }]
+}
+
+test "the parts of an ignored peak are ignored, and so is one that's wholly inside a window" {
+  limits = "named A 3 5 1\nunnamed 0.1\ntotal 2"
+  expect not audit_of("0 9900 0 0 50 1 40 0", "ignore 5 7\n{limits}").has_flag()
+  expect not audit_of("0 9900 0 0 0 0 50 1 40 0", "ignore 5 9\n{limits}").has_flag()
 }

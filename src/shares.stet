@@ -38,6 +38,13 @@ pub fn Shares.verdict(self, limits: Limits) -> Verdict {
   if @failures(limits).is_empty() { :within_limit } else { :outside_limit }
 }
 
+// Returns the larger of each limit's two shares, or the only one that can be measured.
+pub fn Shares.larger(self, other: Shares) -> Shares {
+  :measured(ours) = self else return other
+  :measured(theirs) = other else return self
+  :measured(List.filled_by(ours.size, limit => max(ours[limit], theirs[limit])))
+}
+
 pub data Failure { limit: Size, share: Percent }
 
 // Returns the limits that fail, in order.
@@ -189,19 +196,30 @@ pub spec fn Ledger.gives_share(self, limit: Int, share: Share) -> Bool {
   }
 }
 
-// These are just the limits that fail, each once and in order.
-pub spec fn Ledger.gives_failures(self, failures: [Failure]) -> Bool {
+// These are just the limits that fail in either ledger, each once and in order, with its larger
+// share.
+pub spec fn are_failures_of(failures: [Failure], a: Ledger, b: Ledger) -> Bool {
   (every failure in failures {
-    failure.limit < @limit_count()
-      and @verdict(failure.limit) is :outside_limit
-      and @gives_share(failure.limit, :measured(failure.share))
+    failure.limit < a.limit_count()
+      and (a.gives_failure(failure) or b.gives_failure(failure))
+      and not a.exceeds(failure)
+      and not b.exceeds(failure)
   })
-    and (every limit in 0..@limit_count() {
-      if @verdict(limit) is :outside_limit {
+    and (every limit in 0..a.limit_count() {
+      if a.verdict(limit) is :outside_limit or b.verdict(limit) is :outside_limit {
         any failure in failures { failure.limit == limit }
       }
     })
     and every later in 1..failures.size { failures[later - 1].limit < failures[later].limit }
+}
+
+spec fn Ledger.gives_failure(self, failure: Failure) -> Bool {
+  @verdict(failure.limit) is :outside_limit
+    and @gives_share(failure.limit, :measured(failure.share))
+}
+
+spec fn Ledger.exceeds(self, failure: Failure) -> Bool {
+  @defect() is none and is_above(@area_for(failure.limit), @whole(), failure.share)
 }
 
 pub spec fn Ledger.limit_count(self) -> Int { @limits.named.size + 2 }

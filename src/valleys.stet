@@ -1,5 +1,5 @@
 // Where a peak is really several, though the signal doesn't come down to the baseline between them.
-import ./peaks { Peak }
+import ./peaks { Integration, Peak }
 import ./signal { Microvolts, Position }
 
 // Returns the part that would hold a position if the peak were split at every valley. A valley
@@ -15,6 +15,52 @@ pub fn part_at(samples: [Microvolts], peak: Peak, at: Position, least_height: u3
   while end < peak.end and not valleys[end - peak.start] { end += 1 }
 
   Peak { ..peak, start, end }
+}
+
+// Returns the parts that there would be if each peak were split at every one of its valleys.
+pub fn all_parts(integration: Integration, least_height: u32) -> List<Peak> {
+  spec samples = integration.signal.samples
+  claim are_parts_of(result, samples, integration.peaks, least_height)
+
+  var parts = List<Peak>()
+  for done, peak in integration.peaks {
+    invariant are_parts_of(parts, samples, integration.peaks[..done], least_height)
+
+    parts.append(parts_of(integration.signal.samples, peak, least_height))
+  }
+
+  parts
+}
+
+fn parts_of(samples: [Microvolts], peak: Peak, least_height: u32) -> List<Peak> {
+  require peak.end < samples.size
+  claim are_parts_of(result, samples, [peak], least_height)
+
+  valleys = find_valleys(samples[peak.start..=peak.end], max(least_height, 1))
+  var parts = List<Peak>(), start = peak.start
+  for at in peak.start + 1..peak.end {
+    // The parts so far reach up to `start`, and there's been no valley since.
+    invariant peak.start <= start < at
+    invariant start == peak.start or is_valley(samples, peak, start, least_height)
+    invariant every inside in start + 1..at { not is_valley(samples, peak, inside, least_height) }
+    invariant every part in parts {
+      part.end <= start and is_part_of(part, samples, peak, least_height)
+    }
+
+    invariant every covered in peak.start..start {
+      any part in parts { part.start <= covered < part.end }
+    }
+
+    invariant every later in 1..parts.size { parts[later - 1].end <= parts[later].start }
+
+    if valleys[at - peak.start] {
+      parts.push(Peak { ..peak, start, end: at })
+      start = at
+    }
+  }
+
+  parts.push(Peak { ..peak, start })
+  parts
 }
 
 // Says of each level whether the signal climbs out of it on both sides.
@@ -61,10 +107,7 @@ pub spec fn are_parts_of(
   least_height: Int,
 ) -> Bool {
   (every part in parts {
-    any peak in peaks {
-      part.baseline == peak.baseline
-        and is_part_at(part.start, part.end, samples, peak, part.start, least_height)
-    }
+    any peak in peaks { is_part_of(part, samples, peak, least_height) }
   })
     and (every peak in peaks {
       every at in peak.start..peak.end {
@@ -72,6 +115,11 @@ pub spec fn are_parts_of(
       }
     })
     and every later in 1..parts.size { parts[later - 1].end <= parts[later].start }
+}
+
+spec fn is_part_of(part: Peak, samples: [Microvolts], peak: Peak, least_height: Int) -> Bool {
+  part.baseline == peak.baseline
+    and is_part_at(part.start, part.end, samples, peak, part.start, least_height)
 }
 
 // The part holds the position. It ends on each side at the nearest valley, or else where the peak

@@ -1,4 +1,5 @@
-import ./signal { Baseline }
+import ./peaks { Detection }
+import ./signal { Baseline, Signal }
 
 // Returns the ends of the part that holds a position, in a peak from `start` to `end`.
 fn cut(
@@ -49,4 +50,11 @@ test "the deepest valley doesn't overflow" {
   (low, high) = (i32.min_value(), i32.max_value())
   expect cut([high, low, high], 0, 2, 0, u32.max_value()) == (0, 1)
   expect cut([high, low + 1, high], 0, 2, 0, u32.max_value()) == (0, 2)
+}
+
+test "every peak is cut at each of its own valleys, and not between peaks" {
+  detection = Detection { start_level: 0, end_level: 0, least_height: 5 }
+  signal = Signal([0, 90, 7, 7, 12, 0, 0, 9, 5, 9, 0, 9, 4, 9, 0], 1000)
+  expect all_parts(Integration.automatic(signal, detection), 5).map(part => (part.start, part.end))
+    == [(0, 2), (2, 3), (3, 5), (6, 10), (10, 12), (12, 14)]
 }

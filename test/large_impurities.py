@@ -1,6 +1,6 @@
 #!/usr/bin/env python3
 """Checks limits on 5 million samples with 1,000 peaks and 4,000 edits, in the shapes that could
-make that slow, and on the most peaks that as many samples can hold."""
+make that slow, and on the most peaks and valleys that as many samples can hold."""
 import os
 import resource
 import subprocess
@@ -76,3 +76,8 @@ lines = impurity_lines("the most peaks", [0, HIGH, 0] + [859, -858] * (LAST // 2
                        ["unnamed 1", "total 1"], cpu_seconds=15)
 assert lines[:3] == BOTH_PASS + ["! DOUBTFUL IMPURITY: total 50.001% FAIL"], lines[:9]
 assert len(lines) == 5 + LAST // 2
+
+# Each sample of a flat floor is a valley, so the second look has as many parts as there can be.
+lines = impurity_lines("the most valleys", [0, 99 * LAST, 0, 3] + [1] * (LAST - 5) + [3, 0], [],
+                       [f"named All 0 {LAST // 2} 2", "unnamed 0", "total 2"], cpu_seconds=15)
+assert lines[:3] == BOTH_PASS + ["! DOUBTFUL IMPURITY: unnamed 0.001% FAIL"], lines

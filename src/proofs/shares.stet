@@ -35,3 +35,35 @@ pub proof fn total_is_limited(ledger: Ledger) {
     if ledger.role(i) is :named(name) { ledger.area(i) <= ledger.named_up_to(name, count) }
   }
 }
+
+// Even with no area, and so no verdict, no peak is above its limit unless a limit fails.
+pub proof fn each_peak_is_limited(ledger: Ledger) {
+  spec count = ledger.roles.size
+
+  require ledger.roles.has(:main) and count == ledger.areas.size
+  require every area in ledger.areas { area >= 0 }
+  require every role in ledger.roles {
+    if role is :named(name) { name < ledger.limits.named.size }
+  }
+
+  require ledger.fails_none()
+
+  claim ledger.limits_each_peak()
+
+  prove every i in 0..count { ledger.area(i) >= 0 }
+  prove every i in 0..count {
+    if ledger.role(i) is not :ignored(_) { ledger.area(i) <= ledger.whole() }
+  }
+
+  prove every i in 0..count {
+    if ledger.role(i) is :named(name) {
+      ledger.area(i) <= ledger.area_for(name) and ledger.verdict(name) is not :outside_limit
+    }
+  }
+
+  prove ledger.verdict(ledger.limits.named.size) is not :outside_limit
+}
+
+pub spec fn Ledger.fails_none(self) -> Bool {
+  every limit in 0..@limit_count() { @verdict(limit) is not :outside_limit }
+}
