@@ -103,3 +103,8 @@ test "the parts of an ignored peak are ignored, and so is one that's wholly insi
   expect not audit_of("0 9900 0 0 50 1 40 0", "ignore 5 7\n{limits}").has_flag()
   expect not audit_of("0 9900 0 0 0 0 50 1 40 0", "ignore 5 9\n{limits}").has_flag()
 }
+
+test "splits that halve a doubtful impurity are flagged in either order" {
+  history: [Str; 2] = each(["split 4", "split 2"], ["split 2", "split 4"])
+  expect audit_of("0 10000 1 5 6 5 0", "unnamed 0.1\ntotal 0.5", history).has_flag()
+}

@@ -1115,3 +1115,37 @@ test "an impurity that's joined to another is held to its own limit" with scenar
 
     """)
 }
+
+// ## Doubts that edits removed
+
+test "a baseline through a joined impurity doesn't clear its doubts" with scenarios {
+  redraw = "redraw 2027-01-09T09:00:00Z ann 0 4 0 500 | Drift"
+  hidden_run = Sample {
+    listing: listing_of("HID", "0 9000 20 400 0", redraw),
+    report: """
+      Batch HID
+      {usual_settings}
+      Before any edit: 100.000% PASS
+
+        1. 2027-01-09T09:00:00Z ann drew a baseline from 0 s (0 µV) to 4 s (500 µV)
+           "Drift"
+           100.000% PASS -> 100.000% PASS
+
+      After all edits: 100.000% PASS
+      ! DOUBT REMOVED BY EDITS: 95.647% FAIL with dips filled and the main peak from 0 to 2 s
+      {empty_summary}
+      """,
+  }
+
+  expect_report(hidden_run.listing, CommandResult { exit_code: 1, stdout: hidden_run.report })
+  expect_impurities(hidden_run, "unnamed 0.5\ntotal 1\n", 1, """
+    Impurities before any edit: PASS
+    Impurities after all edits: PASS
+    ! DOUBT REMOVED BY EDITS: unnamed 4.353% FAIL
+    ! DOUBT REMOVED BY EDITS: total 4.353% FAIL
+      unnamed: 0.000% PASS, limit 0.500%
+      total: 0.000% PASS, limit 1.000%, threshold 0.000%
+      peak from 0 to 4 s: main
+
+    """)
+}
