@@ -56,6 +56,10 @@ pub fn audit(
     }
   }
 
+  // No edits can leave a report unflagged if the pass was doubtful before them.
+  claim result.has_flag()
+    or are_doubts_of([], limits, main_peak_at, least_height, signal, start.peaks)
+
   spec ledgers = ledgers_of(start, limits, main_peak_at, history)
   var breakdown = Breakdown(Classifier(start.signal, limits, main_peak_at), start)
   automatic = breakdown.shares()

@@ -78,6 +78,9 @@ pub fn audit(
     result.findings.any(finding => finding is :changed_verdict(_))
   }
 
+  // No edits can leave a report unflagged if the pass was doubtful before them.
+  claim result.has_flag() or is_doubt_of(none, criterion, least_height, signal, start.peaks)
+
   cut_offs = find_cut_offs(start.signal.samples, detection)
   automatic = criterion.purity(start)
   var integration = copy start, purity = automatic, findings = List<Finding>()

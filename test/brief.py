@@ -97,7 +97,7 @@ for seed in range(1000):
         assert brief == (code, shortened(full, left_out)), (seed, left_out, full, brief)
 
     # Each kind of flag that the full report has is still there.
-    for words in "VERDICT CHANGED", "CAN'T BE REPLAYED", "UNEXPLAINED", "DOUBTFUL":
+    for words in "VERDICT CHANGED", "CAN'T BE REPLAYED", "UNEXPLAINED", "DOUBTFUL", "DOUBT REMOVED":
         assert (words in brief[1]) == (words in full), (seed, words, brief)
 
     seen[f"{min(len(left_out), 2)} left out"] += 1

@@ -62,6 +62,8 @@ def random_limits(rng, settings, samples, stages):
     states = [impurity_model.rows_of(settings, samples, limits, peaks) for peaks in stages]
     if not impurity_model.no_verdict(states[-1]):
         states += [states[-1], *impurity_model.second_looks(settings, samples, limits, stages[-1])]
+        if not impurity_model.no_verdict(states[0]):
+            states[:0] = impurity_model.second_looks(settings, samples, limits, stages[0])
     states = [rows for rows in states if not impurity_model.no_verdict(rows)]
     if not states:
         return limits
@@ -84,7 +86,8 @@ def report(*options):
 WANTED = ["PASS -> ", "FAIL -> ", ") -> ", "-> NO VERDICT", "DOUBTFUL IMPURITY: N",
           "DOUBTFUL IMPURITY: unnamed", "DOUBTFUL IMPURITY: total", "all edits: PASS",
           "all edits: FAIL", "no main peak", "negative area", "area is zero", ": ignored",
-          "not in the total", "PAST THE RUN: N0", "PAST THE RUN: N1"]
+          "not in the total", "PAST THE RUN: N0", "PAST THE RUN: N1", "EDITS: N",
+          "EDITS: unnamed", "EDITS: total"]
 
 seen = Counter()
 for seed in range(3000):

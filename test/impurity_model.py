@@ -149,6 +149,10 @@ def report_lines(settings, samples, limits, stages):
     if overall(limits, final) == "PASS":
         doubtful = doubts(settings, samples, limits, stages[-1])
         lines += [f"! DOUBTFUL IMPURITY: {text}" for text in doubtful.values()]
+        if overall(limits, states[0]) == "PASS":
+            lines += [f"! DOUBT REMOVED BY EDITS: {text}"
+                      for name, text in doubts(settings, samples, limits, stages[0]).items()
+                      if name not in doubtful]
     endings = {name: window_text(start, end) for name, start, end, _ in limits.named}
     endings |= {"unnamed": "", "total": f", threshold {thousandths(limits.threshold)}%"}
     lines += [f"  {name}: {judged[-1][name][1]}, limit {thousandths(most)}%{endings[name]}"

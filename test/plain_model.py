@@ -101,15 +101,17 @@ def seconds(settings, at):
     return f"{Decimal(at * settings.ms).scaleb(-3).normalize():f}"
 
 
-def doubt_lines(settings, samples, peaks):
+def doubt_lines(settings, samples, final):
     """Returns what a report has between the final verdict and its summary."""
-    if result(settings, samples, peaks).verdict != PASS:
-        return []
-    purity, start, end = second_look(settings, samples, peaks)
-    if purity >= settings.least_purity:
-        return []
-    return [f"! DOUBTFUL PASS: {Decimal(purity).scaleb(-3)}% FAIL with dips filled and the main "
-            f"peak from {seconds(settings, start)} to {seconds(settings, end)} s"]
+    for words, peaks in [("DOUBTFUL PASS", final),
+                         ("DOUBT REMOVED BY EDITS", automatic_peaks(settings, samples))]:
+        if result(settings, samples, peaks).verdict != PASS:
+            break
+        purity, start, end = second_look(settings, samples, peaks)
+        if purity < settings.least_purity:
+            return [f"! {words}: {Decimal(purity).scaleb(-3)}% FAIL with dips filled and the main "
+                    f"peak from {seconds(settings, start)} to {seconds(settings, end)} s"]
+    return []
 
 
 def cut_off_lines(settings, samples):

@@ -1,6 +1,7 @@
 #!/usr/bin/env python3
 """Draws small runs that are full of dips, valleys and ties, and reports each against limits on both
-sides of the model's second look. Just the passes that don't survive it may be called doubtful."""
+sides of the model's second look, before and after the edits. Just the passes that don't survive it may
+be called doubtful, and just the doubts that are gone may be called removed."""
 import os
 import random
 import struct
@@ -40,7 +41,7 @@ def random_run(rng):
 
 
 def check(seed, settings, samples, history, stages):
-    """Returns whether the pass was doubtful."""
+    """Returns the words that the doubt was flagged with, or None."""
     sample_bytes = struct.pack(f"<{len(samples)}i", *samples)
     Path("lab").write_bytes(model.lab_file(settings, sample_bytes, history))
     done = subprocess.run([os.environ["PROGRAM"], "report", "lab"], capture_output=True,
@@ -51,7 +52,7 @@ def check(seed, settings, samples, history, stages):
     verdicts = {model.result(settings, samples, peaks).verdict for peaks in stages}
     cut_offs = model.cut_off_lines(settings, samples)
     assert done.returncode == int(any([doubts, len(verdicts) > 1, cut_offs])), context
-    return bool(doubts)
+    return doubts[0].split(":")[0] if doubts else None
 
 
 seen = Counter()
@@ -65,9 +66,12 @@ for seed in range(1000):
         seen["cut before"] += main.start < start
         seen["cut after"] += end < main.end
         limits = {min(limit, 100_000) for limit in (second, second + 1, purity, purity + 1)}
+    if history and model.result(settings, samples, stages[0]).purity is not None:
+        earlier = model.second_look(settings, samples, stages[0]).purity
+        limits |= {earlier, min(earlier + 1, 100_000)}
     for limit in limits:
-        is_doubtful = check(seed, settings._replace(least_purity=limit), samples, history, stages)
-        seen["doubtful" if is_doubtful else "not doubtful"] += 1
+        seen[check(seed, settings._replace(least_purity=limit), samples, history, stages)] += 1
 
-assert seen["doubtful"] >= 300 and seen["not doubtful"] >= 300, seen
+assert seen["! DOUBTFUL PASS"] >= 300 and seen[None] >= 300, seen
+assert seen["! DOUBT REMOVED BY EDITS"] >= 30, seen
 assert seen["cut before"] >= 100 and seen["cut after"] >= 100, seen
