@@ -1,5 +1,13 @@
 # Notes
 
+## Open questions
+- **Should a doubt be flagged if one edit raises it and a later one removes it?** The ticket says that no
+  edit turns a doubtful pass into an unflagged one, but takes the second look only before any edit and
+  after all of them, and so does the program. `0 9900 0 0 190 0` passes 98% with no doubt. A baseline
+  `3 5 -100 100` makes that doubtful, and after another, `3 5 0 0`, nothing is flagged. Such a batch
+  survives the second look both as it was recorded and as it was left. A look after each edit would
+  take a pass over the samples each time, and a line that the ticket doesn't give.
+
 ## Rules that must always hold
 1. Splitting a peak never changes the total area, not even in the last digit.
 2. A saved result that the edits before it can't reproduce is always flagged, and one that they do
@@ -26,6 +34,8 @@
     the full report, or named as left out, and never both.
 14. A run that starts or ends partway up a peak is always flagged, whatever its verdict or edits.
 15. A named window that ends after the run is always flagged, whatever the verdict.
+16. A pass that's doubtful before any edit always leaves a flag, whatever the edits. That goes for the
+    purity's pass, and for the impurities'.
 
 ## Other rules
 - A file's own limit is one least purity. A batch that's exactly on it passes, and 97.9999% fails

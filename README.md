@@ -3,8 +3,8 @@
 Recalculates a chromatogram's peak areas from the raw signal in a binary laboratory file. It replays
 the analysts' splits and redrawn baselines in order, shows which of them moved the batch across its
 purity limit, and flags each saved result that they don't explain. It also flags a pass that rests on
-a dip in the signal, or on an impurity that's joined to the main peak. Given a specification's
-limits on impurities, it checks each of those in the same way.
+a dip in the signal, or on an impurity that's joined to the main peak, even if an edit hides that. Given
+a specification's limits on impurities, it checks each of those in the same way.
 
 ## Running it
 `stet build` writes the program to tmp/main. With that on your PATH as `recheck`:
@@ -36,6 +36,7 @@ The report marks what needs attention with `!`:
          peak from 30.5 to 37.5 s: saved 431.5000 µV·s, recalculated 2321.5000
 
     After all edits: 97.343% PASS
+    ! DOUBT REMOVED BY EDITS: 96.742% FAIL with dips filled and the main peak from 17 to 30.5 s
     Edits that changed the verdict: entries 1, 3
     Edits that can't be replayed: none
     Results that are unexplained: entry 4
@@ -88,6 +89,11 @@ cut main peak:
     After all edits: 98.901% PASS
     ! DOUBTFUL PASS: 90.000% FAIL with dips filled and the main peak from 0 to 2 s
 
+The peaks from before any edit get the same look. If the purity passes both then and after all edits,
+but is doubtful only before, the report gives the earlier figures in that same place:
+
+    ! DOUBT REMOVED BY EDITS: 95.647% FAIL with dips filled and the main peak from 0 to 2 s
+
 The verdict stays as it was, and so do the areas that `peaks` lists and that saved results must match.
 
 ## Impurities
@@ -134,6 +140,9 @@ After the usual report and an empty line, it adds:
   that's cut off after it as another. In the second, every peak, the main one included, is cut at each
   of its own valleys, and each part counts as a peak. A limit that fails either way gets one
   `DOUBTFUL IMPURITY` line, with the larger of its two shares.
+- **If the impurities also pass before any edit,** those peaks get the second look too. Each limit that's
+  doubtful only then gets a line such as `! DOUBT REMOVED BY EDITS: unnamed 4.353% FAIL`, in the limits'
+  order, after any `DOUBTFUL IMPURITY` lines.
 
 Any `!` line makes `report` exit with 1, and a plain FAIL doesn't. A mistake in the limits file exits
 with 2, prints no report, and names the line or what's missing.
@@ -201,6 +210,9 @@ they're printed are only tested, and so is reading the command line, a listing o
   its final peaks, with the file's least height, is below the limit.
 - There's then one line that begins `! DOUBTFUL PASS:`, directly under "After all edits", and the
   report exits with 1. Otherwise there's none, whatever text the file holds.
+- Likewise, there's one `! DOUBT REMOVED BY EDITS:` line there exactly when the purity passes before any
+  edit and after all of them, and is doubtful only before.
+- If the pass was doubtful before any edit, the report exits with 1, whatever the edits.
 - If a batch passes a limit of, say, 98% and isn't doubtful, no stretch of another peak has over 2% of
   the total area, whatever dips are beside it. Nor does a stretch of the main peak beyond a valley. That
   total has its dips filled and rounded up, which can flatter a small main peak (see "Limits").
@@ -219,6 +231,8 @@ they're printed are only tested, and so is reading the command line, a listing o
 - If the impurities pass after all edits, each limit that fails either way of their second look gets
   one `! DOUBTFUL IMPURITY:` line. If none does, each part between valleys, with its dips filled, is
   within the limit that it would have as a peak of its own.
+- If they pass before any edit too, each limit that's doubtful only then gets one
+  `! DOUBT REMOVED BY EDITS:` line. If any was doubtful then, the report exits with 1, whatever the edits.
 - Those lines come in order, and no other line about the impurities begins with `!`, whatever text
   either file holds. That they name the right limit is proved for names in printable ASCII.
 - `--limits` only adds to the end of a full report. The exit code is 1 if either part has a flag, and
@@ -235,9 +249,9 @@ they're printed are only tested, and so is reading the command line, a listing o
 
 **The rules on passes take the peaks and baselines as the analysts left them,** so an unflagged pass
 doesn't prove that a batch is pure. An impurity that's split in two counts as two, and two that are
-joined with no valley between them count as one, under one limit. Only the final peaks get a second look, so an
-edit that removes a doubt, such as a baseline drawn through an impurity, is flagged only if it also
-changes a verdict.
+joined with no valley between them count as one, under one limit. Only the peaks from before any
+edit and after all of them get a second look, so a doubt that one edit raises and a later one removes
+isn't flagged.
 
 The proofs go from the bytes that were read to the bytes that are handed over to be printed or saved.
 They rely on FORMAT.md and the rules above being restated correctly in the claims, such as those in
@@ -246,7 +260,8 @@ src/layout.stet, src/valleys.stet and src/shares.stet.
 ## What's only tested
 - That those claims say what FORMAT.md does. A separate model in exact fractions writes 1,000 random
   files, and has to agree with each report, and with the table from `peaks`. It also takes its
-  own second look at 1,000 more, against limits on both sides of the answer.
+  own second look at 1,000 more, before and after their edits, against limits on both sides of each
+  answer.
 - The rest of the printed text: the settings, a cut-off peak's height, the summary, the purities and
   verdicts, who did what and when, and how a saved result differs. The model checks all of these.
 - That the rest of a brief report reads just as the full one does, and that a series that can't be

@@ -32,6 +32,14 @@ pub fn Breakdown.shares(self) -> Shares {
   shares.measure(@classifier.limits, @roles, @areas)
 }
 
+pub fn Breakdown.passes(self) -> Bool {
+  claim result == @ledger().passes()
+
+  found = @shares()
+  proof shares.rounding_keeps_verdicts(@ledger(), found)
+  found.verdict(@classifier.limits) is :within_limit
+}
+
 // An edit that can't be made changes nothing.
 pub fn Breakdown.apply(edit self, change: Edit) {
   claim @classifier == old @classifier

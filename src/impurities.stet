@@ -22,14 +22,18 @@ pub data ImpurityAudit {
   automatic: Shares,
   moves: List<Move>,  // by entry, and then by limit
   final: Shares,
-  peaks: List<FinalPeak>,  // There are none if there's no final verdict.
-  doubts: List<Failure>,   // the limits that fail the second look at a final pass
+  peaks: List<FinalPeak>,         // There are none if there's no final verdict.
+  doubts: List<Failure>,          // the limits that fail the second look at a final pass
+  removed_doubts: List<Failure>,  // and those that only failed it before any edit
 }
 
 pub fn ImpurityAudit.has_flag(self) -> Bool {
-  claim result == (@late_windows.size + @moves.size + @doubts.size > 0)
+  claim result == (@late_windows.size + @moves.size + @doubts.size + @removed_doubts.size > 0)
 
-  not @late_windows.is_empty() or not @moves.is_empty() or not @doubts.is_empty()
+  not @late_windows.is_empty()
+    or not @moves.is_empty()
+    or not @doubts.is_empty()
+    or not @removed_doubts.is_empty()
 }
 
 pub fn audit(
@@ -46,6 +50,14 @@ pub fn audit(
   claim ledger_of(limits, main_peak_at, signal, final_peaks).gives(result.final)
   claim are_moves_of(result.moves, ledgers_of(start, limits, main_peak_at, history))
   claim are_doubts_of(result.doubts, limits, main_peak_at, least_height, signal, final_peaks)
+  claim if ledger_of(limits, main_peak_at, signal, final_peaks).passes() {
+    any earlier: [Failure] {
+      are_doubts_of(earlier, limits, main_peak_at, least_height, signal, start.peaks)
+        and result.removed_doubts == only_in(earlier, result.doubts)
+    }
+  } else {
+    result.removed_doubts.is_empty()
+  }
 
   // Each final peak is listed, with its role.
   claim if result.final is :measured(_) {
@@ -71,6 +83,7 @@ pub fn audit(
     invariant breakdown.integration.peaks == peaks_after(start, history[..index])
     invariant ledgers[index].gives(latest)
     invariant are_moves_up_to(moves, ledgers, index)
+    invariant if moves.is_empty() and ledgers[0].passes() { ledgers[index].passes() }
 
     :changed(change) = entry.action else continue
     breakdown.apply(change)
@@ -82,9 +95,17 @@ pub fn audit(
   }
 
   peaks = if latest is :measured(_) { list_peaks(breakdown) } else { [] }
+  is_pass = breakdown.passes()
   doubts = find_doubts(breakdown, least_height)
+  removed_doubts = if is_pass {
+    unedited = Breakdown(Classifier(start.signal, limits, main_peak_at), start)
+    without_limits_of(find_doubts(unedited, least_height), doubts)
+  } else {
+    []
+  }
+
   late_windows = find_late_windows(limits, start.signal)
-  ImpurityAudit { late_windows, automatic, moves, final: latest, peaks, doubts }
+  ImpurityAudit { late_windows, automatic, moves, final: latest, peaks, doubts, removed_doubts }
 }
 
 fn find_late_windows(limits: Limits, signal: Signal) -> List<Size> {
@@ -129,7 +150,7 @@ fn find_doubts(take breakdown: Breakdown, least_height: u32) -> List<Failure> {
   claim are_doubts_of(result, given.limits, given.main_peak_at, least_height, given.signal, peaks)
 
   Classifier { signal, limits, main_peak_at: at, .. } = breakdown.classifier
-  if breakdown.shares().verdict(limits) is not :within_limit { return [] }
+  if not breakdown.passes() { return [] }
 
   index = breakdown.integration.find_peak_at(at) else panic("a pass has a main peak")
   main = valleys.part_at(signal.samples, breakdown.integration.peaks[index], at, least_height)
@@ -149,6 +170,14 @@ fn find_doubts(take breakdown: Breakdown, least_height: u32) -> List<Failure> {
   proof shares.rounding_keeps_verdicts(parts_ledger, by_parts)
   prove shares.are_failures_of(doubts, sides_ledger, parts_ledger)
   doubts
+}
+
+fn without_limits_of(doubts: [Failure], others: [Failure]) -> List<Failure> {
+  claim result == only_in(doubts, others)
+  claim if others.is_empty() { result == doubts }
+
+  taken = Set.of(others.map(other => other.limit))
+  doubts.filter(doubt => not taken.has(doubt.limit))
 }
 
 fn filled_shares(classifier: Classifier, peaks: [Peak]) -> Shares {
@@ -262,6 +291,10 @@ spec fn are_doubts_of(
         filled_ledger(limits, at, signal, parts),
       )
   }
+}
+
+spec fn only_in(doubts: [Failure], others: [Failure]) -> [Failure] {
+  doubts.filter(doubt => not others.any(other => other.limit == doubt.limit))
 }
 
 // The peaks are cut at `start` and `end`, and their dips are filled.

@@ -108,3 +108,15 @@ test "splits that halve a doubtful impurity are flagged in either order" {
   history: [Str; 2] = each(["split 4", "split 2"], ["split 2", "split 4"])
   expect audit_of("0 10000 1 5 6 5 0", "unnamed 0.1\ntotal 0.5", history).has_flag()
 }
+
+test "a doubt is removed only if its limit no longer has one, and the impurities still pass" {
+  (samples, limits) = ("0 9000 20 400 0 0 30 -50 0", "named A 5 7 0.2\nunnamed 0.5\ntotal 9")
+  expect audit_of(samples, limits).removed_doubts.is_empty()
+
+  passing = audit_of(samples, limits, ["redraw 0 4 0 500"])
+  expect passing.doubts == [Failure { limit: 0, share: 0.336 }]
+  expect passing.removed_doubts == [Failure { limit: 1, share: 4.339 }]
+
+  failing = audit_of(samples, limits, ["redraw 0 4 0 500", "redraw 5 7 -50 -50"])
+  expect failing.moves.size == 1 and failing.removed_doubts.is_empty()
+}

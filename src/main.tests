@@ -313,7 +313,7 @@ test "whatever a file holds, it gets a report with no control characters" (run: 
   expect text.lines().count(line => line.starts_with("!"))
     == audit.cut_offs.size
       + audit.findings.count(finding => finding.is_flag())
-      + if audit.doubt is none { 0 } else { 1 }
+      + if audit.doubt is none and audit.removed_doubt is none { 0 } else { 1 }
 }
 
 test "no text in a file can fake or hide a doubtful pass" with scenarios {
@@ -452,6 +452,7 @@ test "the example in the README" with scenarios {
     expect run_command("pack batch.txt batch.lab") == CommandResult {}
     expect run_command("report batch.lab").stdout.ends_with("""
       After all edits: 97.343% PASS
+      ! DOUBT REMOVED BY EDITS: 96.742% FAIL with dips filled and the main peak from 17 to 30.5 s
       Edits that changed the verdict: entries 1, 3
       Edits that can't be replayed: none
       Results that are unexplained: entry 4

@@ -32,13 +32,20 @@ pub data Audit {
   findings: List<Finding>,
   final: Purity,
   doubt: Doubt?,
+  removed_doubt: Doubt?,  // from before any edit, if the final pass has none
 }
 
 pub fn Audit.has_flag(self) -> Bool {
   claim result
-    == (@cut_offs.size > 0 or @doubt is not none or any finding in @findings { finding.is_flag() })
+    == (@cut_offs.size > 0
+      or @doubt is not none
+      or @removed_doubt is not none
+      or any finding in @findings { finding.is_flag() })
 
-  not @cut_offs.is_empty() or @doubt is not none or @findings.any(finding => finding.is_flag())
+  not @cut_offs.is_empty()
+    or @doubt is not none
+    or @removed_doubt is not none
+    or @findings.any(finding => finding.is_flag())
 }
 
 pub fn audit(
@@ -53,6 +60,12 @@ pub fn audit(
   claim is_purity_of(result.automatic, criterion, signal, start.peaks)
   claim is_purity_of(result.final, criterion, signal, peaks_after(start, history))
   claim is_doubt_of(result.doubt, criterion, least_height, signal, peaks_after(start, history))
+  claim if criterion.verdict(result.final) is :within_limit and result.doubt is none {
+    is_doubt_of(result.removed_doubt, criterion, least_height, signal, start.peaks)
+  } else {
+    result.removed_doubt is none
+  }
+
   claim result.findings.size == history.size
   claim every i, entry in history {
     is_right(result.findings[i], entry.action, criterion, signal, peaks_after(start, history[..i]))
@@ -92,7 +105,14 @@ pub fn audit(
   }
 
   doubt = find_doubt(integration, criterion, detection.least_height)
-  Audit { cut_offs, automatic, findings, final: purity, doubt }
+  is_clean_pass = criterion.verdict(purity) is :within_limit and doubt is none
+  removed_doubt = if is_clean_pass {
+    find_doubt(start, criterion, detection.least_height)
+  } else {
+    none
+  }
+
+  Audit { cut_offs, automatic, findings, final: purity, doubt, removed_doubt }
 }
 
 // Returns the peaks as the history leaves them.

@@ -20,23 +20,45 @@ proof fn flags_survive(lines: [Text], shown: [[u8]], findings: [Finding], omitte
   }
 }
 
-// Nor does it make a doubt, since any other line that begins with "!" goes on with a number.
-proof fn doubt_survives(
-  lines: [Text],
-  shown: [[u8]],
-  findings: [Finding],
-  omitted: [Bool],
-  is_doubtful: Bool,
-) {
-  require shows_flags(lines, findings, omitted) and printable.shows(shown, lines)
+// Nor does it make a doubt, since any other line that begins with "!" has a plain mark of its own.
+proof fn doubts_survive(lines: [Text], shown: [[u8]], audit: Audit, omitted: [Bool]) {
+  require shows_flags(lines, audit.findings, omitted) and printable.shows(shown, lines)
   require every line in lines { line.is_empty() or printable.is_plain(line.bytes[..1]) }
-  require shows_doubt(lines, is_doubtful)
-  claim shows_doubt(shown, is_doubtful)
+  require shows_doubts(lines, audit)
+  claim shows_doubts(shown, audit)
 
   start_survives(lines, shown, "After all edits: ")
-  prove every i in 0..findings.size { printable.is_plain(mark_of(i + 1)) }
+  start_survives(lines, shown, cut_off_mark)
+  start_survives(lines, shown, doubt_mark)
   prove every at, line in lines {
-    if shown[at].starts_with(doubt_mark) { line.bytes.starts_with(doubt_mark) }
+    if shown[at].starts_with("!") { line.bytes.starts_with("!") }
+  }
+
+  prove every i in 0..audit.findings.size { printable.is_plain(mark_of(i + 1)) }
+  prove every at, line in lines {
+    shown[at].starts_with(doubt_mark) == line.bytes.starts_with(doubt_mark)
+  }
+
+  prove every line in shown {
+    if line.starts_with(removed_doubt_mark) { line[0] == '!' and line[2] == 'D' and line[7] == ' ' }
+  }
+
+  prove every line in shown {
+    if line.starts_with(removed_doubt_mark) {
+      line.starts_with("!")
+        and not line.starts_with(doubt_mark)
+        and not line.starts_with(cut_off_mark)
+    }
+  }
+
+  prove every line in shown {
+    if line.starts_with(removed_doubt_mark) {
+      every i in 0..audit.findings.size { not line.starts_with(mark_of(i + 1)) }
+    }
+  }
+
+  prove every at, line in lines {
+    shown[at].starts_with(removed_doubt_mark) == line.bytes.starts_with(removed_doubt_mark)
   }
 }
 
