@@ -35,9 +35,7 @@ pub fn Breakdown.shares(self) -> Shares {
 pub fn Breakdown.passes(self) -> Bool {
   claim result == @ledger().passes()
 
-  found = @shares()
-  proof shares.rounding_keeps_verdicts(@ledger(), found)
-  found.verdict(@classifier.limits) is :within_limit
+  @shares().verdict(@classifier.limits) is :within_limit
 }
 
 // An edit that can't be made changes nothing.

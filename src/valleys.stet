@@ -23,9 +23,7 @@ pub fn all_parts(integration: Integration, least_height: u32) -> List<Peak> {
   claim are_parts_of(result, samples, integration.peaks, least_height)
 
   var parts = List<Peak>()
-  for done, peak in integration.peaks {
-    invariant are_parts_of(parts, samples, integration.peaks[..done], least_height)
-
+  for peak in integration.peaks {
     parts.append(parts_of(integration.signal.samples, peak, least_height))
   }
 
@@ -50,8 +48,6 @@ fn parts_of(samples: [Microvolts], peak: Peak, least_height: u32) -> List<Peak> 
     invariant every covered in peak.start..start {
       any part in parts { part.start <= covered < part.end }
     }
-
-    invariant every later in 1..parts.size { parts[later - 1].end <= parts[later].start }
 
     if valleys[at - peak.start] {
       parts.push(Peak { ..peak, start, end: at })

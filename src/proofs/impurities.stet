@@ -38,14 +38,12 @@ proof fn parts_are_limited(
 
   claim ledger.limits_each_peak()
 
-  prove every part in parts { part.end < signal.samples.size }
   prove every part in parts {
     exact_filled_area(signal, part.start, part.end, part.baseline) >= 0
   } by {
     filling_only_adds(signal, part.start, part.end, part.baseline)
   }
 
-  prove any part in parts { part.start <= at < part.end }
   prove every i, part in parts {
     (ledger.roles[i] is :main) == (part.start <= at < part.end)
       and if ledger.roles[i] is :named(name) { name < limits.named.size }

@@ -7,8 +7,6 @@ proof fn flags_survive(lines: [Text], shown: [[u8]], findings: [Finding], omitte
   require every line in lines { line.is_empty() or printable.is_plain(line.bytes[..1]) }
   claim shows_flags(shown, findings, omitted)
 
-  prove every i in 0..findings.size { printable.is_plain(mark_of(i + 1)) }
-
   prove every i, finding in findings {
     if warning(finding) is some(words) {
       every at in 0..lines.size {
@@ -39,22 +37,9 @@ proof fn doubts_survive(lines: [Text], shown: [[u8]], audit: Audit, omitted: [Bo
     shown[at].starts_with(doubt_mark) == line.bytes.starts_with(doubt_mark)
   }
 
+  // These characters tell a removed doubt's mark from all the others.
   prove every line in shown {
     if line.starts_with(removed_doubt_mark) { line[0] == '!' and line[2] == 'D' and line[7] == ' ' }
-  }
-
-  prove every line in shown {
-    if line.starts_with(removed_doubt_mark) {
-      line.starts_with("!")
-        and not line.starts_with(doubt_mark)
-        and not line.starts_with(cut_off_mark)
-    }
-  }
-
-  prove every line in shown {
-    if line.starts_with(removed_doubt_mark) {
-      every i in 0..audit.findings.size { not line.starts_with(mark_of(i + 1)) }
-    }
   }
 
   prove every at, line in lines {

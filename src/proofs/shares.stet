@@ -50,17 +50,6 @@ pub proof fn each_peak_is_limited(ledger: Ledger) {
 
   claim ledger.limits_each_peak()
 
-  prove every i in 0..count { ledger.area(i) >= 0 }
-  prove every i in 0..count {
-    if ledger.role(i) is not :ignored(_) { ledger.area(i) <= ledger.whole() }
-  }
-
-  prove every i in 0..count {
-    if ledger.role(i) is :named(name) {
-      ledger.area(i) <= ledger.area_for(name) and ledger.verdict(name) is not :outside_limit
-    }
-  }
-
   prove ledger.verdict(ledger.limits.named.size) is not :outside_limit
 }
 
