@@ -718,26 +718,31 @@ test "no text in either file can fake or hide an impurity's flag" with scenarios
 
 // ## Brief reports
 
-const tries_head = """
-  Limit: at least 98.000% of the area in the peak at 1 s
-  Settings: baseline from 0 to 0 µV, least height 2 µV
-  Before any edit: 99.000% PASS
+// A run with a sample each second, whose main peak is at 1 s.
+fn listing_of(batch: Str, samples: Str, history: Str = "") -> Text {
   """
-
-// An impurity of 60 µV·s from 3 to 5 s is named A, and one of 40 from 6 to 8 s is unnamed.
-fn with_tries(batch: Str, history: Str, scene: fn()) {
-  listing_text = """
     batch {batch}
     interval_ms 1000
     baseline 0 0
     least_height 2
     main_peak_at 1
-    least_purity 98.000
-    samples 0 9900 0 0 60 0 0 40 0
+    least_purity 98
+    samples {samples}
     {history}
     """
+}
+
+const usual_settings = """
+  Limit: at least 98.000% of the area in the peak at 1 s
+  Settings: baseline from 0 to 0 µV, least height 2 µV
+  """
+
+const tries_head = "{usual_settings}\nBefore any edit: 99.000% PASS"
+
+// An impurity of 60 µV·s from 3 to 5 s is named A, and one of 40 from 6 to 8 s is unnamed.
+fn with_tries(batch: Str, history: Str, scene: fn()) {
   limits = "named A 3.000 5.000 0.700\nunnamed 0.500\ntotal 1.500\nthreshold 0.000\n"
-  with_limits(listing_text, limits, scene)
+  with_limits(listing_of(batch, "0 9900 0 0 60 0 0 40 0", history), limits, scene)
 }
 
 test "a brief report lists only the last try, as the full one does" with scenarios {
@@ -990,25 +995,6 @@ test "tries that can't be replayed stay in the summary, and the last is flagged"
 }
 
 // ## Runs that are cut off
-
-// A run with a sample each second, whose main peak is at 1 s.
-fn listing_of(batch: Str, samples: Str, history: Str = "") -> Text {
-  """
-    batch {batch}
-    interval_ms 1000
-    baseline 0 0
-    least_height 2
-    main_peak_at 1
-    least_purity 98
-    samples {samples}
-    {history}
-    """
-}
-
-const usual_settings = """
-  Limit: at least 98.000% of the area in the peak at 1 s
-  Settings: baseline from 0 to 0 µV, least height 2 µV
-  """
 
 const short_report = """
   Batch SHORT
