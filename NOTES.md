@@ -32,7 +32,8 @@
     also lists the tries that moved a limit.
 13. `--brief` changes no area, purity, verdict or exit code. Each entry is either listed, just as in
     the full report, or named as left out, and never both.
-14. A run that starts or ends partway up a peak is always flagged, whatever its verdict or edits.
+14. A run that starts or ends partway up a peak, at the least height or more, is always flagged,
+    whatever its verdict or edits.
 15. A named window that ends after the run is always flagged, whatever the verdict.
 16. A pass that's doubtful before any edit always leaves a flag, whatever the edits. That goes for the
     purity's pass, and for the impurities'.

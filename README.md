@@ -3,8 +3,8 @@
 Recalculates a chromatogram's peak areas from the raw signal in a binary laboratory file. It replays
 the analysts' splits and redrawn baselines in order, shows which of them moved the batch across its
 purity limit, and flags each saved result that they don't explain. It also flags a pass that rests on
-a dip in the signal, or on an impurity that's joined to the main peak, even if an edit hides that. Given
-a specification's limits on impurities, it checks each of those in the same way.
+a dip in the signal, or on an impurity that's joined to the main peak, even if an edit hides that.
+Given a specification's limits on impurities, it checks each of those in the same way.
 
 ## Running it
 `stet build` writes the program to tmp/main. With that on your PATH as `recheck`:
@@ -42,9 +42,8 @@ The report marks what needs attention with `!`:
     Results that are unexplained: entry 4
     Results that were reproduced: entry 2
 
-`report` exits with 0 if nothing is flagged, and with 1 if anything is. A FAIL isn't a flag, so
-a batch that simply fails exits with 0. Every command exits with 2 for a damaged
-file or another error.
+`report` exits with 0 if nothing is flagged, and with 1 if anything is. A FAIL isn't a flag, so a batch
+that simply fails exits with 0. Every command exits with 2 for a damaged file or another error.
 
 [FORMAT.md](FORMAT.md) defines the file, the listing, the limits file and the arithmetic.
 [NOTES.md](NOTES.md) has the choices that were made where the specification is silent.
@@ -159,7 +158,8 @@ with 2, prints no report, and names the line or what's missing.
   second look has the same rounding.
 - A way of the impurities' second look that's left with no area fails no limit. That happens when every
   part that has any area is inside an ignore window.
-- A mistaken window that's within the run, or an ignore window that's too wide, is shown but not flagged.
+- A mistaken window that's within the run, or an ignore window that's too wide, is shown but not
+  flagged.
 - A time in a limits file has to fit in 64 bits as milliseconds, which is far beyond the longest run.
 - Other software has to close a file before a note is added, or its later edits are lost. `note`
   replaces the file, and a program that has it open goes on writing to the old copy.
@@ -232,7 +232,8 @@ they're printed are only tested, and so is reading the command line, a listing o
   one `! DOUBTFUL IMPURITY:` line. If none does, each part between valleys, with its dips filled, is
   within the limit that it would have as a peak of its own.
 - If they pass before any edit too, each limit that's doubtful only then gets one
-  `! DOUBT REMOVED BY EDITS:` line. If any was doubtful then, the report exits with 1, whatever the edits.
+  `! DOUBT REMOVED BY EDITS:` line. If any was doubtful then, the report exits with 1, whatever the
+  edits.
 - Those lines come in order, and no other line about the impurities begins with `!`, whatever text
   either file holds. That they name the right limit is proved for names in printable ASCII.
 - `--limits` only adds to the end of a full report. The exit code is 1 if either part has a flag, and
@@ -278,9 +279,10 @@ src/layout.stet, src/valleys.stet and src/shares.stet.
   140 MB. With a million peaks, a split takes about 1 ms, and a baseline under all of them 50 ms.
   A report with a second look at 5 million samples takes about 0.3 s in each of eight hard shapes,
   and 170 MB, or 260 MB with 2.5 million peaks.
-  With `--limits`, 5 million samples with 1,000 peaks and 4,000 edits take up to 0.5 s, or 1.1 s if
+  With `--limits`, 5 million samples with 1,000 peaks and 4,000 edits take up to 0.6 s, or 1.4 s if
   most edits are baselines under all the peaks. Each edit then adds up every peak, so 4,000 splits among
-  100,000 peaks take 1.5 s. Listing 2.5 million peaks takes 1.5 s and 530 MB.
+  100,000 peaks take 1.5 s. Listing 2.5 million peaks takes 2 s and 500 MB. A second look at 5 million
+  valleys takes 0.8 s and 410 MB, or 3.3 s with 1,000 names.
   `--brief` adds no time to speak of, and a series of a million tries takes 0.2 s and 240 MB.
 
 ## What's checked at run time
