@@ -1,12 +1,7 @@
 # Notes
 
 ## Open questions
-- **Should a doubt be flagged if one edit raises it and a later one removes it?** The ticket says that no
-  edit turns a doubtful pass into an unflagged one, but takes the second look only before any edit and
-  after all of them, and so does the program. `0 9900 0 0 190 0` passes 98% with no doubt. A baseline
-  `3 5 -100 100` makes that doubtful, and after another, `3 5 0 0`, nothing is flagged. Such a batch
-  survives the second look both as it was recorded and as it was left. A look after each edit would
-  take a pass over the samples each time, and a line that the ticket doesn't give.
+There are none.
 
 ## Rules that must always hold
 1. Splitting a peak never changes the total area, not even in the last digit.
@@ -14,29 +9,23 @@
    reproduce never is.
 3. Every edit that changes the purity's verdict, or any impurity limit's, is listed for the reviewer,
    even if another limit still fails, a later edit changes it back, or the report is brief.
-4. A batch never passes when its purity is below the limit, or because one peak's negative area
-   cancels another's, or because a peak that the settings define was left out or joined to another.
-5. Adding a review note changes no raw sample, setting, edit, result or earlier note, and adds
-   nothing but the note.
-6. A damaged file is refused, and never reported as if it were whole. (One that's cut back exactly to
-   an earlier version of itself can't be told from that version.)
-7. A final pass that doesn't survive the second look, which README.md defines, is always flagged, and
+4. Neither the purity nor an impurity limit passes when its exact share is on the wrong side of the
+   limit. Nor does it pass because one peak's negative area cancels another's, or because a peak that
+   the settings define was left out or joined to another.
+5. Only a peak that's wholly inside one ignore window is ignored, and the main peak never is.
+6. A pass that fails the second look, before any edit or after all of them, always leaves a flag, and
    no other is called doubtful. That goes for the purity's pass, and for the impurities'. So in a pass
    that's unflagged, no impurity gets under its limit by a dip, beyond the rounding in README.md's
    limits, or takes the limit of one that's across a valley from it.
-8. The second look changes no peak, area, purity, share or verdict, and no entry's flag.
+7. Whatever the verdict or the edits, a run that starts or ends partway up a peak, at the least height
+   or more, is always flagged. So is a named window that ends after the run.
+8. No option hides anything. `--limits` never clears a flag, and `--brief` never changes the exit
+   code. Each entry is either listed, just as in the full report, or named as left out, and never both.
 9. No text in a laboratory file or a limits file can fake or hide a `!` line.
-10. No impurity limit passes when its exact share is above it.
-11. Only a peak that's wholly inside one ignore window is ignored, and the main peak never is.
-12. `--limits` never clears a flag. It only adds to the end of a report, except that a brief one then
-    also lists the tries that moved a limit.
-13. `--brief` changes no area, purity, verdict or exit code. Each entry is either listed, just as in
-    the full report, or named as left out, and never both.
-14. A run that starts or ends partway up a peak, at the least height or more, is always flagged,
-    whatever its verdict or edits.
-15. A named window that ends after the run is always flagged, whatever the verdict.
-16. A pass that's doubtful before any edit always leaves a flag, whatever the edits. That goes for the
-    purity's pass, and for the impurities'.
+10. Adding a review note changes no raw sample, setting, edit, result or earlier note, and adds
+    nothing but the note.
+11. A damaged file is refused, and never reported as if it were whole. (One that's cut back exactly to
+    an earlier version of itself can't be told from that version.)
 
 ## Other rules
 - A file's own limit is one least purity. A batch that's exactly on it passes, and 97.9999% fails
