@@ -1,4 +1,4 @@
-// Lemmas about the list of moves, and the parts between valleys.
+// Lemmas about the list of moves.
 part of impurities
 
 // The changes between an entry's rounded shares are just that entry's moves.
@@ -19,35 +19,4 @@ proof fn moves_extend(
 
   shares.rounding_keeps_verdicts(ledgers[entry], earlier)
   shares.rounding_keeps_verdicts(ledgers[entry + 1], later)
-}
-
-// One of the parts is main and none has a negative area, so each is held to its limit.
-proof fn parts_are_limited(
-  limits: Limits,
-  at: Position,
-  least_height: u32,
-  integration: Integration,
-  parts: [Peak],
-) {
-  spec signal = integration.signal
-  spec ledger = filled_ledger(limits, at, signal, parts)
-
-  require any peak in integration.peaks { peak.start <= at < peak.end }
-  require valleys.are_parts_of(parts, signal.samples, integration.peaks, least_height)
-  require ledger.fails_none()
-
-  claim ledger.limits_each_peak()
-
-  prove every part in parts {
-    exact_filled_area(signal, part.start, part.end, part.baseline) >= 0
-  } by {
-    filling_only_adds(signal, part.start, part.end, part.baseline)
-  }
-
-  prove every i, part in parts {
-    (ledger.roles[i] is :main) == (part.start <= at < part.end)
-      and if ledger.roles[i] is :named(name) { name < limits.named.size }
-  }
-
-  shares.each_peak_is_limited(ledger)
 }

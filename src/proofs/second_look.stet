@@ -1,4 +1,4 @@
-// Lemmas about the filled total.
+// Lemmas about the filled total, and the parts between valleys.
 part of second_look
 
 // Two stretches that don't overlap have no more area between them than all the peaks have.
@@ -57,4 +57,35 @@ proof fn stretch_fits(
   filled_areas_add_up(signal, start, end, to, line)
   filling_only_adds(signal, from, start, line)
   filling_only_adds(signal, end, to, line)
+}
+
+// One of the parts is main and none has a negative area, so each is held to its limit.
+proof fn parts_are_limited(
+  limits: Limits,
+  at: Position,
+  least_height: u32,
+  integration: Integration,
+  parts: [Peak],
+) {
+  spec signal = integration.signal
+  spec ledger = filled_ledger(limits, at, signal, parts)
+
+  require any peak in integration.peaks { peak.start <= at < peak.end }
+  require valleys.are_parts_of(parts, signal.samples, integration.peaks, least_height)
+  require ledger.fails_none()
+
+  claim ledger.limits_each_peak()
+
+  prove every part in parts {
+    exact_filled_area(signal, part.start, part.end, part.baseline) >= 0
+  } by {
+    filling_only_adds(signal, part.start, part.end, part.baseline)
+  }
+
+  prove every i, part in parts {
+    (ledger.roles[i] is :main) == (part.start <= at < part.end)
+      and if ledger.roles[i] is :named(name) { name < limits.named.size }
+  }
+
+  shares.each_peak_is_limited(ledger)
 }
