@@ -8,7 +8,7 @@ import ./purity { Percent }
 import ./replay { peaks_after }
 import ./roles { Classifier, Role, role_of }
 import ./runs { Entry }
-import ./second_look { are_doubts_of, find_doubts, only_in, without_limits_of }
+import ./second_look { Doubt, are_doubts_of, are_second_failures_of, impurity_doubts }
 import ./shares { Failure, Ledger, PeakShare, Share, Shares }
 import ./signal { Position, Signal }
 
@@ -22,18 +22,14 @@ pub data ImpurityAudit {
   automatic: Shares,
   moves: List<Move>,  // by entry, and then by limit
   final: Shares,
-  peaks: List<FinalPeak>,         // There are none if there's no final verdict.
-  doubts: List<Failure>,          // the limits that fail the second look at a final pass
-  removed_doubts: List<Failure>,  // and those that only failed it before any edit
+  peaks: List<FinalPeak>,  // There are none if there's no final verdict.
+  doubts: List<Doubt<Failure>>,
 }
 
 pub fn ImpurityAudit.has_flag(self) -> Bool {
-  claim result == (@late_windows.size + @moves.size + @doubts.size + @removed_doubts.size > 0)
+  claim result == (@late_windows.size + @moves.size + @doubts.size > 0)
 
-  not @late_windows.is_empty()
-    or not @moves.is_empty()
-    or not @doubts.is_empty()
-    or not @removed_doubts.is_empty()
+  not @late_windows.is_empty() or not @moves.is_empty() or not @doubts.is_empty()
 }
 
 pub fn audit(
@@ -49,15 +45,9 @@ pub fn audit(
   claim ledger_of(limits, main_peak_at, signal, start.peaks).gives(result.automatic)
   claim ledger_of(limits, main_peak_at, signal, final_peaks).gives(result.final)
   claim are_moves_of(result.moves, ledgers_of(start, limits, main_peak_at, history))
-  claim are_doubts_of(result.doubts, limits, main_peak_at, least_height, signal, final_peaks)
-  claim if ledger_of(limits, main_peak_at, signal, final_peaks).passes() {
-    any earlier: [Failure] {
-      are_doubts_of(earlier, limits, main_peak_at, least_height, signal, start.peaks)
-        and result.removed_doubts == only_in(earlier, result.doubts)
-    }
-  } else {
-    result.removed_doubts.is_empty()
-  }
+  claim are_doubts_of(
+    result.doubts, limits, main_peak_at, least_height, signal, start.peaks, final_peaks,
+  )
 
   // Each final peak is listed, with its role.
   claim if result.final is :measured(_) {
@@ -70,7 +60,7 @@ pub fn audit(
 
   // No edits can leave a report unflagged if the pass was doubtful before them.
   claim result.has_flag()
-    or are_doubts_of([], limits, main_peak_at, least_height, signal, start.peaks)
+    or are_second_failures_of([], limits, main_peak_at, least_height, signal, start.peaks)
 
   spec ledgers = ledgers_of(start, limits, main_peak_at, history)
   var breakdown = Breakdown(Classifier(start.signal, limits, main_peak_at), start)
@@ -95,17 +85,9 @@ pub fn audit(
   }
 
   peaks = if latest is :measured(_) { list_peaks(breakdown) } else { [] }
-  is_pass = breakdown.passes()
-  doubts = find_doubts(breakdown, least_height)
-  removed_doubts = if is_pass {
-    unedited = Breakdown(Classifier(start.signal, limits, main_peak_at), start)
-    without_limits_of(find_doubts(unedited, least_height), doubts)
-  } else {
-    []
-  }
-
+  doubts = impurity_doubts(start, breakdown, least_height)
   late_windows = find_late_windows(limits, start.signal)
-  ImpurityAudit { late_windows, automatic, moves, final: latest, peaks, doubts, removed_doubts }
+  ImpurityAudit { late_windows, automatic, moves, final: latest, peaks, doubts }
 }
 
 fn find_late_windows(limits: Limits, signal: Signal) -> List<Size> {

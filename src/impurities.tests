@@ -22,6 +22,14 @@ fn moved(entry: Size, limit: Size, before: Share, after: Share) -> Move {
   Move { entry, limit, before, after }
 }
 
+fn standing(limit: Size, share: Percent) -> Doubt<Failure> {
+  Doubt { kind: :standing, failure: Failure { limit, share } }
+}
+
+fn removed(limit: Size, share: Percent) -> Doubt<Failure> {
+  Doubt { kind: :removed, failure: Failure { limit, share } }
+}
+
 test "a split that halves an impurity is shown, though another limit still fails" {
   found = audit_of("0 84 0 4 8 4 0", "unnamed 10\ntotal 15", ["note", "split 4"])
   expect found.automatic == :measured([16, 16]) and found.final == :measured([8, 16])
@@ -64,7 +72,7 @@ test "an edit that can't be made moves nothing" {
 
 test "a dip beside an impurity is filled, and only a pass gets a second look" {
   dip = "0 90 0 10 -18 0"
-  expect audit_of(dip, "unnamed 9.999\ntotal 10").doubts == [Failure { limit: 0, share: 10 }]
+  expect audit_of(dip, "unnamed 9.999\ntotal 10").doubts == [standing(0, 10)]
   expect not audit_of(dip, "unnamed 10\ntotal 10").has_flag()
   expect not audit_of(dip, "unnamed 2\ntotal 1").has_flag()
 }
@@ -72,13 +80,12 @@ test "a dip beside an impurity is filled, and only a pass gets a second look" {
 test "all that's cut off one side of the main peak counts as one peak, and then each part does" {
   found = audit_of("0 84 2 6 2 6 0", "named A 3 4 14\nunnamed 0\ntotal 15")
   expect found.final == :measured([0, 0, 0]) and found.peaks.size == 1
-  expect found.doubts == [Failure { limit: 0, share: 15 }, Failure { limit: 1, share: 7 }]
+  expect found.doubts == [standing(0, 15), standing(1, 7)]
 }
 
 test "what's cut off is ignored only if it's wholly inside a window" {
   expect audit_of("0 90 2 8 0", "ignore 2 4\nunnamed 0\ntotal 9").doubts.is_empty()
-  expect audit_of("0 90 2 8 0", "ignore 2.001 4\nunnamed 0\ntotal 9").doubts
-    == [Failure { limit: 0, share: 9 }]
+  expect audit_of("0 90 2 8 0", "ignore 2.001 4\nunnamed 0\ntotal 9").doubts == [standing(0, 9)]
 }
 
 test "no limit fails a second look that has no area" {
@@ -88,14 +95,13 @@ test "no limit fails a second look that has no area" {
 
 test "a second impurity on the main peak doesn't hide the first" {
   expect audit_of("0 9900 1 8 1 5 0", "named G 4.5 6 0.01\nunnamed 0.2\ntotal 1").doubts
-    == [Failure { limit: 0, share: 0.056 }]
+    == [standing(0, 0.056)]
 }
 
 test "a limit that fails both ways gets the larger share" {
   limits = "named A 5 6 99\nunnamed 0\ntotal 99"
-  expect audit_of("0 84 2 6 2 6 0", "unnamed 0\ntotal 99").doubts
-    == [Failure { limit: 0, share: 15 }]
-  expect audit_of("0 70 2 4 0 12 2 10 0", limits).doubts == [Failure { limit: 1, share: 11 }]
+  expect audit_of("0 84 2 6 2 6 0", "unnamed 0\ntotal 99").doubts == [standing(0, 15)]
+  expect audit_of("0 70 2 4 0 12 2 10 0", limits).doubts == [standing(1, 11)]
 }
 
 test "the parts of an ignored peak are ignored, and so is one that's wholly inside a window" {
@@ -111,12 +117,11 @@ test "splits that halve a doubtful impurity are flagged in either order" {
 
 test "a doubt is removed only if its limit no longer has one, and the impurities still pass" {
   (samples, limits) = ("0 9000 20 400 0 0 30 -50 0", "named A 5 7 0.2\nunnamed 0.5\ntotal 9")
-  expect audit_of(samples, limits).removed_doubts.is_empty()
+  expect audit_of(samples, limits).doubts.all(doubt => doubt.kind is :standing)
 
   passing = audit_of(samples, limits, ["redraw 0 4 0 500"])
-  expect passing.doubts == [Failure { limit: 0, share: 0.336 }]
-  expect passing.removed_doubts == [Failure { limit: 1, share: 4.339 }]
+  expect passing.doubts == [standing(0, 0.336), removed(1, 4.339)]
 
   failing = audit_of(samples, limits, ["redraw 0 4 0 500", "redraw 5 7 -50 -50"])
-  expect failing.moves.size == 1 and failing.removed_doubts.is_empty()
+  expect failing.moves.size == 1 and failing.doubts.is_empty()
 }

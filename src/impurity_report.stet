@@ -5,6 +5,7 @@ import ./printable
 import ./purity { Percent }
 import ./report { begins, no_verdict_text, outcome_text, seconds, seconds_text }
 import ./runs { Run, Settings }
+import ./second_look { Doubt }
 import ./shares { Failure, Share, Shares }
 import ./signal { Position }
 
@@ -23,8 +24,7 @@ fn report_lines(audit: ImpurityAudit, limits: Limits, run: Run) -> List<Text> {
   lines.push("Impurities before any edit: {verdict_text(audit.automatic, limits)}")
   lines.append(audit.moves.map(move => move_line(move, limits)))
   lines.push("Impurities after all edits: {verdict_text(audit.final, limits)}")
-  lines.append(audit.doubts.map(doubt => doubt_line(:standing, doubt, limits)))
-  lines.append(audit.removed_doubts.map(doubt => doubt_line(:removed, doubt, limits)))
+  lines.append(audit.doubts.map(doubt => doubt_line(doubt, limits)))
 
   // Every flag is in place by now, and the lines that follow are indented.
   prove shows_flags(lines, audit, limits)
@@ -51,15 +51,16 @@ fn move_line(move: Move, limits: Limits) -> Text {
     + "{share_text(move.before, limit.most)} -> {share_text(move.after, limit.most)}"
 }
 
-table DoubtKind | words: Str {
-  standing      | "DOUBTFUL IMPURITY"
-  removed       | "DOUBT REMOVED BY EDITS"
-}
+fn doubt_line(doubt: Doubt<Failure>, limits: Limits) -> Text {
+  claim result.bytes.starts_with(doubt_mark(doubt, limits))
 
-fn doubt_line(kind: DoubtKind, doubt: Failure, limits: Limits) -> Text {
-  claim result.bytes.starts_with(doubt_mark(kind, doubt, limits))
+  words = match doubt.kind {
+    :standing => "DOUBTFUL IMPURITY"
+    :removed => "DOUBT REMOVED BY EDITS"
+  }
 
-  "! {kind.words}: {limits.at(doubt.limit).name} {outcome_text(doubt.share, :outside_limit)}"
+  Failure { limit, share } = doubt.failure
+  "! {words}: {limits.at(limit).name} {outcome_text(share, :outside_limit)}"
 }
 
 fn limit_line(index: Int, final: Shares, limits: Limits) -> Text {
@@ -114,12 +115,11 @@ fn share_text(share: Share, most: Percent) -> Text {
 // ## What has to be shown
 
 // The late windows are marked directly above the first verdict, the moves between the two, and the
-// doubts directly under the second, with the removed ones last. No other line is marked.
+// doubts directly under the second. No other line is marked.
 pub spec fn shows_flags(lines: [[u8]], audit: ImpurityAudit, limits: Limits) -> Bool {
   opaque
   first = 1 + audit.late_windows.size
   final = first + 1 + audit.moves.size
-  removed = final + 1 + audit.doubts.size
   lines.size > 0
     and lines[0].is_empty()
     and (every i, index in audit.late_windows {
@@ -128,15 +128,10 @@ pub spec fn shows_flags(lines: [[u8]], audit: ImpurityAudit, limits: Limits) -> 
     and begins(lines, first, "Impurities before any edit: ")
     and (every i, move in audit.moves { begins(lines, first + 1 + i, move_mark(move, limits)) })
     and begins(lines, final, "Impurities after all edits: ")
-    and (every i, doubt in audit.doubts {
-      begins(lines, final + 1 + i, doubt_mark(:standing, doubt, limits))
-    })
-    and (every i, doubt in audit.removed_doubts {
-      begins(lines, removed + i, doubt_mark(:removed, doubt, limits))
-    })
+    and (every i, doubt in audit.doubts { begins(lines, final + 1 + i, doubt_mark(doubt, limits)) })
     and every at, line in lines {
       if line.starts_with("!") {
-        at != first and at != final and at < removed + audit.removed_doubts.size
+        at != first and at != final and at <= final + audit.doubts.size
       }
     }
 }
@@ -160,13 +155,17 @@ spec fn move_mark(move: Move, limits: Limits) -> [u8] {
     + plain_name(limits, move.limit, ": ")
 }
 
-spec fn doubt_mark(kind: DoubtKind, doubt: Failure, limits: Limits) -> [u8] {
+spec fn doubt_mark(doubt: Doubt<Failure>, limits: Limits) -> [u8] {
   opaque
 
   claim printable.is_plain(result) and result.starts_with("!")
 
-  words = if kind is :standing { "! DOUBTFUL IMPURITY: " } else { "! DOUBT REMOVED BY EDITS: " }
-  words.bytes + plain_name(limits, doubt.limit, " ")
+  words = match doubt.kind {
+    :standing => "! DOUBTFUL IMPURITY: "
+    :removed => "! DOUBT REMOVED BY EDITS: "
+  }
+
+  words.bytes + plain_name(limits, doubt.failure.limit, " ")
 }
 
 // Nothing is said of a name that isn't plain, since some of its characters may be replaced.

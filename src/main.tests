@@ -313,7 +313,7 @@ test "whatever a file holds, it gets a report with no control characters" (run: 
   expect text.lines().count(line => line.starts_with("!"))
     == audit.cut_offs.size
       + audit.findings.count(finding => finding.is_flag())
-      + if audit.doubt is none and audit.removed_doubt is none { 0 } else { 1 }
+      + if audit.doubt is none { 0 } else { 1 }
 }
 
 test "no text in a file can fake or hide a doubtful pass" with scenarios {

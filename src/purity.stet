@@ -66,6 +66,10 @@ pub fn Criterion.verdict(self, purity: Purity) -> Verdict {
   }
 }
 
+pub fn Criterion.is_met_by(self, integration: Integration) -> Bool {
+  @verdict(@purity(integration)) is :within_limit
+}
+
 // ## What the purity and the verdict are
 
 // Returns the purity in thousandths of a percent, or none if it can't be measured.

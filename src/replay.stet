@@ -3,7 +3,7 @@ import ./cut_offs { CutOff, are_cut_offs_of, find_cut_offs }
 import ./peaks { Detection, Integration, Obstacle, Peak, area_of, edited, is_possible }
 import ./purity { Criterion, Purity, is_purity_of, purity_of, verdict_of }
 import ./runs { Action, Entry, PeakArea, Result }
-import ./second_look { Doubt, find_doubt, is_doubt_of }
+import ./second_look { Doubt, Shortfall, is_doubt_of, is_shortfall_of, purity_doubt }
 import ./signal { Signal }
 
 pub data Shift { before: Purity, after: Purity }
@@ -31,21 +31,14 @@ pub data Audit {
   automatic: Purity,
   findings: List<Finding>,
   final: Purity,
-  doubt: Doubt?,
-  removed_doubt: Doubt?,  // from before any edit, if the final pass has none
+  doubt: Doubt<Shortfall>?,
 }
 
 pub fn Audit.has_flag(self) -> Bool {
   claim result
-    == (@cut_offs.size > 0
-      or @doubt is not none
-      or @removed_doubt is not none
-      or any finding in @findings { finding.is_flag() })
+    == (@cut_offs.size > 0 or @doubt is not none or any finding in @findings { finding.is_flag() })
 
-  not @cut_offs.is_empty()
-    or @doubt is not none
-    or @removed_doubt is not none
-    or @findings.any(finding => finding.is_flag())
+  not @cut_offs.is_empty() or @doubt is not none or @findings.any(finding => finding.is_flag())
 }
 
 pub fn audit(
@@ -56,16 +49,11 @@ pub fn audit(
 ) -> Audit {
   spec signal = start.signal
   spec least_height = detection.least_height
+  spec final_peaks = peaks_after(start, history)
   claim are_cut_offs_of(result.cut_offs, signal.samples, detection)
   claim is_purity_of(result.automatic, criterion, signal, start.peaks)
-  claim is_purity_of(result.final, criterion, signal, peaks_after(start, history))
-  claim is_doubt_of(result.doubt, criterion, least_height, signal, peaks_after(start, history))
-  claim if criterion.verdict(result.final) is :within_limit and result.doubt is none {
-    is_doubt_of(result.removed_doubt, criterion, least_height, signal, start.peaks)
-  } else {
-    result.removed_doubt is none
-  }
-
+  claim is_purity_of(result.final, criterion, signal, final_peaks)
+  claim is_doubt_of(result.doubt, criterion, least_height, signal, start.peaks, final_peaks)
   claim result.findings.size == history.size
   claim every i, entry in history {
     is_right(result.findings[i], entry.action, criterion, signal, peaks_after(start, history[..i]))
@@ -92,7 +80,7 @@ pub fn audit(
   }
 
   // No edits can leave a report unflagged if the pass was doubtful before them.
-  claim result.has_flag() or is_doubt_of(none, criterion, least_height, signal, start.peaks)
+  claim result.has_flag() or is_shortfall_of(none, criterion, least_height, signal, start.peaks)
 
   cut_offs = find_cut_offs(start.signal.samples, detection)
   automatic = criterion.purity(start)
@@ -104,15 +92,8 @@ pub fn audit(
     findings.push(replay_action(edit integration, edit purity, criterion, entry.action))
   }
 
-  doubt = find_doubt(integration, criterion, detection.least_height)
-  is_clean_pass = criterion.verdict(purity) is :within_limit and doubt is none
-  removed_doubt = if is_clean_pass {
-    find_doubt(start, criterion, detection.least_height)
-  } else {
-    none
-  }
-
-  Audit { cut_offs, automatic, findings, final: purity, doubt, removed_doubt }
+  doubt = purity_doubt(start, integration, criterion, detection.least_height)
+  Audit { cut_offs, automatic, findings, final: purity, doubt }
 }
 
 // Returns the peaks as the history leaves them.

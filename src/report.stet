@@ -10,7 +10,7 @@ import ./printable
 import ./purity { Criterion, Defect, Purity, Thousandths, Verdict }
 import ./replay { Audit, Finding, Shift }
 import ./runs { Entry, PeakArea, Result, Run, Settings }
-import ./second_look { Doubt }
+import ./second_look { Doubt, DoubtKind, Shortfall }
 import ./signal { Area, Position }
 import ./tries { omissions }
 
@@ -39,7 +39,7 @@ pub fn audit_report(run: Run, audit: Audit, moves: [Move], is_brief: Bool) -> Te
   lines = report_lines(run, audit, moves, is_brief)
   text = printable.text_of(lines)
   proof flags_survive(lines, text.bytes.parts('\n'), audit.findings, omitted)
-  proof doubts_survive(lines, text.bytes.parts('\n'), audit, omitted)
+  proof doubt_survives(lines, text.bytes.parts('\n'), audit, omitted)
   proof cut_offs_survive(lines, text.bytes.parts('\n'), audit.findings, omitted, audit.cut_offs)
   proof headings_survive(lines, text.bytes.parts('\n'), omitted)
   proof list_is_plain(omitted_numbers(omitted))
@@ -50,7 +50,7 @@ fn report_lines(run: Run, audit: Audit, moves: [Move], is_brief: Bool) -> List<T
   require audit.findings.size == run.history.size
   spec omitted = omissions(run.history, audit.findings, moves, is_brief)
   claim shows_flags(result, audit.findings, omitted)
-  claim shows_doubts(result, audit)
+  claim shows_doubt(result, audit)
   claim shows_cut_offs(result, audit.cut_offs)
   claim has_headings(result, omitted)
   claim if is_brief { result[result.size - 1].bytes == omissions_line(omitted) }
@@ -79,18 +79,13 @@ fn report_lines(run: Run, audit: Audit, moves: [Move], is_brief: Bool) -> List<T
   if not run.history.is_empty() { lines.push("") }
   spec final = lines.size
   lines.push("After all edits: {purity_text(audit.final, settings.criterion)}")
-  if audit.doubt is some(doubt) {
-    lines.push("! DOUBTFUL PASS: {doubt_text(doubt, settings)}")
-  } else if audit.removed_doubt is some(doubt) {
-    lines.push("! DOUBT REMOVED BY EDITS: {doubt_text(doubt, settings)}")
-  }
-
+  if audit.doubt is some(doubt) { lines.push(doubt_line(doubt, settings)) }
   lines.append(summary(audit.findings))
   if is_brief {
     lines.push("Tries that were left out: {list_text(left_out)}")
   }
 
-  prove shows_doubts_under(lines, final, audit)
+  prove shows_doubt_under(lines, final, audit)
   lines
 }
 
@@ -121,9 +116,17 @@ fn cut_off_line(cut_off: CutOff) -> Text {
   "! CUT-OFF PEAK: the run {cut_off.edge.verb} {cut_off.height} µV above its baseline"
 }
 
-fn doubt_text(doubt: Doubt, settings: Settings) -> Text {
-  "{outcome_text(doubt.purity, :outside_limit)} with dips filled and the main peak "
-    + "from {seconds(doubt.start, settings)} to {seconds(doubt.end, settings)} s"
+fn doubt_line(doubt: Doubt<Shortfall>, settings: Settings) -> Text {
+  claim result.bytes.starts_with(doubt_mark(doubt.kind))
+
+  words = match doubt.kind {
+    :standing => "DOUBTFUL PASS"
+    :removed => "DOUBT REMOVED BY EDITS"
+  }
+
+  Shortfall { purity, start, end } = doubt.failure
+  "! {words}: {outcome_text(purity, :outside_limit)} with dips filled and the main peak "
+    + "from {seconds(start, settings)} to {seconds(end, settings)} s"
 }
 
 fn summary(findings: [Finding]) -> List<Text> {
@@ -263,7 +266,7 @@ pub spec fn shows_audit(lines: [[u8]], audit: Audit, omitted: [Bool]) -> Bool {
   opaque
   shows_flags(lines, audit.findings, omitted)
     and shows_cut_offs(lines, audit.cut_offs)
-    and shows_doubts(lines, audit)
+    and shows_doubt(lines, audit)
 }
 
 // Each finding that needs attention has a marked line, unless its entry is omitted. No other line
@@ -284,13 +287,18 @@ spec fn shows_flags(lines: [[u8]], findings: [Finding], omitted: [Bool]) -> Bool
 }
 
 const cut_off_mark = "! CUT-OFF PEAK: the run "
-const doubt_mark = "! DOUBTFUL PASS: "
-const removed_doubt_mark = "! DOUBT REMOVED BY EDITS: "
+
+spec fn doubt_mark(kind: DoubtKind) -> [u8] {
+  match kind {
+    :standing => "! DOUBTFUL PASS: ".bytes
+    :removed => "! DOUBT REMOVED BY EDITS: ".bytes
+  }
+}
 
 spec fn is_run_flag(line: [u8]) -> Bool { line.starts_with(cut_off_mark) or is_doubt_flag(line) }
 
 spec fn is_doubt_flag(line: [u8]) -> Bool {
-  line.starts_with(doubt_mark) or line.starts_with(removed_doubt_mark)
+  line.starts_with(doubt_mark(:standing)) or line.starts_with(doubt_mark(:removed))
 }
 
 // The edges that are cut off are marked directly under the settings, and nowhere else.
@@ -304,28 +312,18 @@ spec fn shows_cut_offs(lines: [[u8]], cut_offs: [CutOff]) -> Bool {
     }
 }
 
-// A doubtful pass, or else a doubt that was removed, is marked directly under the final verdict. No
-// other line has either mark.
-spec fn shows_doubts(lines: [[u8]], audit: Audit) -> Bool {
-  any final in 0..lines.size { shows_doubts_under(lines, final, audit) }
+// A doubt has the mark of its kind, directly under the final verdict. No other line has either
+// mark.
+spec fn shows_doubt(lines: [[u8]], audit: Audit) -> Bool {
+  any final in 0..lines.size { shows_doubt_under(lines, final, audit) }
 }
 
-spec fn shows_doubts_under(lines: [[u8]], final: Int, audit: Audit) -> Bool {
-  is_doubtful = audit.doubt is not none
+spec fn shows_doubt_under(lines: [[u8]], final: Int, audit: Audit) -> Bool {
   begins(lines, final, "After all edits: ")
-    and is_only_at(lines, final + 1, doubt_mark, is_doubtful)
-    and is_only_at(
-      lines,
-      final + 1,
-      removed_doubt_mark,
-      not is_doubtful and audit.removed_doubt is not none,
-    )
-}
-
-spec fn is_only_at(lines: [[u8]], place: Int, mark: [u8], is_shown: Bool) -> Bool {
-  (not is_shown or begins(lines, place, mark)) and every at, line in lines {
-    if line.starts_with(mark) { is_shown and at == place }
-  }
+    and (if audit.doubt is some(doubt) { begins(lines, final + 1, doubt_mark(doubt.kind)) })
+    and every at, line in lines {
+      if is_doubt_flag(line) { audit.doubt is not none and at == final + 1 }
+    }
 }
 
 // An entry has a line with its number just when it isn't omitted.

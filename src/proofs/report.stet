@@ -19,31 +19,33 @@ proof fn flags_survive(lines: [Text], shown: [[u8]], findings: [Finding], omitte
 }
 
 // Nor does it make a doubt, since any other line that begins with "!" has a plain mark of its own.
-proof fn doubts_survive(lines: [Text], shown: [[u8]], audit: Audit, omitted: [Bool]) {
+proof fn doubt_survives(lines: [Text], shown: [[u8]], audit: Audit, omitted: [Bool]) {
   require shows_flags(lines, audit.findings, omitted) and printable.shows(shown, lines)
   require every line in lines { line.is_empty() or printable.is_plain(line.bytes[..1]) }
-  require shows_doubts(lines, audit)
-  claim shows_doubts(shown, audit)
+  require shows_doubt(lines, audit)
+  claim shows_doubt(shown, audit)
 
   start_survives(lines, shown, "After all edits: ")
   start_survives(lines, shown, cut_off_mark)
-  start_survives(lines, shown, doubt_mark)
+  start_survives(lines, shown, doubt_mark(:standing))
   prove every at, line in lines {
     if shown[at].starts_with("!") { line.bytes.starts_with("!") }
   }
 
   prove every i in 0..audit.findings.size { printable.is_plain(mark_of(i + 1)) }
   prove every at, line in lines {
-    shown[at].starts_with(doubt_mark) == line.bytes.starts_with(doubt_mark)
+    shown[at].starts_with(doubt_mark(:standing)) == line.bytes.starts_with(doubt_mark(:standing))
   }
 
   // These characters tell a removed doubt's mark from all the others.
   prove every line in shown {
-    if line.starts_with(removed_doubt_mark) { line[0] == '!' and line[2] == 'D' and line[7] == ' ' }
+    if line.starts_with(doubt_mark(:removed)) {
+      line[0] == '!' and line[2] == 'D' and line[7] == ' '
+    }
   }
 
   prove every at, line in lines {
-    shown[at].starts_with(removed_doubt_mark) == line.bytes.starts_with(removed_doubt_mark)
+    shown[at].starts_with(doubt_mark(:removed)) == line.bytes.starts_with(doubt_mark(:removed))
   }
 }
 

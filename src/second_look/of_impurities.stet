@@ -1,12 +1,42 @@
 // The second look at the impurities.
 part of second_look
 
+// Returns the standing doubts and then the removed ones, each in the limits' order.
+pub fn impurity_doubts(
+  unedited: Integration,
+  take final: Breakdown,
+  least_height: u32,
+) -> List<Doubt<Failure>> {
+  spec given = (old final).classifier
+  proved require unedited.signal == final.classifier.signal
+  claim are_doubts_of(
+    result,
+    given.limits,
+    given.main_peak_at,
+    least_height,
+    unedited.signal,
+    unedited.peaks,
+    (old final).integration.peaks,
+  )
+
+  if not final.passes() { return [] }
+
+  Classifier { limits, main_peak_at, .. } = final.classifier
+  standing = find_failures(final, least_height)
+  breakdown = Breakdown(Classifier(unedited.signal, limits, main_peak_at), unedited)
+  removed = without_limits_of(find_failures(breakdown, least_height), standing)
+  standing.map(failure => Doubt { kind: :standing, failure })
+    + removed.map(failure => Doubt { kind: :removed, failure })
+}
+
 // If the impurities pass, returns the limits that fail once the dips are filled, and either the
 // main peak is cut at the nearest valley on each side, or every peak is cut at every valley.
-pub fn find_doubts(take breakdown: Breakdown, least_height: u32) -> List<Failure> {
+fn find_failures(take breakdown: Breakdown, least_height: u32) -> List<Failure> {
   spec given = (old breakdown).classifier
   spec peaks = (old breakdown).integration.peaks
-  claim are_doubts_of(result, given.limits, given.main_peak_at, least_height, given.signal, peaks)
+  claim are_second_failures_of(
+    result, given.limits, given.main_peak_at, least_height, given.signal, peaks,
+  )
 
   Classifier { signal, limits, main_peak_at: at, .. } = breakdown.classifier
   if not breakdown.passes() { return [] }
@@ -22,21 +52,21 @@ pub fn find_doubts(take breakdown: Breakdown, least_height: u32) -> List<Failure
   breakdown.apply(:split(main.end))
   by_sides = filled_shares(breakdown.classifier, breakdown.integration.peaks)
 
-  doubts = by_sides.larger(by_parts).failures(limits)
+  failures = by_sides.larger(by_parts).failures(limits)
   spec sides_ledger = ledger_by_sides(limits, at, signal, peaks, main.start, main.end)
   spec parts_ledger = filled_ledger(limits, at, signal, parts)
   proof shares.rounding_keeps_verdicts(sides_ledger, by_sides)
   proof shares.rounding_keeps_verdicts(parts_ledger, by_parts)
-  prove shares.are_failures_of(doubts, sides_ledger, parts_ledger)
-  doubts
+  prove shares.are_failures_of(failures, sides_ledger, parts_ledger)
+  failures
 }
 
-pub fn without_limits_of(doubts: [Failure], others: [Failure]) -> List<Failure> {
-  claim result == only_in(doubts, others)
-  claim if others.is_empty() { result == doubts }
+fn without_limits_of(failures: [Failure], others: [Failure]) -> List<Failure> {
+  claim result == only_in(failures, others)
+  claim if others.is_empty() { result == failures }
 
   taken = Set.of(others.map(other => other.limit))
-  doubts.filter(doubt => not taken.has(doubt.limit))
+  failures.filter(failure => not taken.has(failure.limit))
 }
 
 fn filled_shares(classifier: Classifier, peaks: [Peak]) -> Shares {
@@ -50,30 +80,56 @@ fn filled_shares(classifier: Classifier, peaks: [Peak]) -> Shares {
 
 // ## Which limits are doubtful
 
+// Only a final pass has doubts. They're those of the final peaks, and then those of the unedited
+// ones for any other limits.
 pub spec fn are_doubts_of(
-  doubts: [Failure],
+  doubts: [Doubt<Failure>],
+  limits: Limits,
+  at: Position,
+  least_height: Int,
+  signal: Signal,
+  unedited: [Peak],
+  final: [Peak],
+) -> Bool {
+  if not ledger_of(limits, at, signal, final).passes() { return doubts.is_empty() }
+
+  any standing: [Failure], earlier: [Failure] {
+    are_second_failures_of(standing, limits, at, least_height, signal, final)
+      and are_second_failures_of(earlier, limits, at, least_height, signal, unedited)
+      and doubts == as_doubts(:standing, standing) + as_doubts(:removed, only_in(earlier, standing))
+  }
+}
+
+spec fn as_doubts(kind: DoubtKind, failures: [Failure]) -> [Doubt<Failure>] {
+  failures.map(failure => Doubt { kind, failure })
+}
+
+// If these peaks pass, the failures are those of either way of looking again. Otherwise there are
+// none.
+pub spec fn are_second_failures_of(
+  failures: [Failure],
   limits: Limits,
   at: Position,
   least_height: Int,
   signal: Signal,
   peaks: [Peak],
 ) -> Bool {
-  if not ledger_of(limits, at, signal, peaks).passes() { return doubts.is_empty() }
+  if not ledger_of(limits, at, signal, peaks).passes() { return failures.is_empty() }
 
   main = peaks.first_where(peak => peak.start <= at < peak.end) else return false
   any start: Position, end: Position, parts: [Peak] {
     valleys.is_part_at(start, end, signal.samples, main, at, least_height)
       and valleys.are_parts_of(parts, signal.samples, peaks, least_height)
       and shares.are_failures_of(
-        doubts,
+        failures,
         ledger_by_sides(limits, at, signal, peaks, start, end),
         filled_ledger(limits, at, signal, parts),
       )
   }
 }
 
-pub spec fn only_in(doubts: [Failure], others: [Failure]) -> [Failure] {
-  doubts.filter(doubt => not others.any(other => other.limit == doubt.limit))
+spec fn only_in(failures: [Failure], others: [Failure]) -> [Failure] {
+  failures.filter(failure => not others.any(other => other.limit == failure.limit))
 }
 
 // The main peak's sides are cut off at `start` and `end`, and every peak's dips are filled.
@@ -113,7 +169,7 @@ pub proof fn no_joined_impurity_escapes(
   spec peaks = integration.peaks
 
   require ledger_of(limits, at, signal, peaks).passes()
-  require are_doubts_of([], limits, at, least_height, signal, peaks)
+  require are_second_failures_of([], limits, at, least_height, signal, peaks)
 
   claim any parts: [Peak] {
     valleys.are_parts_of(parts, signal.samples, peaks, least_height)

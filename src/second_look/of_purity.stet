@@ -2,14 +2,32 @@
 part of second_look
 
 // The purity that falls short of the limit on a second look, and the ends of its main peak.
-pub data Doubt { purity: Percent, start: Position, end: Position }
+pub data Shortfall { purity: Percent, start: Position, end: Position }
+
+pub fn purity_doubt(
+  unedited: Integration,
+  final: Integration,
+  criterion: Criterion,
+  least_height: u32,
+) -> Doubt<Shortfall>? {
+  proved require unedited.signal == final.signal
+  claim is_doubt_of(result, criterion, least_height, final.signal, unedited.peaks, final.peaks)
+
+  if not criterion.is_met_by(final) { return none }
+
+  if find_shortfall(final, criterion, least_height) is some(failure) {
+    return Doubt { kind: :standing, failure }
+  }
+
+  Doubt { kind: :removed, failure: try find_shortfall(unedited, criterion, least_height) }
+}
 
 // Returns none if the batch doesn't pass, or if it still does with its dips filled and its main
 // peak cut at every valley.
-pub fn find_doubt(integration: Integration, criterion: Criterion, least_height: u32) -> Doubt? {
-  claim is_doubt_of(result, criterion, least_height, integration.signal, integration.peaks)
+fn find_shortfall(integration: Integration, criterion: Criterion, least_height: u32) -> Shortfall? {
+  claim is_shortfall_of(result, criterion, least_height, integration.signal, integration.peaks)
 
-  if criterion.verdict(criterion.purity(integration)) is not :within_limit { return none }
+  if not criterion.is_met_by(integration) { return none }
 
   signal = integration.signal
   index = integration.find_peak_at(criterion.main_peak_at) else panic("a pass has a main peak")
@@ -22,26 +40,45 @@ pub fn find_doubt(integration: Integration, criterion: Criterion, least_height: 
   purity = share(signal.filled_area(main.start, main.end, main.baseline), total)
   if purity >= criterion.least_purity { return none }
 
-  Doubt { purity, start: main.start, end: main.end }
+  Shortfall { purity, start: main.start, end: main.end }
 }
 
 // ## Which passes are doubtful
 
+// Only a final pass has a doubt. It's that of the final peaks, or else that of the unedited ones.
 pub spec fn is_doubt_of(
-  doubt: Doubt?,
+  doubt: Doubt<Shortfall>?,
+  criterion: Criterion,
+  least_height: Int,
+  signal: Signal,
+  unedited: [Peak],
+  final: [Peak],
+) -> Bool {
+  if verdict_of(criterion, signal, final) is not :within_limit { return doubt is none }
+
+  if doubt is some(found) and found.kind is :standing {
+    return is_shortfall_of(found.failure, criterion, least_height, signal, final)
+  }
+
+  is_shortfall_of(none, criterion, least_height, signal, final)
+    and is_shortfall_of(doubt?.failure, criterion, least_height, signal, unedited)
+}
+
+pub spec fn is_shortfall_of(
+  shortfall: Shortfall?,
   criterion: Criterion,
   least_height: Int,
   signal: Signal,
   peaks: [Peak],
 ) -> Bool {
-  if verdict_of(criterion, signal, peaks) is not :within_limit { return doubt is none }
+  if verdict_of(criterion, signal, peaks) is not :within_limit { return shortfall is none }
 
   at = criterion.main_peak_at
   main = peaks.first_where(peak => peak.start <= at < peak.end) else return false
   total = filled_total(signal, peaks)
   total > 0 and any start: Position, end: Position {
     thousandths = exact_filled_area(signal, start, end, main.baseline) * 100_000 / total
-    valleys.is_part_at(start, end, signal.samples, main, at, least_height) and match doubt {
+    valleys.is_part_at(start, end, signal.samples, main, at, least_height) and match shortfall {
       some(found) => thousandths < criterion.least_purity.units
         and found.purity.units == thousandths
         and found.start == start
@@ -72,7 +109,7 @@ pub proof fn no_impurity_is_hidden(
   spec at = criterion.main_peak_at
 
   require verdict_of(criterion, signal, peaks) is :within_limit
-  require is_doubt_of(none, criterion, least_height, signal, peaks)
+  require is_shortfall_of(none, criterion, least_height, signal, peaks)
   require peaks.has(peak) and peak.start <= start < end <= peak.end
   require not (peak.start <= at < peak.end)
     or (at < start and valleys.is_valley(signal.samples, peak, start, least_height))
@@ -102,12 +139,12 @@ pub proof fn no_clean_batch_is_doubted(
   integration: Integration,
   criterion: Criterion,
   least_height: u32,
-  doubt: Doubt?,
+  shortfall: Shortfall?,
 ) {
   spec signal = integration.signal
   spec peaks = integration.peaks
 
-  require is_doubt_of(doubt, criterion, least_height, signal, peaks)
+  require is_shortfall_of(shortfall, criterion, least_height, signal, peaks)
   require every peak in peaks { has_no_dip(signal, peak.start, peak.end, peak.baseline) }
   require every peak in peaks {
     if peak.start <= criterion.main_peak_at < peak.end {
@@ -117,7 +154,7 @@ pub proof fn no_clean_batch_is_doubted(
     }
   }
 
-  claim doubt is none
+  claim shortfall is none
 
   prove every peak in peaks {
     exact_filled_area(signal, peak.start, peak.end, peak.baseline) == area_of(signal, peak)
