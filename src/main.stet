@@ -3,17 +3,15 @@ import cli
 import io
 import system
 import unicode
-import ./impurities
-import ./impurity_report
 import ./lab_file
+import ./limits { Limits }
 import ./limits_file
 import ./listing
-import ./peaks { are_whole }
 import ./replay
 import ./report
-import ./runs { Entry, EntryTime, Settings }
+import ./review { Review }
+import ./runs { Entry, EntryTime, Run }
 import ./text_line
-import ./tries { omissions }
 
 // A file is only ever written by making a new one, or by adding a note to the end of one.
 claim never uses files except [files.read, io.save_new, io.update]
@@ -126,76 +124,13 @@ fn perform(command: Command) -> u8 {
 }
 
 fn print_report(path: Path, limits_path: Path?, is_brief: Bool) -> u8 {
-  // The whole history in this file is replayed, over its own signal and against its own limit.
-  // Each flag that's found sets the exit code, and is printed unless its entry is left out.
-  claim if succeeds and limits_path is none {
-    any io.read(from, _) returned file {
-      from == path
-        and lab_file.decode(file) returns run
-        and any replay.audit(start, criterion, detection, history) returned audit {
-          run.starts_as(start)
-            and criterion == run.settings.criterion
-            and detection == run.settings.detection
-            and history == run.history
-            and io.printed() == report.audit_report(run, audit, [], is_brief).bytes
-            and io.printed() is some(output)
-            and report.shows_audit(
-              output.parts('\n'),
-              audit,
-              omissions(history, audit.findings, [], is_brief),
-            )
-            and result == if audit.has_flag() { 1 } else { 0 }
-        }
-    }
-  }
-
-  // With limits, that same report comes first, and keeps its flags and each try that moved a limit.
-  // Then the same history is replayed against just the limits in their file.
-  claim if succeeds and limits_path is some(source) {
-    any io.read(from, _) returned file {
-      from == path
-        and lab_file.decode(file) returns run
-        and any replay.audit(start, criterion, detection, history) returned audit {
-          run.starts_as(start)
-            and criterion == run.settings.criterion
-            and detection == run.settings.detection
-            and history == run.history
-            and any impurities.audit(peaks, limits, at, height, entries) returned checked {
-              first = report.audit_report(run, audit, checked.moves, is_brief).bytes
-              second = impurity_report.text_of(checked, limits, run).bytes
-              (peaks == start and entries == history)
-                and (at == criterion.main_peak_at and height == detection.least_height)
-                and (any io.read(other, _) returned given {
-                  other == source and limits_file.parse(given) returns parsed and parsed == limits
-                })
-                and io.printed() == first + second
-                and report.shows_audit(
-                  first.parts('\n'),
-                  audit,
-                  omissions(history, audit.findings, checked.moves, is_brief),
-                )
-                and impurity_report.shows_flags(second.parts('\n'), checked, limits)
-                and result == if audit.has_flag() or checked.has_flag() { 1 } else { 0 }
-            }
-        }
-    }
-  }
-
-  // Each edit that moved a limit is listed, however brief the report.
-  claim if succeeds and limits_path is not none {
-    any impurities.audit(_, _, _, _, _) returned checked {
-      any report.audit_report returned listed {
-        every move in checked.moves { report.lists(listed.bytes.parts('\n'), move.entry + 1) }
-      }
-    }
-  }
-
-  // Whatever the verdict or the edits, a report with no flag is of peaks that were recorded whole.
-  claim if succeeds and result == 0 {
-    any lab_file.decode(_) returned run {
-      any replay.audit(start, _, _, _) returned _ {
-        run.starts_as(start) and are_whole(start.peaks, run.samples, run.settings.detection)
-      }
+  // What's printed is the review of just these files, and any flag in it sets the exit code.
+  claim if succeeds {
+    any Review.new(run, limits) returned review {
+      was_read_from(run, path)
+        and were_read_from(limits, limits_path)
+        and io.printed() == review.text(is_brief).bytes
+        and result == if review.has_flag() { 1 } else { 0 }
     }
   }
 
@@ -211,21 +146,10 @@ fn print_report(path: Path, limits_path: Path?, is_brief: Bool) -> u8 {
   }
 
   run = lab_file.decode(io.read(path))
-  Settings { criterion, detection, .. } = run.settings
-  automatic = run.automatic_integration()
-  audit = replay.audit(automatic, criterion, detection, run.history)
-  source = limits_path else {
-    io.write_stdout(report.audit_report(run, audit, [], is_brief))
-    return if audit.has_flag() { exit_flagged } else { exit_ok }
-  }
-
-  limits = limits_file.parse(io.read(source))
-  checked =
-    impurities.audit(automatic, limits, criterion.main_peak_at, detection.least_height, run.history)
-  var text = report.audit_report(run, audit, checked.moves, is_brief)
-  text.add(impurity_report.text_of(checked, limits, run))
-  io.write_stdout(text)
-  if audit.has_flag() or checked.has_flag() { exit_flagged } else { exit_ok }
+  limits = limits_path.map(source => limits_file.parse(io.read(source)))
+  review = Review(run, limits)
+  io.write_stdout(review.text(is_brief))
+  if review.has_flag() { exit_flagged } else { exit_ok }
 }
 
 fn print_peaks(path: Path, after: Size?) -> u8 {
@@ -279,4 +203,24 @@ fn add_note(path: Path, author: Str, text: Str) -> u8 {
 fn pack(source: Path, path: Path) -> u8 {
   io.save_new(path, lab_file.encode(listing.parse(io.read_text(source))))
   exit_ok
+}
+
+// ## What was read
+
+spec fn was_read_from(run: Run, path: Path) -> Bool {
+  any io.read(from, _) returned file {
+    from == path
+      and any lab_file.decode(bytes) returned decoded { bytes == file and decoded == run }
+  }
+}
+
+spec fn were_read_from(limits: Limits?, path: Path?) -> Bool {
+  if path is some(source) {
+    any io.read(from, _) returned file {
+      from == source
+        and any limits_file.parse(bytes) returned parsed { bytes == file and parsed == limits }
+    }
+  } else {
+    limits is none
+  }
 }
