@@ -3,11 +3,12 @@ import ./impurities { FinalPeak, ImpurityAudit, Move }
 import ./limits { Limits, Window, name_of }
 import ./printable
 import ./purity { Percent }
-import ./report { begins, no_verdict_text, outcome_text, seconds, seconds_text }
+import ./report { begins }
 import ./runs { Run, Settings }
 import ./second_look { Doubt }
 import ./shares { Failure, Share, Shares }
 import ./signal { Position }
+import ./wording { no_verdict_text, outcome_text, seconds, seconds_text }
 
 pub fn text_of(audit: ImpurityAudit, limits: Limits, run: Run) -> Text {
   claim shows_flags(result.bytes.parts('\n'), audit, limits)

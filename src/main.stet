@@ -7,8 +7,8 @@ import ./lab_file
 import ./limits { Limits }
 import ./limits_file
 import ./listing
+import ./peak_table
 import ./replay
-import ./report
 import ./review { Review }
 import ./runs { Entry, EntryTime, Run }
 import ./text_line
@@ -161,7 +161,7 @@ fn print_peaks(path: Path, after: Size?) -> u8 {
         and any replay.integration_after(start, history) returned integration {
           run.starts_as(start)
             and history == run.history[..after else run.history.size]
-            and io.printed() == report.peak_table(integration, run.settings).bytes
+            and io.printed() == peak_table.text_of(integration, run.settings).bytes
         }
     }
   }
@@ -171,7 +171,7 @@ fn print_peaks(path: Path, after: Size?) -> u8 {
   if number > run.history.size { fail NoSuchEntry { number, count: run.history.size } }
 
   integration = replay.integration_after(run.automatic_integration(), run.history[..number])
-  io.write_stdout(report.peak_table(integration, run.settings))
+  io.write_stdout(peak_table.text_of(integration, run.settings))
   exit_ok
 }
 

@@ -4,6 +4,7 @@ import server/scenarios {
   CommandResult, check_all_or_nothing, check_concurrent, move_clock, read_file, read_file_bytes,
   run_command, write_file,
 }
+import ./report
 import ./runs { Settings }
 
 // A main peak of 97 µV·s and an impurity of 3, so the batch starts below its limit.

@@ -2,17 +2,15 @@
 part proofs/report
 
 import time
-import unicode
 import ./cut_offs { CutOff }
 import ./impurities { Move }
-import ./peaks { Integration }
 import ./printable
-import ./purity { Criterion, Defect, Purity, Thousandths, Verdict }
+import ./purity { Criterion }
 import ./replay { Audit, Finding, Shift }
 import ./runs { Entry, PeakArea, Result, Run, Settings }
 import ./second_look { Doubt, DoubtKind, Shortfall }
-import ./signal { Area, Position }
 import ./tries { omissions }
+import ./wording { area_text, outcome_text, purity_text, seconds }
 
 // `moves` are those of the impurity limits, if any were given. A brief report keeps their entries.
 pub fn audit_report(run: Run, audit: Audit, moves: [Move], is_brief: Bool) -> Text {
@@ -157,24 +155,6 @@ fn list_text(numbers: [Text]) -> Text {
   }
 }
 
-pub fn peak_table(integration: Integration, settings: Settings) -> Text {
-  var rows: List<List<Text>> = [["From (s)", "To (s)", "Area (µV·s)"]]
-  main = integration.find_peak_at(settings.criterion.main_peak_at)
-  for index, peak in integration.peaks {
-    var row: List<Text> = [
-      seconds(peak.start, settings),
-      seconds(peak.end, settings),
-      area_text(integration.area(peak)),
-    ]
-    if main == index { row.push("main peak") }
-    rows.push(row)
-  }
-
-  rows.push(["Total", "", area_text(integration.tally.total)])
-  purity = purity_text(settings.criterion.purity(integration), settings.criterion)
-  unicode.format_table(rows, [:right, :right, :right]) + "Purity: {purity}\n"
-}
-
 // ## One entry
 
 fn entry_lines(number: Int, entry: Entry, finding: Finding, settings: Settings) -> List<Text> {
@@ -219,6 +199,10 @@ fn details(entry: Entry, finding: Finding, settings: Settings) -> List<Text> {
     }
     :note => []
   }
+}
+
+fn shift_text(shift: Shift, criterion: Criterion) -> Text {
+  "{purity_text(shift.before, criterion)} -> {purity_text(shift.after, criterion)}"
 }
 
 // Peaks are matched by their bounds, so that a missing one doesn't put all the later ones out.
@@ -383,37 +367,3 @@ spec fn warning(finding: Finding) -> [u8]? {
     :kept_verdict(_) | :reproduced | :note => none
   }
 }
-
-// ## Numbers
-
-fn shift_text(shift: Shift, criterion: Criterion) -> Text {
-  "{purity_text(shift.before, criterion)} -> {purity_text(shift.after, criterion)}"
-}
-
-fn purity_text(purity: Purity, criterion: Criterion) -> Text {
-  match purity {
-    :measured(percent) => outcome_text(percent, criterion.verdict(purity))
-    :unmeasurable(defect) => no_verdict_text(defect)
-  }
-}
-
-pub fn no_verdict_text(defect: Defect) -> Text { "{Verdict.undecided.label} ({defect.reason})" }
-
-pub fn outcome_text(purity: Thousandths?, verdict: Verdict) -> Text {
-  if purity is some(percent) { "{percent}% {verdict.label}" } else { verdict.label }
-}
-
-pub fn seconds(at: Position, settings: Settings) -> Text {
-  seconds_text(Thousandths.units(Int(at) * settings.interval_ms))
-}
-
-pub fn seconds_text(elapsed: Thousandths) -> Text { elapsed.text().without_trailing_zeros() }
-
-// Shows every digit, in µV·s.
-fn area_text(area: Area) -> Text {
-  sign = if area < 0 { "-" } else { "" }
-  "{sign}{(area / 10_000).abs()}.{Int(area % 10_000).abs().zero_pad(4)}"
-}
-
-expect area_text(-5) == "-0.0005" and area_text(12_5000) == "12.5000"
-expect area_text(i128.min_value()) == "-17014118346046923173168730371588410.5728"
