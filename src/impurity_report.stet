@@ -1,9 +1,8 @@
 // What a reviewer reads about the impurities, after the report.
 import ./impurities { FinalPeak, ImpurityAudit, Move }
 import ./limits { Limits, Window, name_of }
-import ./printable
+import ./printable { begins, have_plain_starts }
 import ./purity { Percent }
-import ./report { begins }
 import ./runs { Run, Settings }
 import ./second_look { Doubt }
 import ./shares { Failure, Share, Shares }
@@ -18,7 +17,7 @@ pub fn text_of(audit: ImpurityAudit, limits: Limits, run: Run) -> Text {
 
 fn report_lines(audit: ImpurityAudit, limits: Limits, run: Run) -> List<Text> {
   claim shows_flags(result, audit, limits)
-  claim every line in result { line.is_empty() or printable.is_plain(line.bytes[..1]) }
+  claim have_plain_starts(result)
 
   var lines: List<Text> = [""]
   lines.append(audit.late_windows.map(index => late_window_line(index, limits, run)))

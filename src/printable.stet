@@ -44,3 +44,13 @@ pub spec fn is_shown_as(line: [u8], shown: [u8]) -> Bool {
 pub spec fn is_plain(text: [u8]) -> Bool {
   every byte in text { ' ' <= byte <= '~' }
 }
+
+// Only a line's plain start is known to be shown as it is. So it takes a plain first character to
+// prove that a line that isn't a flag can't be shown as one, with a "!" in front.
+pub spec fn have_plain_starts(lines: [Text]) -> Bool {
+  every line in lines { line.is_empty() or is_plain(line.bytes[..1]) }
+}
+
+pub spec fn begins(lines: [[u8]], at: Int, start: [u8]) -> Bool {
+  0 <= at < lines.size and lines[at].starts_with(start)
+}

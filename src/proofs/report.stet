@@ -4,7 +4,7 @@ part of report
 // Replacing control characters neither takes a flag away nor makes one.
 proof fn flags_survive(lines: [Text], shown: [[u8]], findings: [Finding], omitted: [Bool]) {
   require shows_flags(lines, findings, omitted) and printable.shows(shown, lines)
-  require every line in lines { line.is_empty() or printable.is_plain(line.bytes[..1]) }
+  require have_plain_starts(lines)
   claim shows_flags(shown, findings, omitted)
 
   prove every i, finding in findings {
@@ -21,7 +21,7 @@ proof fn flags_survive(lines: [Text], shown: [[u8]], findings: [Finding], omitte
 // Nor does it make a doubt, since any other line that begins with "!" has a plain mark of its own.
 proof fn doubt_survives(lines: [Text], shown: [[u8]], audit: Audit, omitted: [Bool]) {
   require shows_flags(lines, audit.findings, omitted) and printable.shows(shown, lines)
-  require every line in lines { line.is_empty() or printable.is_plain(line.bytes[..1]) }
+  require have_plain_starts(lines)
   require shows_doubt(lines, audit)
   claim shows_doubt(shown, audit)
 
@@ -57,7 +57,7 @@ proof fn cut_offs_survive(
   cut_offs: [CutOff],
 ) {
   require shows_flags(lines, findings, omitted) and printable.shows(shown, lines)
-  require every line in lines { line.is_empty() or printable.is_plain(line.bytes[..1]) }
+  require have_plain_starts(lines)
   require shows_cut_offs(lines, cut_offs)
   claim shows_cut_offs(shown, cut_offs)
 
