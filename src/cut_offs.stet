@@ -1,5 +1,5 @@
 // Finds where a run starts or ends partway up a peak, whose area is then only partly recorded.
-import ./peaks { Detection, is_tall }
+import ./peaks { Detection, is_tall, least_climb }
 import ./signal { Microvolts, Samples }
 
 pub table Edge | verb: Str {
@@ -18,7 +18,7 @@ pub fn find_cut_offs(samples: Samples, detection: Detection) -> List<CutOff> {
     CutOff { edge: :last, height: Int(samples[samples.size - 1]) - detection.end_level },
   ]
 
-  edges.filter(each => each.height >= max(detection.least_height, 1))
+  edges.filter(each => each.height >= least_climb(detection.least_height))
 }
 
 // ## Which edges are cut off

@@ -10,7 +10,7 @@ import ./roles { Classifier, Role, role_of }
 import ./runs { Entry }
 import ./second_look { Doubt, are_doubts_of, are_second_failures_of, impurity_doubts }
 import ./shares { Failure, Ledger, PeakShare, Share, Shares }
-import ./signal { Position, Signal }
+import ./signal { Position, Signal, ms_at }
 
 // An edit that changed a limit's verdict. Both are counted from 0.
 pub data Move { entry: Size, limit: Size, before: Share, after: Share }
@@ -93,7 +93,7 @@ pub fn audit(
 fn find_late_windows(limits: Limits, signal: Signal) -> List<Size> {
   claim are_late_windows(result, limits, signal)
 
-  run_end_ms = Int(signal.last_position()) * signal.interval_ms
+  run_end_ms = ms_at(signal.last_position(), signal.interval_ms)
   var late = List<Size>()
   for index, limit in limits.named {
     if limit.window.to.units > run_end_ms { late.push(index) }

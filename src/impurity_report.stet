@@ -68,8 +68,12 @@ fn limit_line(index: Int, final: Shares, limits: Limits) -> Text {
 
   limit = limits.at(index)
   var line = "  {limit.name}: {share_text(final.at(index), limit.most)}, limit {limit.most}%"
-  if limits.named.get(index) is some(named) { line.add(", {window_text(named.window)}") }
-  if index == limits.count() - 1 { line.add(", threshold {limits.threshold}%") }
+  match limit.kind {
+    :named(window) => line.add(", {window_text(window)}")
+    :unnamed => {}
+    :total => line.add(", threshold {limits.threshold}%")
+  }
+
   line
 }
 

@@ -22,15 +22,23 @@ pub data Limits {
 // The limits are numbered from 0: the names as they were given, then unnamed, and then total.
 pub fn Limits.count(self) -> Size { @named.size + 2 }
 
-pub data Limit { name: Str, most: Percent }
+pub data Limit { name: Str, most: Percent, kind: LimitKind }
+
+pub type LimitKind = named(Window) | unnamed | total
 
 pub fn Limits.at(self, index: Int) -> Limit {
   require 0 <= index < @count()
   claim result.most == most_of(self, index) and result.name.bytes == name_of(self, index)
 
-  if @named.get(index) is some(limit) { return Limit { name: limit.name, most: limit.most } }
-  if index == @named.size { return Limit { name: "unnamed", most: @unnamed } }
-  Limit { name: "total", most: @total }
+  if @named.get(index) is some(limit) {
+    return Limit { name: limit.name, most: limit.most, kind: :named(limit.window) }
+  }
+
+  if index == @named.size {
+    return Limit { name: "unnamed", most: @unnamed, kind: :unnamed }
+  }
+
+  Limit { name: "total", most: @total, kind: :total }
 }
 
 pub spec fn most_of(limits: Limits, index: Int) -> Percent {

@@ -8,6 +8,10 @@ pub data Detection {
   least_height: u32,        // in µV above that baseline
 }
 
+// Returns how many µV the signal has to climb to make a peak. The least height may be 0, but a
+// signal that stays level doesn't climb at all, or a flat top would be full of valleys.
+pub fn least_climb(least_height: u32) -> u32 { max(least_height, 1) }
+
 // A peak keeps the whole baseline that was drawn, which may run under its neighbors too.
 pub data Peak { start: Position, end: Position, baseline: Baseline }
   where baseline.start <= start < end <= baseline.end

@@ -49,11 +49,11 @@ pub fn Criterion.purity(self, integration: Integration) -> Purity {
   if negative_peaks > 0 { return :unmeasurable(:negative_area) }
   if total == 0 { return :unmeasurable(:no_area) }
 
-  :measured(share(integration.area(integration.peaks[main]), total))
+  :measured(share_rounded_down(integration.area(integration.peaks[main]), total))
 }
 
-// Returns a part of an area as a percentage of the whole, rounded down.
-pub fn share(part: Area, whole: Area) -> Percent {
+// Returns a part of an area as a percentage of the whole.
+pub fn share_rounded_down(part: Area, whole: Area) -> Percent {
   require 0 <= part <= whole and whole > 0
 
   Thousandths.units(Int(part * thousandths_in_whole / whole))

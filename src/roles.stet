@@ -1,7 +1,7 @@
 // What each peak counts as under a specification's limits.
 import ./limits { Limits }
 import ./peaks { Peak }
-import ./signal { Position, Signal }
+import ./signal { Position, Signal, ms_at }
 import ./tops { Tops, is_top }
 
 pub type Role =
@@ -30,20 +30,19 @@ pub fn Classifier.role(self, peak: Peak) -> Role {
 
   if peak.start <= @main_peak_at < peak.end { return :main }
 
-  (start_ms, end_ms) = (@ms_at(peak.start), @ms_at(peak.end))
+  interval_ms = @signal.interval_ms
+  (start_ms, end_ms) = (ms_at(peak.start, interval_ms), ms_at(peak.end, interval_ms))
   ignoring = @limits.ignored.find_where(
     window => window.from.units <= start_ms and end_ms <= window.to.units
   )
   if ignoring is some(index) { return :ignored(index) }
 
-  top_ms = @ms_at(@tops.between(peak.start, peak.end))
+  top_ms = ms_at(Position(@tops.between(peak.start, peak.end)), interval_ms)
   index = @limits.named.find_where(
     limit => limit.window.from.units <= top_ms < limit.window.to.units
   ) else return :unnamed
   :named(index)
 }
-
-fn Classifier.ms_at(self, at: Int) -> Int { at * @signal.interval_ms }
 
 // ## What a peak's role is
 

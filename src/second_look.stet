@@ -6,7 +6,7 @@ part second_look/of_purity, second_look/of_impurities, proofs/second_look
 import ./breakdown { Breakdown, ledger_of }
 import ./limits { Limits }
 import ./peaks { Integration, Peak, area_of, edited, total_area }
-import ./purity { Criterion, Percent, share, verdict_of }
+import ./purity { Criterion, Percent, share_rounded_down, verdict_of }
 import ./roles { Classifier }
 import ./shares { Failure, Ledger, Shares }
 import ./signal {

@@ -96,7 +96,7 @@ pub fn measure(limits: Limits, roles: [Role], areas: [Area]) -> Shares {
   }
 
   limited = sums.of_names + [sums.largest_unnamed, total]
-  :measured(limited.map(area => share_of(area, sums.whole)))
+  :measured(limited.map(area => share_rounded_up(area, sums.whole)))
 }
 
 pub data PeakShare { percent: Percent, is_in_total: Bool }
@@ -113,12 +113,12 @@ pub fn peak_shares(limits: Limits, roles: [Role], areas: [Area]) -> List<PeakSha
     if role is :main | :ignored(_) { return none }
 
     is_in_total = sums.is_in_total(role, area, cutoff)
-    PeakShare { percent: share_of(area, sums.whole), is_in_total }
+    PeakShare { percent: share_rounded_up(area, sums.whole), is_in_total }
   })
 }
 
-// Returns a part of an area as a percentage of the whole, rounded up.
-fn share_of(part: Area, whole: Area) -> Percent {
+// Returns a part of an area as a percentage of the whole.
+fn share_rounded_up(part: Area, whole: Area) -> Percent {
   require 0 <= part <= whole and whole > 0
   claim is_rounded_up(result, part, whole)
 

@@ -10,6 +10,9 @@ pub type Microvolts = i32
 // The time from one sample to the next.
 pub type IntervalMs = u16 where it >= 1
 
+// Returns a sample's time, in milliseconds from the first.
+pub fn ms_at(at: Position, interval_ms: IntervalMs) -> Int { Int(at) * interval_ms }
+
 pub type Samples = List<Microvolts> where 2 <= it.size <= 0xffff_ffff
 
 // An area in units of 0.0001 µV·s, in which every trapezoid between two samples is a whole number.

@@ -1,5 +1,5 @@
 // Where a peak is really several, though the signal doesn't come down to the baseline between them.
-import ./peaks { Integration, Peak }
+import ./peaks { Integration, Peak, least_climb }
 import ./signal { Microvolts, Position }
 
 // Returns the part that would hold a position if the peak were split at every valley. A valley
@@ -9,7 +9,7 @@ pub fn part_at(samples: [Microvolts], peak: Peak, at: Position, least_height: u3
   claim result.baseline == peak.baseline
   claim is_part_at(result.start, result.end, samples, peak, at, least_height)
 
-  valleys = find_valleys(samples[peak.start..=peak.end], max(least_height, 1))
+  valleys = find_valleys(samples[peak.start..=peak.end], least_climb(least_height))
   var start = at, end = at + 1
   while start > peak.start and not valleys[start - peak.start] { start -= 1 }
   while end < peak.end and not valleys[end - peak.start] { end += 1 }
@@ -34,7 +34,7 @@ fn parts_of(samples: [Microvolts], peak: Peak, least_height: u32) -> List<Peak> 
   require peak.end < samples.size
   claim are_parts_of(result, samples, [peak], least_height)
 
-  valleys = find_valleys(samples[peak.start..=peak.end], max(least_height, 1))
+  valleys = find_valleys(samples[peak.start..=peak.end], least_climb(least_height))
   var parts = List<Peak>(), start = peak.start
   for at in peak.start + 1..peak.end {
     // The parts so far reach up to `start`, and there's been no valley since.

@@ -1,7 +1,7 @@
 // How percentages, verdicts, times and areas are written, in the reports and the table of peaks.
 import ./purity { Criterion, Defect, Purity, Thousandths, Verdict }
 import ./runs { Settings }
-import ./signal { Area, Position }
+import ./signal { Area, Position, ms_at }
 
 pub fn purity_text(purity: Purity, criterion: Criterion) -> Text {
   match purity {
@@ -17,7 +17,7 @@ pub fn outcome_text(purity: Thousandths?, verdict: Verdict) -> Text {
 }
 
 pub fn seconds(at: Position, settings: Settings) -> Text {
-  seconds_text(Thousandths.units(Int(at) * settings.interval_ms))
+  seconds_text(Thousandths.units(ms_at(at, settings.interval_ms)))
 }
 
 pub fn seconds_text(elapsed: Thousandths) -> Text { elapsed.text().without_trailing_zeros() }

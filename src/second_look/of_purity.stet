@@ -37,7 +37,7 @@ fn find_shortfall(integration: Integration, criterion: Criterion, least_height: 
   // The parts of a peak add up to the whole, so cutting it doesn't change the total.
   total: Area =
     integration.peaks.sum(peak => signal.filled_area(peak.start, peak.end, peak.baseline))
-  purity = share(signal.filled_area(main.start, main.end, main.baseline), total)
+  purity = share_rounded_down(signal.filled_area(main.start, main.end, main.baseline), total)
   if purity >= criterion.least_purity { return none }
 
   Shortfall { purity, start: main.start, end: main.end }
