@@ -1,21 +1,10 @@
+import ./fixtures { run_of }
 import ./limits_file
-import ./listing
 
-// A run with a sample each second, whose main peak is at 1 s.
 fn audit_of(samples: Str, limits_text: Str, history: [Str] = []) -> ImpurityAudit {
-  entries =
-    history.map(entry => "{entry.cut(' ').0} 2027-01-05T09:00:00Z ann {entry.cut(' ').1 else ""}")
-  run = listing.parse("""
-    batch B1
-    interval_ms 1000
-    baseline 0 0
-    least_height 2
-    main_peak_at 1
-    least_purity 0
-    samples {samples}
-    {entries.join("\n")}
-    """)
-  audit(run.automatic_integration(), limits_file.parse(limits_text), 1, 2, run.history)
+  run = run_of(samples, history)
+  (at, least_height) = (run.settings.criterion.main_peak_at, run.settings.detection.least_height)
+  audit(run.automatic_integration(), limits_file.parse(limits_text), at, least_height, run.history)
 }
 
 fn moved(entry: Size, limit: Size, before: Share, after: Share) -> Move {
@@ -31,42 +20,42 @@ fn removed(limit: Size, share: Percent) -> Doubt<Failure> {
 }
 
 test "a split that halves an impurity is shown, though another limit still fails" {
-  found = audit_of("0 84 0 4 8 4 0", "unnamed 10\ntotal 15", ["note", "split 4"])
+  found = audit_of("0 84 0 4 8 4 0", "unnamed 10\ntotal 15", ["note ann", "split ann 4"])
   expect found.automatic == :measured([16, 16]) and found.final == :measured([8, 16])
   expect found.moves == [moved(1, 0, :measured(16), :measured(8))]
 }
 
 test "a move is shown even if it's undone" {
-  history = ["redraw 2 4 1 1", "redraw 2 4 0 0"]
+  history = ["redraw ann 2 4 1 1", "redraw ann 2 4 0 0"]
   expect audit_of("0 97 0 3 0", "unnamed 2\ntotal 9", history).moves
     == [moved(0, 0, :measured(3), :measured(1.021)), moved(1, 0, :measured(1.021), :measured(3))]
 }
 
 test "an edit of the main peak alone can move a limit" {
-  expect audit_of("0 96 0 4 0", "unnamed 2\ntotal 9", ["redraw 0 2 -50 -50"]).moves
+  expect audit_of("0 96 0 4 0", "unnamed 2\ntotal 9", ["redraw ann 0 2 -50 -50"]).moves
     == [moved(0, 0, :measured(4), :measured(2))]
 }
 
 test "a split can move an impurity's part into another window" {
   limits = "named A 3 4 10\nignore 4 6\nunnamed 0\ntotal 99"
-  found = audit_of("0 90 0 9 2 8 0", limits, ["split 4"])
+  found = audit_of("0 90 0 9 2 8 0", limits, ["split ann 4"])
   expect found.moves == [moved(0, 0, :measured(17.432), :measured(10))]
   expect found.peaks.map(peak => peak.role) == [:main, :named(0), :ignored(0)]
 }
 
 test "every limit moves to no verdict and back, but not from one reason to another" {
-  history = ["redraw 2 4 2 2", "redraw 0 4 49 0", "redraw 0 4 0 0"]
+  history = ["redraw ann 2 4 2 2", "redraw ann 0 4 49 0", "redraw ann 0 4 0 0"]
   found = audit_of("0 97 0 3 0", "unnamed 2\ntotal 9", history)
   expect found.moves.map(move => (move.entry, move.limit)) == [(0, 0), (0, 1), (2, 0), (2, 1)]
 
-  history_to_none = ["redraw 0 2 5 5", "redraw 0 2 6 6"]
+  history_to_none = ["redraw ann 0 2 5 5", "redraw ann 0 2 6 6"]
   undecided = audit_of("0 10 0", "unnamed 2\ntotal 9", history_to_none)
   expect undecided.moves.map(move => move.entry) == [0, 0]
   expect undecided.final == :unmeasurable(:negative_area) and undecided.peaks.is_empty()
 }
 
 test "an edit that can't be made moves nothing" {
-  found = audit_of("0 97 0 3 0", "unnamed 2\ntotal 9", [each("split 2", "redraw 3 4 9 9")])
+  found = audit_of("0 97 0 3 0", "unnamed 2\ntotal 9", [each("split ann 2", "redraw ann 3 4 9 9")])
   expect not found.has_flag() and found.final == found.automatic
 }
 
@@ -89,7 +78,7 @@ test "what's cut off is ignored only if it's wholly inside a window" {
 }
 
 test "no limit fails a second look that has no area" {
-  found = audit_of("5 5 1 90 1", "ignore 2 4\nunnamed 0\ntotal 0", ["redraw 0 4 5 5"])
+  found = audit_of("5 5 1 90 1", "ignore 2 4\nunnamed 0\ntotal 0", ["redraw ann 0 4 5 5"])
   expect found.final == :measured([0, 0]) and not found.has_flag()
 }
 
@@ -111,7 +100,7 @@ test "the parts of an ignored peak are ignored, and so is one that's wholly insi
 }
 
 test "splits that halve a doubtful impurity are flagged in either order" {
-  history: [Str; 2] = each(["split 4", "split 2"], ["split 2", "split 4"])
+  history: [Str; 2] = each(["split ann 4", "split ann 2"], ["split ann 2", "split ann 4"])
   expect audit_of("0 10000 1 5 6 5 0", "unnamed 0.1\ntotal 0.5", history).has_flag()
 }
 
@@ -119,9 +108,9 @@ test "a doubt is removed only if its limit no longer has one, and the impurities
   (samples, limits) = ("0 9000 20 400 0 0 30 -50 0", "named A 5 7 0.2\nunnamed 0.5\ntotal 9")
   expect audit_of(samples, limits).doubts.all(doubt => doubt.kind is :standing)
 
-  passing = audit_of(samples, limits, ["redraw 0 4 0 500"])
+  passing = audit_of(samples, limits, ["redraw ann 0 4 0 500"])
   expect passing.doubts == [standing(0, 0.336), removed(1, 4.339)]
 
-  failing = audit_of(samples, limits, ["redraw 0 4 0 500", "redraw 5 7 -50 -50"])
+  failing = audit_of(samples, limits, ["redraw ann 0 4 0 500", "redraw ann 5 7 -50 -50"])
   expect failing.moves.size == 1 and failing.doubts.is_empty()
 }

@@ -4,24 +4,31 @@ import server/scenarios {
   CommandResult, check_all_or_nothing, check_concurrent, move_clock, read_file, read_file_bytes,
   run_command, write_file,
 }
+import ./fixtures { empty_summary, listing_of, usual_settings }
 import ./report
 import ./runs { Settings }
 
 // A main peak of 97 µV·s and an impurity of 3, so the batch starts below its limit.
-const small_run = """
-  batch B1
-  interval_ms 1000
-  baseline 0 0
-  least_height 1
-  main_peak_at 1
-  least_purity 98
-  samples 0 97 0 3 0
+fn small_run(history: Str = "") -> Text {
   """
+    batch B1
+    interval_ms 1000
+    baseline 0 0
+    least_height 1
+    main_peak_at 1
+    least_purity 98
+    samples 0 97 0 3 0
+    {history}
+    """
+}
 
-// Runs a test's commands on a machine where the small run, with this history, is in the file `lab`.
-fn with_history(history: Str, scene: fn()) {
-  scenarios.run(main, autostart: false, () => {
-    write_file("listing", "{small_run}\n{history}")
+// Runs a test's commands on a machine with no files.
+fn on_machine(scene: fn()) { scenarios.run(main, autostart: false, scene) }
+
+// Runs them once this listing has been packed into the file `lab`.
+fn with_lab(listing_text: Str, scene: fn()) {
+  on_machine(() => {
+    write_file("listing", listing_text)
     expect run_command("pack listing lab") == CommandResult {}
     scene()
   })
@@ -32,13 +39,13 @@ fn refusal(message: Str) -> CommandResult {
 }
 
 test "pack writes the listing's run" with scenarios {
-  with_history("", () => {
-    expect read_file_bytes("lab") == lab_file.encode(listing.parse(small_run))
+  with_lab(small_run(), () => {
+    expect read_file_bytes("lab") == lab_file.encode(listing.parse(small_run()))
   })
 }
 
 test "pack never replaces a file" with scenarios {
-  with_history("", () => {
+  with_lab(small_run(), () => {
     write_file("taken", "raw data")
     expect run_command("pack listing taken") == refusal(`"taken": it already exists`)
     expect read_file("taken") == "raw data"
@@ -46,7 +53,7 @@ test "pack never replaces a file" with scenarios {
 }
 
 test "pack writes nothing from a listing with a mistake" with scenarios {
-  with_history("", () => {
+  with_lab(small_run(), () => {
     write_file("listing", "samples 1 2\nmerge")
     expect run_command("pack listing new") == refusal(`line 2: unknown keyword "merge"`)
     expect read_file("new") is none
@@ -66,8 +73,8 @@ test "a report with nothing to flag exits with 0, even if the batch fails" with 
     result 2027-01-05T09:01:00Z ann fail 97  0 2 97  2 3 1.5  3 4 1.5
     """
 
-  with_history(
-    history,
+  with_lab(
+    small_run(history),
     () => expect run_command("report lab") == CommandResult {
       stdout: """
         {report_head}
@@ -98,8 +105,8 @@ test "a report shows each kind of flag" with scenarios {
     redraw 2027-01-05T09:04:00Z ann 2 4 2 2
     """
 
-  with_history(
-    history,
+  with_lab(
+    small_run(history),
     () => expect run_command("report lab") == CommandResult {
       exit_code: 1,
       stdout: """
@@ -138,7 +145,7 @@ test "a result that leaves out very many peaks has the first listed and the rest
     result 2027-01-05T09:00:00Z ann pass 99  1998 2000 5
     """
 
-  with_history(history, () => {
+  with_lab(small_run(history), () => {
     report = run_command("report lab")
     expect report.exit_code == 1 and report.stdout.count("not saved") == 21
     expect report.stdout.contains("""
@@ -158,24 +165,12 @@ test "any one flag makes the report exit with 1" with scenarios {
     "result 2027-01-05T09:00:00Z ann pass 97  0 2 97  2 4 3",
   )
 
-  with_history(history, () => expect run_command("report lab").exit_code == 1)
+  with_lab(small_run(history), () => expect run_command("report lab").exit_code == 1)
 }
 
 fn expect_report(listing_text: Str, expected: CommandResult) {
-  scenarios.run(main, autostart: false, () => {
-    write_file("listing", listing_text)
-    expect run_command("pack listing lab") == CommandResult {}
-    expect run_command("report lab") == expected
-  })
+  with_lab(listing_text, () => expect run_command("report lab") == expected)
 }
-
-const empty_summary = """
-  Edits that changed the verdict: none
-  Edits that can't be replayed: none
-  Results that are unexplained: none
-  Results that were reproduced: none
-
-  """
 
 test "a pass that rests on a dip is doubtful" with scenarios {
   expect_report(
@@ -297,8 +292,8 @@ test "the second look fills and cuts the final peaks, and a result still reprodu
 }
 
 test "a damaged or missing file gets no report" with scenarios {
-  with_history("", () => {
-    file = read_file_bytes("lab") else panic("pack wrote it")
+  with_lab(small_run(), () => {
+    file = lab_bytes()
     write_file("cut", file[..file.size - 13])
     expect run_command("report cut") == refusal("at byte 90: the file is cut short")
     expect run_command("report listing") == refusal("at byte 0: this isn't a laboratory file")
@@ -323,11 +318,11 @@ test "no text in a file can fake or hide a doubtful pass" with scenarios {
   text = "{lead}{doubt}{each("", "\n", "\u{1b}[8m", "\u{202e}")}"
   is_doubtful = each(false, true)
 
-  var run = listing.parse(small_run)
+  var run = listing.parse(small_run())
   run.samples = if is_doubtful { [0, 90, 0, 10, -18, 0] } else { [0, 90, 0] }
   run.settings.batch = text
   run.history.push(Entry { time: 0, author: text, action: :noted, comment: text })
-  scenarios.run(main, autostart: false, () => {
+  on_machine(() => {
     write_file("lab", lab_file.encode(run))
     report = run_command("report lab")
     expect report.exit_code == if is_doubtful { 1 } else { 0 }
@@ -343,7 +338,7 @@ test "peaks lists the areas after any entry" with scenarios {
     redraw 2027-01-05T09:01:00Z ann 2 4 1 1
     """
 
-  with_history(history, () => {
+  with_lab(small_run(history), () => {
     expect run_command("peaks lab --after 0").stdout == """
       From (s)  To (s)  Area (µV·s)
              0       2      97.0000  main peak
@@ -373,7 +368,7 @@ const crossing = "redraw 2027-01-05T09:00:00Z ann 2 4 1 1"
 fn lab_bytes() -> List<u8> { read_file_bytes("lab") else panic("pack wrote it") }
 
 test "a note is appended, and clears no flag" with scenarios {
-  with_history(crossing, () => {
+  with_lab(small_run(crossing), () => {
     before = lab_bytes()
     expect run_command("note lab --by Zoë 'Entry 1 is justified'") == CommandResult {}
     expect lab_bytes().starts_with(before)
@@ -386,7 +381,7 @@ test "a note is appended, and clears no flag" with scenarios {
 }
 
 test "a note needs an author, some text and a whole file" with scenarios {
-  with_history(crossing, () => {
+  with_lab(small_run(crossing), () => {
     before = lab_bytes()
     expect run_command("note lab seen").exit_code == 2
     expect run_command("note lab --by ' ' seen").exit_code == 2
@@ -406,14 +401,14 @@ test "a note needs an author, some text and a whole file" with scenarios {
 fn stray(byte: u8) -> Text { system.decode_file_name([byte]) }
 
 test "a name in Latin-1 isn't saved garbled" with scenarios {
-  with_history(crossing, () => {
+  with_lab(small_run(crossing), () => {
     expect run_command("note lab --by M{stray(0xfc)}ller seen")
       == refusal("--by: has to be UTF-8 (see --help)")
   })
 }
 
 test "no byte that isn't UTF-8 gets into a note" with scenarios {
-  with_history(crossing, () => {
+  with_lab(small_run(crossing), () => {
     before = lab_bytes()
     for byte in 0x80..=0xff {
       words = "a{stray(u8(byte))}"
@@ -426,7 +421,7 @@ test "no byte that isn't UTF-8 gets into a note" with scenarios {
 }
 
 test "a note isn't dated before 1970" with scenarios {
-  with_history(crossing, () => {
+  with_lab(small_run(crossing), () => {
     before = lab_bytes()
     move_clock(Moment.from_seconds(-60) - Clock.now())
     expect run_command("note lab --by bo seen")
@@ -437,18 +432,18 @@ test "a note isn't dated before 1970" with scenarios {
 
 test "commands at the same time act as if one ran after the other" with scenarios {
   other = each("note lab --by cy second", "report lab")
-  with_history(crossing, () => check_concurrent("note lab --by bo first", other))
+  with_lab(small_run(crossing), () => check_concurrent("note lab --by bo first", other))
 }
 
 test "whatever fails, a file is written wholly or not at all" with scenarios {
   command = each("note lab --by bo seen", "pack listing new")
-  with_history(crossing, () => check_all_or_nothing(command))
+  with_lab(small_run(crossing), () => check_all_or_nothing(command))
 }
 
 const example: [u8] = embed "../examples/batch.txt"
 
 test "the example in the README" with scenarios {
-  scenarios.run(main, autostart: false, () => {
+  on_machine(() => {
     write_file("batch.txt", example)
     expect run_command("pack batch.txt batch.lab") == CommandResult {}
     expect run_command("report batch.lab").stdout.ends_with("""
@@ -466,9 +461,9 @@ test "the example in the README" with scenarios {
 // ## Limits on impurities
 
 // A run, and its report without limits.
-type Sample { listing: Text, report: Text }
+type ReportedRun { listing: Text, report: Text }
 
-const solvent_run = Sample {
+const solvent_run = ReportedRun {
   listing: """
     batch IMP
     interval_ms 1000
@@ -493,15 +488,11 @@ const solvent_run = Sample {
          66.373% PASS -> 66.399% PASS
 
     After all edits: 66.399% PASS
-    Edits that changed the verdict: none
-    Edits that can't be replayed: none
-    Results that are unexplained: none
-    Results that were reproduced: none
-
+    {empty_summary}
     """,
 }
 
-const tail_run = Sample {
+const tail_run = ReportedRun {
   listing: """
     batch TAIL
     interval_ms 500
@@ -530,20 +521,12 @@ const tail_run = Sample {
     """,
 }
 
-fn with_limits(listing_text: Str, limits: Str, scene: fn()) {
-  scenarios.run(main, autostart: false, () => {
-    write_file("listing", listing_text)
+fn expect_impurities(run: ReportedRun, limits: Str, exit_code: u8, section: Str) {
+  with_lab(run.listing, () => {
     write_file("limits", limits)
-    expect run_command("pack listing lab") == CommandResult {}
-    scene()
-  })
-}
-
-fn expect_impurities(sample: Sample, limits: Str, exit_code: u8, section: Str) {
-  with_limits(sample.listing, limits, () => {
-    expect run_command("report lab").stdout == sample.report
+    expect run_command("report lab").stdout == run.report
     expect run_command("report lab --limits limits")
-      == CommandResult { exit_code, stdout: "{sample.report}\n{section}" }
+      == CommandResult { exit_code, stdout: "{run.report}\n{section}" }
   })
 }
 
@@ -619,27 +602,26 @@ test "every limit moves to no verdict, which ends the report" with scenarios {
 }
 
 test "limits that can't be read get no report" with scenarios {
-  with_limits(
-    solvent_run.listing,
-    "ignore 0 2\nnamed A 1.5 7 0.2\nunnamed 0.1\ntotal 0.5\n",
-    () => {
-      expect run_command("report lab --limits limits")
-        == refusal("line 2: this window overlaps an earlier one")
-      expect run_command("report lab --limits gone") == refusal(`"gone": no such file or folder`)
+  with_lab(solvent_run.listing, () => {
+    write_file("limits", "ignore 0 2\nnamed A 1.5 7 0.2\nunnamed 0.1\ntotal 0.5\n")
+    expect run_command("report lab --limits limits")
+      == refusal("line 2: this window overlaps an earlier one")
+    expect run_command("report lab --limits gone") == refusal(`"gone": no such file or folder`)
 
-      write_file("limits", "unnamed 1")
-      expect run_command("report lab --limits limits") == refusal("total is missing")
-    },
-  )
+    write_file("limits", "unnamed 1")
+    expect run_command("report lab --limits limits") == refusal("total is missing")
+  })
 }
 
 test "a move alone makes the report exit with 1, and limits clear no flag" with scenarios {
-  with_limits(solvent_run.listing, "ignore 0 2\nunnamed 0.22\ntotal 1", () => {
+  with_lab(solvent_run.listing, () => {
+    write_file("limits", "ignore 0 2\nunnamed 0.22\ntotal 1")
     expect run_command("report lab").exit_code == 0
     expect run_command("report lab --limits limits").exit_code == 1
   })
 
-  with_limits(tail_run.listing, "ignore 0 1\nunnamed 100\ntotal 100", () => {
+  with_lab(tail_run.listing, () => {
+    write_file("limits", "ignore 0 1\nunnamed 100\ntotal 100")
     report = run_command("report lab --limits limits")
     expect report.exit_code == 1 and not report.stdout[tail_run.report.size..].contains("!")
   })
@@ -704,7 +686,7 @@ test "no text in either file can fake or hide an impurity's flag" with scenarios
   var run = listing.parse(solvent_run.listing)
   run.settings.batch = "\n{fake}"
   run.history.push(Entry { time: 0, author: "\n{fake}", action: :noted, comment: "\r{fake}" })
-  scenarios.run(main, autostart: false, () => {
+  on_machine(() => {
     write_file("lab", lab_file.encode(run))
     write_file("limits", "# {fake}\nignore 0 2\nnamed {name} 5.5 7 0.2\nunnamed 1\ntotal 1")
     report = run_command("report lab --limits limits")
@@ -719,31 +701,14 @@ test "no text in either file can fake or hide an impurity's flag" with scenarios
 
 // ## Brief reports
 
-// A run with a sample each second, whose main peak is at 1 s.
-fn listing_of(batch: Str, samples: Str, history: Str = "") -> Text {
-  """
-    batch {batch}
-    interval_ms 1000
-    baseline 0 0
-    least_height 2
-    main_peak_at 1
-    least_purity 98
-    samples {samples}
-    {history}
-    """
-}
-
-const usual_settings = """
-  Limit: at least 98.000% of the area in the peak at 1 s
-  Settings: baseline from 0 to 0 µV, least height 2 µV
-  """
-
 const tries_head = "{usual_settings}\nBefore any edit: 99.000% PASS"
 
 // An impurity of 60 µV·s from 3 to 5 s is named A, and one of 40 from 6 to 8 s is unnamed.
 fn with_tries(batch: Str, history: Str, scene: fn()) {
-  limits = "named A 3.000 5.000 0.700\nunnamed 0.500\ntotal 1.500\nthreshold 0.000\n"
-  with_limits(listing_of(batch, "0 9900 0 0 60 0 0 40 0", history), limits, scene)
+  with_lab(listing_of(batch, "0 9900 0 0 60 0 0 40 0", history), () => {
+    write_file("limits", "named A 3.000 5.000 0.700\nunnamed 0.500\ntotal 1.500\nthreshold 0.000\n")
+    scene()
+  })
 }
 
 test "a brief report lists only the last try, as the full one does" with scenarios {
@@ -844,11 +809,7 @@ test "another author, a note or other ends break a series of tries" with scenari
          99.158% PASS -> 99.079% PASS
 
     After all edits: 99.079% PASS
-    Edits that changed the verdict: none
-    Edits that can't be replayed: none
-    Results that are unexplained: none
-    Results that were reproduced: none
-    Tries that were left out: entry 7
+    {empty_summary}Tries that were left out: entry 7
 
     """
 
@@ -863,11 +824,7 @@ test "a brief report says when nothing was left out" with scenarios {
     {tries_head}
 
     After all edits: 99.000% PASS
-    Edits that changed the verdict: none
-    Edits that can't be replayed: none
-    Results that are unexplained: none
-    Results that were reproduced: none
-    Tries that were left out: none
+    {empty_summary}Tries that were left out: none
 
     Impurities before any edit: PASS
     Impurities after all edits: PASS
@@ -967,7 +924,8 @@ test "a brief report says who moved an impurity limit, and why" with scenarios {
     """
 
   limits = "named A 3 5 0.5\nunnamed 0.5\ntotal 1.5\n"
-  with_limits(listing_of("TRIES", "0 9900 0 0 60 0", history), limits, () => {
+  with_lab(listing_of("TRIES", "0 9900 0 0 60 0", history), () => {
+    write_file("limits", limits)
     expect run_command("report lab --limits limits --brief")
       == CommandResult { exit_code: 1, stdout: brief }
   })
@@ -1016,7 +974,7 @@ test "a run that stops partway up a peak is flagged" with scenarios {
 
 test "a cut-off start comes first, and neither a verdict nor an edit clears one" with scenarios {
   history = each("", "redraw 2027-01-09T09:00:00Z ann 0 3 2 50")
-  with_limits(listing_of("BOTH", "2 {each(90, 9900)} 0 50", history), "", () => {
+  with_lab(listing_of("BOTH", "2 {each(90, 9900)} 0 50", history), () => {
     report = run_command("report lab {each("", "--brief")}")
     expect report.exit_code == 1 and report.stdout.starts_with("""
       Batch BOTH
@@ -1031,7 +989,7 @@ test "a cut-off start comes first, and neither a verdict nor an edit clears one"
 // ## Mistaken windows
 
 test "a window that ends after the run is flagged" with scenarios {
-  short_run = Sample { listing: listing_of("SHORT", "0 9900 0 10 100"), report: short_report }
+  short_run = ReportedRun { listing: listing_of("SHORT", "0 9900 0 10 100"), report: short_report }
   expect_impurities(short_run, "named G 5 7 0.01\nunnamed 1\ntotal 1\nthreshold 0.05\n", 1, """
     ! WINDOW PAST THE RUN: G ends at 7 s, and the run at 4 s
     Impurities before any edit: PASS
@@ -1051,7 +1009,8 @@ test "a window in minutes, or one that ignores the whole run, can be seen" with 
     ("ignore 0 20", "  peak from 3 to 5 s: ignored, window 0 to 20 s"),
   )
 
-  with_limits(listing_of("G", "0 9900 0 0 8 0"), "{window}\nunnamed 0.1\ntotal 1", () => {
+  with_lab(listing_of("G", "0 9900 0 0 8 0"), () => {
+    write_file("limits", "{window}\nunnamed 0.1\ntotal 1")
     report = run_command("report lab --limits limits")
     expect report.exit_code == 0 and report.stdout.lines().has(line)
   })
@@ -1061,7 +1020,8 @@ test "each late name is flagged in order, whatever the verdict, and nothing else
     with scenarios {
   limits = "named Z 7 9 1\nnamed On 4 5 1\nnamed A 5 5.001 1\nignore 10 20\nunnamed 0.1\ntotal 1"
   samples = each("0 9900 0 0 8 0", "0 9900 0 0 80 0", "0 0 0 0 0 0")
-  with_limits(listing_of("LATE", samples), limits, () => {
+  with_lab(listing_of("LATE", samples), () => {
+    write_file("limits", limits)
     report = run_command("report lab --limits limits")
     expect report.exit_code == 1 and report.stdout.count("!") == 2
     expect report.stdout.contains("""
@@ -1077,7 +1037,7 @@ test "each late name is flagged in order, whatever the verdict, and nothing else
 // ## Joined impurities
 
 test "an impurity that's joined to another is held to its own limit" with scenarios {
-  joined_run = Sample {
+  joined_run = ReportedRun {
     listing: listing_of("JOINED", "0 9900 0 0 50 1 40 0"),
     report: """
       Batch JOINED
@@ -1108,7 +1068,7 @@ test "an impurity that's joined to another is held to its own limit" with scenar
 
 test "a baseline through a joined impurity doesn't clear its doubts" with scenarios {
   redraw = "redraw 2027-01-09T09:00:00Z ann 0 4 0 500 | Drift"
-  hidden_run = Sample {
+  hidden_run = ReportedRun {
     listing: listing_of("HID", "0 9000 20 400 0", redraw),
     report: """
       Batch HID

@@ -1,22 +1,11 @@
-import ./listing
+import ./fixtures { run_of }
 import ./replay
 import ./runs { Settings }
 
 // Returns the numbers of the entries that are left out. The batch passes, unless the baseline of
 // its impurity, from 3 to 5, is drawn at -51 µV or lower.
 fn left_out_of(history: [Str], movers: [Size] = []) -> List<Int> {
-  entries =
-    history.map(entry => "{entry.cut(' ').0} 2027-01-09T09:00:00Z {entry.cut(' ').1 else ""}")
-  run = listing.parse("""
-    batch B1
-    interval_ms 1000
-    baseline 0 0
-    least_height 2
-    main_peak_at 1
-    least_purity 98
-    samples 0 9800 0 0 100 0 0
-    {entries.join("\n")}
-    """)
+  run = run_of("0 9800 0 0 100 0 0", history)
   Settings { criterion, detection, .. } = run.settings
   audit = replay.audit(run.automatic_integration(), criterion, detection, run.history)
   var numbers = List<Int>()
