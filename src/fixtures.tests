@@ -40,3 +40,20 @@ pub const empty_summary = """
   Results that were reproduced: none
 
   """
+
+// A main peak of 97 µV·s and an impurity of 3, so the batch starts below its limit.
+pub fn small_run(history: Str = "") -> Text {
+  """
+    batch B1
+    interval_ms 1000
+    baseline 0 0
+    least_height 1
+    main_peak_at 1
+    least_purity 98
+    samples 0 97 0 3 0
+    {history}
+    """
+}
+
+// A run, and its report without limits.
+pub data ReportedRun { listing: Text, report: Text }
