@@ -152,6 +152,73 @@ test "whatever fails, a file is written wholly or not at all" with scenarios {
   with_lab(small_run(crossing), () => check_all_or_nothing(command))
 }
 
+// ## One file through every command
+
+test "a file with every kind of entry is packed, reported, noted and listed" with scenarios {
+  odd_listing = """
+    batch ODD
+    interval_ms 500
+    baseline 0 0
+    least_height 2
+    main_peak_at 3
+    least_purity 98.000
+    samples 6 0 0 1960 0 0 20 40 20 0
+    split 2027-01-09T09:00:00Z ann 7 | Two impurities
+    split 2027-01-09T09:01:00Z ann 4
+    redraw 2027-01-09T09:02:00Z bo 7 9 40 0
+    result 2027-01-09T09:03:00Z bo pass 98.840 0 1 1.5000 2 4 980.0000 5 7 10.0000
+    note 2027-01-09T09:04:00Z cy | Ask bo
+
+    """
+  odd_report = """
+    Batch ODD
+    Limit: at least 98.000% of the area in the peak at 1.5 s
+    Settings: baseline from 0 to 0 µV, least height 2 µV
+    ! CUT-OFF PEAK: the run starts 6 µV above its baseline
+    Before any edit: 95.937% FAIL
+
+      1. 2027-01-09T09:00:00Z ann split a peak at 3.5 s
+         "Two impurities"
+         95.937% FAIL -> 95.937% FAIL
+    ! 2. 2027-01-09T09:01:00Z ann split a peak at 2 s
+         CAN'T BE REPLAYED: it isn't inside a peak
+      3. 2027-01-09T09:02:00Z bo drew a baseline from 3.5 s (40 µV) to 4.5 s (0 µV)
+         95.937% FAIL -> 97.853% FAIL
+    ! 4. 2027-01-09T09:03:00Z bo saved a result: 98.840% PASS
+         UNEXPLAINED: the recorded edits give 97.853% FAIL
+         peak from 2.5 to 3.5 s: saved 10.0000 µV·s, recalculated 20.0000
+         peak from 3.5 to 4.5 s: not saved, recalculated 0.0000 µV·s
+      5. 2027-01-09T09:04:00Z cy added a note
+         "Ask bo"
+
+    After all edits: 97.853% FAIL
+    Edits that changed the verdict: none
+    Edits that can't be replayed: entry 2
+    Results that are unexplained: entry 4
+    Results that were reproduced: none
+
+    """
+  odd_peaks = """
+    From (s)  To (s)  Area (µV·s)
+           0     0.5       1.5000
+           1       2     980.0000  main peak
+         2.5     3.5      20.0000
+         3.5     4.5      20.0000
+       Total            1021.5000
+    Purity: 95.937% FAIL
+
+    """
+
+  with_lab(odd_listing, () => {
+    expect run_command("report lab") == CommandResult { exit_code: 1, stdout: odd_report }
+    expect run_command("note lab --by 'Cy Okafor' 'Entry 4 needs an investigation'")
+      == CommandResult {}
+    expect run_command("peaks lab --after 1") == CommandResult { stdout: odd_peaks }
+    expect run_command("pack listing lab") == refusal(`"lab": it already exists`)
+    expect run_command("report listing") == refusal("at byte 0: this isn't a laboratory file")
+  })
+}
+
 // ## The README
 
 const example: [u8] = embed "../examples/batch.txt"

@@ -251,3 +251,26 @@ test "a doubt is removed only if its limit no longer has one, and the impurities
   failing = audit_of(samples, limits, ["redraw ann 0 4 0 500", "redraw ann 5 7 -50 -50"])
   expect failing.moves.size == 1 and failing.doubts.is_empty()
 }
+
+// There's no second look between edits. README.md gives that as a limit.
+test "a doubt that one edit raises and the next removes isn't flagged" with scenarios {
+  history = """
+    redraw 2027-01-09T09:00:00Z ann 3 5 -100 100
+    redraw 2027-01-09T09:01:00Z ann 3 5 0 0
+    """
+  report = """
+    Batch BACK
+    {usual_settings}
+    Before any edit: 98.116% PASS
+
+      1. 2027-01-09T09:00:00Z ann drew a baseline from 3 s (-100 µV) to 5 s (100 µV)
+         98.116% PASS -> 98.116% PASS
+      2. 2027-01-09T09:01:00Z ann drew a baseline from 3 s (0 µV) to 5 s (0 µV)
+         98.116% PASS -> 98.116% PASS
+
+    After all edits: 98.116% PASS
+    {empty_summary}
+    """
+
+  expect_report(listing_of("BACK", "0 9900 0 0 190 0", history), CommandResult { stdout: report })
+}
