@@ -1,21 +1,18 @@
 #!/usr/bin/env python3
 """Writes random laboratory files, and checks that the built program prints the model's entries,
 flags, purities, verdicts and areas."""
-import os
 import random
 import re
-import struct
-import subprocess
 import sys
 from collections import Counter, namedtuple
 from datetime import datetime, timedelta
 from decimal import Decimal
 from fractions import Fraction
-from pathlib import Path
 
 sys.dont_write_bytecode = True
 import plain_model as model
 from plain_model import seconds
+from program import recheck, write_lab
 
 TOPICS = ["Edits that changed the verdict", "Edits that can't be replayed",
           "Results that are unexplained", "Results that were reproduced"]
@@ -25,7 +22,7 @@ LABELS = ["PASS", "FAIL", "NO VERDICT"]
 
 # `listed` has the entries under each topic, `shown` each result in the order that the report
 # mentions it, and `states` the true result before the first entry and after each one.
-Case = namedtuple("Case", "file settings listed shown states entries doubts cut_offs")
+Case = namedtuple("Case", "settings samples history listed shown states entries doubts cut_offs")
 
 # What the report has to say of an entry, apart from its flag.
 Entry = namedtuple("Entry", "time author comment deed differences", defaults=[[]])
@@ -126,15 +123,9 @@ def random_case(rng):
         if states[-1].verdict != before.verdict:
             expected[CHANGED].append(number)
 
-    file = model.lab_file(settings, struct.pack(f"<{count}i", *samples), history)
     doubts = model.doubt_lines(settings, samples, peaks)
-    return Case(file, settings, expected, shown + [states[-1]], states, entries, doubts,
+    return Case(settings, samples, history, expected, shown + [states[-1]], states, entries, doubts,
                 model.cut_off_lines(settings, samples))
-
-
-def recheck(*arguments):
-    return subprocess.run([os.environ["PROGRAM"], *arguments], capture_output=True,
-                          encoding="utf-8")
 
 
 def outcomes_in(text):
@@ -196,7 +187,7 @@ seen = Counter()
 for seed in range(1000):
     rng = random.Random(seed)
     case = random_case(rng)
-    Path("lab").write_bytes(case.file)
+    write_lab(case.settings, case.samples, case.history)
     check_report(seed, case)
     check_peaks(seed, case, rng.randrange(len(case.states)))
     seen.update({topic: len(entries) for topic, entries in case.listed.items()})

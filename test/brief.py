@@ -2,30 +2,21 @@
 """Draws histories that are full of baselines that were drawn again, or nearly so. Each brief report
 has to be the full one, less just the entries that the model leaves out, and with a line that names
 those. Then it tries a million of them in one series."""
-import os
 import random
 import re
-import resource
-import struct
-import subprocess
 import sys
 from collections import Counter
-from pathlib import Path
 
 sys.dont_write_bytecode = True
 import impurity_model
 import plain_model as model
+from program import recheck, write_lab, write_limits
 
 SAMPLES = [0, 9900, 0, 0, 60, 0, 0, 40, 0]
 SETTINGS = model.Settings(1000, 0, 0, 2, 1, 99_000)
 LIMITS = impurity_model.Limits([], [impurity_model.Named("A", 3000, 5000, 550)], 500, 1500, 0)
 AUTHORS = ["ann", "Ann", "ann ", "", "Zo\u00eb", "Zoe\u0308", "a\n", "a\r"]
 COMMENTS = ["", "Drift", "\n! 1. fake", "\nTries that were left out: none"]
-
-
-def write_lab(history):
-    sample_bytes = struct.pack(f"<{len(SAMPLES)}i", *SAMPLES)
-    Path("lab").write_bytes(model.lab_file(SETTINGS, sample_bytes, history))
 
 
 def verdicts_of(peaks, options):
@@ -67,10 +58,7 @@ def random_history(rng):
 
 
 def report(*options):
-    done = subprocess.run([os.environ["PROGRAM"], "report", "lab", *options], capture_output=True,
-                          encoding="utf-8",
-                          preexec_fn=lambda: resource.setrlimit(resource.RLIMIT_CPU, (15, 15)))
-    assert done.returncode in (0, 1) and not done.stderr, (done.returncode, done.stderr)
+    done = recheck("report", "lab", *options, cpu_seconds=15)
     return done.returncode, done.stdout
 
 
@@ -83,11 +71,11 @@ def shortened(full, left_out):
                   rf"\g<0>Tries that were left out: {named}\n", listed, flags=re.M)
 
 
-Path("limits").write_text("\n".join(impurity_model.file_lines(LIMITS)))
+write_limits(impurity_model.file_lines(LIMITS))
 seen = Counter()
 for seed in range(1000):
     history, drawings, stages = random_history(random.Random(seed))
-    write_lab(history)
+    write_lab(SETTINGS, SAMPLES, history)
     tries = model.earlier_tries(drawings)
     for options in [], ["--limits", "limits"]:
         verdicts = [verdicts_of(peaks, options) for peaks in stages]
@@ -110,7 +98,7 @@ for seed in range(1000):
 assert len(seen) == 7 and min(seen.values()) >= 20, seen
 
 TRIES = 1_000_000
-write_lab([model.baseline_record(model.Line(3, 5, 0, 0))] * TRIES)
+write_lab(SETTINGS, SAMPLES, [model.baseline_record(model.Line(3, 5, 0, 0))] * TRIES)
 code, brief = report("--brief")
 lines = brief.splitlines()
 assert code == 0 and len(lines) == 14 and lines[5].startswith(f"  {TRIES}. "), lines[:13]

@@ -3,18 +3,15 @@
 sample, or after the last, and limits on or beside a share. Each report has to be the one without
 limits, and then just what the model gives."""
 import math
-import os
 import random
-import struct
-import subprocess
 import sys
 from collections import Counter
-from pathlib import Path
 
 sys.dont_write_bytecode = True
 import impurity_model
 import plain_model as model
 from impurity_model import Limits, Named
+from program import recheck, write_lab, write_limits
 
 
 def random_run(rng):
@@ -78,11 +75,6 @@ def random_limits(rng, settings, samples, stages):
                            unnamed=near("unnamed"), total=near("total"))
 
 
-def report(*options):
-    return subprocess.run([os.environ["PROGRAM"], "report", "lab", *options], capture_output=True,
-                          encoding="utf-8")
-
-
 WANTED = ["PASS -> ", "FAIL -> ", ") -> ", "-> NO VERDICT", "DOUBTFUL IMPURITY: N",
           "DOUBTFUL IMPURITY: unnamed", "DOUBTFUL IMPURITY: total", "all edits: PASS",
           "all edits: FAIL", "no main peak", "negative area", "area is zero", ": ignored",
@@ -94,13 +86,12 @@ for seed in range(3000):
     rng = random.Random(seed)
     settings, samples, history, stages = random_run(rng)
     limits = random_limits(rng, settings, samples, stages)
-    sample_bytes = struct.pack(f"<{len(samples)}i", *samples)
-    Path("lab").write_bytes(model.lab_file(settings, sample_bytes, history))
-    Path("limits").write_text("\n".join(impurity_model.file_lines(limits)))
+    write_lab(settings, samples, history)
+    write_limits(impurity_model.file_lines(limits))
 
     lines = impurity_model.report_lines(settings, samples, limits, stages)
     section = "".join(f"\n{line}" for line in lines) + "\n"
-    plain, done = report(), report("--limits", "limits")
+    plain, done = recheck("report", "lab"), recheck("report", "lab", "--limits", "limits")
     context = seed, limits, section, done.returncode, done.stdout, done.stderr
     assert done.stdout == plain.stdout + section, context
     assert done.returncode == int(plain.returncode == 1 or "\n!" in section), context

@@ -1,31 +1,22 @@
 #!/usr/bin/env python3
 """Checks limits on 5 million samples with 1,000 peaks and 4,000 edits, in the shapes that could
 make that slow, and on the most peaks and valleys that as many samples can hold."""
-import os
-import resource
-import subprocess
 import sys
 import time
-from array import array
-from pathlib import Path
 
 sys.dont_write_bytecode = True
 import plain_model as model
+from program import recheck, write_lab, write_limits
 
 PEAKS, WIDTH, EDITS, LOW, HIGH = 1000, 5000, 4000, -2**31, 2**31 - 1
 LAST = PEAKS * WIDTH
 
 
 def impurity_lines(shape, samples, history, limits, level=0, ms=1000, cpu_seconds=5):
-    def limit():
-        resource.setrlimit(resource.RLIMIT_CPU, (cpu_seconds, cpu_seconds))
-
-    settings = model.Settings(ms, level, level, 1, 1, 0)
-    Path("lab").write_bytes(model.lab_file(settings, array("i", samples).tobytes(), history))
-    Path("limits").write_text("\n".join(limits))
+    write_lab(model.Settings(ms, level, level, 1, 1, 0), samples, history)
+    write_limits(limits)
     started = time.monotonic()
-    done = subprocess.run([os.environ["PROGRAM"], "report", "lab", "--limits", "limits"],
-                          capture_output=True, encoding="utf-8", preexec_fn=limit)
+    done = recheck("report", "lab", "--limits", "limits", cpu_seconds=cpu_seconds)
     print(f"{shape}: {time.monotonic() - started:.2f} s")
     assert done.returncode == int("\n!" in done.stdout), (shape, done.returncode, done.stderr)
     assert "Edits that can't be replayed: none" in done.stdout, shape

@@ -1,21 +1,20 @@
 #!/usr/bin/env python3
 """Runs each command on far more than an instrument records: 5 million samples at the extremes of
 their range, 1,000 peaks and 4,000 edits."""
-import os
-import struct
 import subprocess
 import sys
 from pathlib import Path
 
 sys.dont_write_bytecode = True
 import plain_model as model
+from program import PROGRAM, recheck, write_lab
 
 PEAKS, WIDTH, LOW, HIGH, MS = 1000, 5000, -2**31, 2**31 - 1, 65535
 
 
-def recheck(*arguments):
-    done = subprocess.run([os.environ["PROGRAM"], *arguments], capture_output=True, check=True,
-                          encoding="utf-8", timeout=60)
+def lines_of(*arguments):
+    done = recheck(*arguments)
+    assert done.returncode == 0, arguments
     return done.stdout.splitlines()
 
 
@@ -26,24 +25,21 @@ for start in starts:
     history.append(model.baseline_record(model.Line(start, start + WIDTH, LOW, LOW + 7)))
     history += [model.split_record(start + offset) for offset in (1111, 2222, 3333)]
 
-sample_bytes = struct.pack(f"<{WIDTH}i", *one_peak) * PEAKS + struct.pack("<i", LOW)
-file = model.lab_file(model.Settings(MS, LOW, LOW, 1, 1, 98_000), sample_bytes, history)
-Path("lab").write_bytes(file)
+file = write_lab(model.Settings(MS, LOW, LOW, 1, 1, 98_000), one_peak * PEAKS + [LOW], history)
 
-assert "Edits that can't be replayed: none" in recheck("report", "lab")
+assert "Edits that can't be replayed: none" in lines_of("report", "lab")
 
 total = PEAKS * 5 * MS * (2 * (WIDTH - 1) * (HIGH - LOW) - 7 * WIDTH)
-table = recheck("peaks", "lab")
+table = lines_of("peaks", "lab")
 assert len(table) == 4 * PEAKS + 3
 assert table[-2].split() == ["Total", f"{total // 10_000}.{total % 10_000:04}"], table[-2]
 
 # Twelve reviewers add notes at the same time.
 notes = [f"remark {number}" for number in range(12)]
-reviewers = [subprocess.Popen([os.environ["PROGRAM"], "note", "lab", "--by", "bo", note])
-             for note in notes]
+reviewers = [subprocess.Popen([PROGRAM, "note", "lab", "--by", "bo", note]) for note in notes]
 assert [reviewer.wait() for reviewer in reviewers] == [0] * len(notes)
 assert Path("lab").read_bytes().startswith(file)
-report = recheck("report", "lab")
+report = lines_of("report", "lab")
 assert all(report.count(f'     "{note}"') == 1 for note in notes)
 
 # `pack` writes the same bytes as the model does.
@@ -56,5 +52,5 @@ with open("listing", "w") as listing:
         listing.write(f"redraw {head} {start} {start + WIDTH} {LOW} {LOW + 7}\n")
         listing.writelines(f"split {head} {start + offset}\n" for offset in (1111, 2222, 3333))
 
-recheck("pack", "listing", "packed")
+lines_of("pack", "listing", "packed")
 assert Path("packed").read_bytes() == file

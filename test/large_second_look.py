@@ -1,28 +1,20 @@
 #!/usr/bin/env python3
 """Takes a second look at 5 million samples, in the shapes that could make it slow: those where a
 valley's walls are far away, those with the most valleys or peaks, and one that's nearly all dip."""
-import os
-import resource
-import subprocess
 import sys
-from array import array
-from pathlib import Path
 
 sys.dont_write_bytecode = True
 import plain_model as model
+from program import recheck, write_lab
 
 HALF, HIGH = 2_500_000, 2**31 - 1
 LAST = 2 * HALF
 
 
 def expect_doubt(shape, samples, main_at, doubt, least_purity=100_000, history=()):
-    def limit():
-        resource.setrlimit(resource.RLIMIT_CPU, (5, 5))
-
     settings = model.Settings(1000, 0, 0, 5, main_at, least_purity)
-    Path("lab").write_bytes(model.lab_file(settings, array("i", samples).tobytes(), history))
-    done = subprocess.run([os.environ["PROGRAM"], "report", "lab"], capture_output=True,
-                          encoding="utf-8", preexec_fn=limit)
+    write_lab(settings, samples, history)
+    done = recheck("report", "lab", cpu_seconds=5)
     context = shape, done.returncode, done.stdout, done.stderr
     assert done.returncode == int(any([doubt, model.cut_off_lines(settings, samples)])), context
     doubts = ["! DOUBTFUL PASS: {}% FAIL with dips filled and the main peak from {} to {} s"

@@ -1,26 +1,13 @@
 #!/usr/bin/env python3
 """Replays a long history over very many peaks, as noise gives when the least height is low. The
 work mustn't grow with the entries times the peaks."""
-import os
-import resource
-import struct
-import subprocess
 import sys
-from pathlib import Path
 
 sys.dont_write_bytecode = True
 import plain_model as model
+from program import recheck, write_lab
 
 PEAKS, ENTRIES = 100_000, 20_000
-
-
-def recheck(command, cpu_seconds):
-    def limit():
-        resource.setrlimit(resource.RLIMIT_CPU, (cpu_seconds, cpu_seconds))
-
-    return subprocess.run([os.environ["PROGRAM"], command, "lab"], capture_output=True,
-                          encoding="utf-8", preexec_fn=limit)
-
 
 # Each takes the start of a peak that's 2 samples wide. It's given with what the report says of it.
 KINDS = {
@@ -36,15 +23,14 @@ KINDS = {
     "a note": (lambda _: model.note_record(), "added a note"),
 }
 
-sample_bytes = struct.pack("<3i", 0, 9, 0) * PEAKS + struct.pack("<i", 0)
+samples = [0, 9, 0] * PEAKS + [0]
 starts = range(0, 3 * PEAKS, 3 * PEAKS // ENTRIES)
 for kind, (record_at, words) in KINDS.items():
     history = map(record_at, starts)
-    file = model.lab_file(model.Settings(1000, 0, 0, 1, starts[-1], 98_000), sample_bytes, history)
-    Path("lab").write_bytes(file)
+    write_lab(model.Settings(1000, 0, 0, 1, starts[-1], 98_000), samples, history)
     # A split also moves the later peaks along, and a result prints two dozen lines.
     cpu_seconds = 15 if kind in ("a split", "a result") else 2
-    report = recheck("report", cpu_seconds)
+    report = recheck("report", "lab", cpu_seconds=cpu_seconds)
     assert report.returncode == int("\n!" in report.stdout), (kind, report.returncode)
     assert report.stdout.count(words) == ENTRIES, kind
-    assert recheck("peaks", cpu_seconds).returncode == 0, kind
+    assert recheck("peaks", "lab", cpu_seconds=cpu_seconds).returncode == 0, kind

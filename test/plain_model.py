@@ -160,10 +160,11 @@ def note_record(head=HEAD):
     return 6, head
 
 
-def lab_file(settings, sample_bytes, history):
+def lab_file(settings, samples, history):
     file = bytearray(b"CHROMAT1")
     settings_body = sized(b"B1") + struct.pack("<HiiIIq", *settings)
-    for kind, body in [(1, settings_body), (2, sample_bytes), *history, (7, b"")]:
+    samples_body = struct.pack(f"<{len(samples)}i", *samples)
+    for kind, body in [(1, settings_body), (2, samples_body), *history, (7, b"")]:
         record = bytes([kind]) + sized(body)
         file += record + struct.pack("<I", zlib.crc32(record, zlib.crc32(file[-4:])))
     return file

@@ -2,16 +2,13 @@
 """Draws small runs that are full of dips, valleys and ties, and reports each against limits on both
 sides of the model's second look, before and after the edits. Just the passes that don't survive it may
 be called doubtful, and just the doubts that are gone may be called removed."""
-import os
 import random
-import struct
-import subprocess
 import sys
 from collections import Counter
-from pathlib import Path
 
 sys.dont_write_bytecode = True
 import plain_model as model
+from program import recheck, write_lab
 
 
 def random_run(rng):
@@ -42,10 +39,8 @@ def random_run(rng):
 
 def check(seed, settings, samples, history, stages):
     """Returns the words that the doubt was flagged with, or None."""
-    sample_bytes = struct.pack(f"<{len(samples)}i", *samples)
-    Path("lab").write_bytes(model.lab_file(settings, sample_bytes, history))
-    done = subprocess.run([os.environ["PROGRAM"], "report", "lab"], capture_output=True,
-                          encoding="utf-8")
+    write_lab(settings, samples, history)
+    done = recheck("report", "lab")
     doubts = model.doubt_lines(settings, samples, stages[-1])
     context = seed, settings, samples, doubts, done.stdout, done.stderr
     assert done.stdout.split("\nAfter all edits: ")[1].splitlines()[1:-4] == doubts, context
