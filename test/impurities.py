@@ -12,37 +12,7 @@ import impurity_model
 import plain_model as model
 from impurity_model import Limits, Named
 from program import recheck, write_lab, write_limits
-
-
-def random_run(rng):
-    """Returns the settings, the samples, the history, and the peaks before and after each entry."""
-    scale = rng.choice([1, 1, 1, 2**31 // 40])
-
-    def low_level():
-        return rng.randint(-4, 2) * scale
-
-    levels = rng.choice([[-9, -2, 0, 3, 3, 4, 5, 8, 9, 40], [-4, -4, 3, 9, 9, 40], [0, 0, 2, 4]])
-    samples = [rng.choice(levels) * scale for _ in range(rng.randint(3, 24))]
-    settings = model.Settings(rng.choice([1, 333, 65535]), low_level(), low_level(),
-                              rng.choice([0, 1, 2, 5]) * scale, rng.randrange(len(samples)),
-                              rng.choice([0, 50_000]))
-    history, stages = [], [model.automatic_peaks(settings, samples)]
-    for _ in range(rng.randrange(7) if stages[0] else 0):
-        peaks, kind = stages[-1], rng.choice(["split", "split", "redraw", "wide", "flat", "note"])
-        start, end, _ = rng.choice(peaks)
-        if kind == "note":
-            record, edited = model.note_record(), None
-        elif kind == "split":
-            at = rng.randint(start, end)
-            record, edited = model.split_record(at), model.split(peaks, at)
-        else:
-            end = rng.randint(end, len(samples)) if kind == "wide" else end
-            ends = (samples[start], samples[end]) if kind == "flat" else (low_level(), low_level())
-            line = model.Line(start, end, *ends)
-            record, edited = model.baseline_record(line), model.redraw(peaks, line, samples)
-        history.append(record)
-        stages.append(edited or peaks)
-    return settings, samples, history, stages
+from random_runs import random_run
 
 
 def random_limits(rng, settings, samples, stages):

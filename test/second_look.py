@@ -9,32 +9,7 @@ from collections import Counter
 sys.dont_write_bytecode = True
 import plain_model as model
 from program import recheck, write_lab
-
-
-def random_run(rng):
-    """Returns the settings, the samples, the history, and the peaks before and after each edit."""
-    scale = rng.choice([1, 1, 1, 2**31 // 40])
-
-    def low_level():
-        return rng.randint(-4, 2) * scale
-
-    samples = [rng.choice([-9, -2, 0, 3, 3, 4, 5, 8, 9, 40]) * scale
-               for _ in range(rng.randint(3, 20))]
-    settings = model.Settings(rng.choice([1, 333, 65535]), low_level(), low_level(),
-                              rng.choice([0, 1, 2, 5, 6]) * scale, rng.randrange(len(samples)), 0)
-    history, stages = [], [model.automatic_peaks(settings, samples)]
-    for _ in range(rng.randrange(4) if stages[0] else 0):
-        peaks = stages[-1]
-        start, end, _ = rng.choice(peaks)
-        if end - start > 1 and rng.random() < 0.4:
-            at = rng.randrange(start + 1, end)
-            history.append(model.split_record(at))
-            stages.append(model.split(peaks, at))
-        else:
-            line = model.Line(start, end, low_level(), low_level())
-            history.append(model.baseline_record(line))
-            stages.append(model.redraw(peaks, line, samples))
-    return settings, samples, history, stages
+from random_runs import ROUGH, random_run
 
 
 def check(seed, settings, samples, history, stages):
@@ -52,7 +27,10 @@ def check(seed, settings, samples, history, stages):
 
 seen = Counter()
 for seed in range(1000):
-    settings, samples, history, stages = random_run(random.Random(seed))
+    # An edit that can't be made would be flagged, and the exit code would then say nothing of doubts.
+    settings, samples, history, stages = random_run(
+        random.Random(seed), level_sets=[ROUGH], least_heights=[0, 1, 2, 5, 6],
+        kinds=["split", "redraw"], only_edits_that_apply=True)
     purity = model.result(settings, samples, stages[-1]).purity
     limits = {100_000}
     if purity is not None:
