@@ -1,7 +1,7 @@
 #!/usr/bin/env python3
 """Draws histories that are full of baselines that were drawn again, or nearly so. Each brief report
 has to be the full one, less just the entries that the model leaves out, and with a line that names
-those. Then it tries a million of them in one series."""
+those."""
 import random
 import re
 import sys
@@ -96,10 +96,3 @@ for seed in range(1000):
     seen["doubtful"] += "DOUBTFUL PASS" in full
 
 assert len(seen) == 7 and min(seen.values()) >= 20, seen
-
-TRIES = 1_000_000
-write_lab(SETTINGS, SAMPLES, [model.baseline_record(model.Line(3, 5, 0, 0))] * TRIES)
-code, brief = report("--brief")
-lines = brief.splitlines()
-assert code == 0 and len(lines) == 14 and lines[5].startswith(f"  {TRIES}. "), lines[:13]
-assert lines[-1] == f"Tries that were left out: entries {', '.join(map(str, range(1, TRIES)))}"

@@ -27,7 +27,7 @@ def check(seed, settings, samples, history, stages):
 
 seen = Counter()
 for seed in range(1000):
-    # An edit that can't be made would be flagged, and the exit code would then say nothing of doubts.
+    # An edit that can't be made is flagged, so the exit code would say nothing of doubts.
     settings, samples, history, stages = random_run(
         random.Random(seed), level_sets=[ROUGH], least_heights=[0, 1, 2, 5, 6],
         kinds=["split", "redraw"], only_edits_that_apply=True)
