@@ -221,13 +221,33 @@ test "a file with every kind of entry is packed, reported, noted and listed" wit
 
 // ## The README
 
-const example: [u8] = embed "../examples/batch.txt"
+const readme: [u8] = embed "../README.md"
+const example_listing: [u8] = embed "../examples/batch.txt"
+const example_limits: [u8] = embed "../examples/usual.lim"
 
-test "the example in the README" with scenarios {
+// Runs a command, which has to be in the README, and returns what it prints.
+fn run_as_shown(arguments: Str, exit_code: u8) -> Text {
+  expect is_in_readme("tmp/recheck {arguments}")
+  result = run_command(arguments)
+  expect result.exit_code == exit_code and result.stderr == ""
+  result.stdout
+}
+
+// The README indents each example.
+fn is_in_readme(example: Str) -> Bool {
+  lines = example.lines().map(line => if line.is_empty() { "" } else { "    {line}" })
+  readme.contains("\n{lines.join("\n")}\n")
+}
+
+test "every example in the README runs as shown" with scenarios {
   on_machine(() => {
-    write_file("batch.txt", example)
-    expect run_command("pack batch.txt batch.lab") == CommandResult {}
-    expect run_command("report batch.lab").stdout.ends_with("""
+    write_file("examples/batch.txt", example_listing)
+    write_file("examples/usual.lim", example_limits)
+    write_file("tmp/recheck", "")  // This stands for the build, which makes the folder.
+    expect run_as_shown("pack examples/batch.txt tmp/batch.lab", 0) == ""
+
+    report = run_as_shown("report tmp/batch.lab", 1)
+    expect is_in_readme(report) and report.ends_with("""
       After all edits: 97.343% PASS
       ! DOUBT REMOVED BY EDITS: 96.742% FAIL with dips filled and the main peak from 17 to 30.5 s
       Edits that changed the verdict: entries 1, 3
@@ -236,5 +256,13 @@ test "the example in the README" with scenarios {
       Results that were reproduced: entry 2
 
       """)
+
+    with_limits = run_as_shown("report tmp/batch.lab --limits examples/usual.lim", 1)
+    expect with_limits.starts_with(report) and is_in_readme(with_limits[report.size..])
+    expect run_as_shown("report tmp/batch.lab --brief", 1).starts_with(report)
+    expect run_as_shown("peaks tmp/batch.lab --after 1", 0).ends_with("Purity: 96.743% FAIL\n")
+
+    note = `note tmp/batch.lab --by "Cy Okafor" "Entry 4 needs an investigation"`
+    expect run_as_shown(note, 0) == ""
   })
 }

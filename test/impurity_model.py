@@ -1,4 +1,4 @@
-"""A slow, plain reading of README.md's limits on impurities, in exact fractions. Times are in
+"""A slow, plain reading of REPORT.md's limits on impurities, in exact fractions. Times are in
 milliseconds, and percentages in thousandths."""
 import math
 from collections import namedtuple

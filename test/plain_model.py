@@ -1,5 +1,5 @@
-"""A slow, plain reading of FORMAT.md, and of README.md's second look, cut-off peaks and brief reports,
-in exact fractions. It shares no code with the program."""
+"""A slow, plain reading of FORMAT.md, and of REPORT.md's second look, cut-off peaks and brief
+reports, in exact fractions. It shares no code with the program."""
 import math
 import struct
 import zlib
