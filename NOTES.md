@@ -32,27 +32,21 @@ There are none.
   one of 98%.
 - A negative area is kept as it is, so that a split can't change the total, and gives no verdict. A
   dip beside a tiny peak can leave a good batch with none.
-- A saved result has to match exactly. There's no tolerance.
-- The settings are taken on trust. Every report shows them, and nothing checks them against a method.
 - Entries are replayed in the file's order. Their times are shown, but neither sorted nor checked.
-- An edit that can't be made, such as a split outside any peak, is flagged and changes nothing. Later
-  results are checked against the edits that could be made.
 - A change to or from "no verdict" counts as a change of verdict.
-- Each saved result stands alone: an unexplained one doesn't affect what later ones are compared with.
+- Each saved result is compared with the earlier edits that could be made. An unexplained one doesn't
+  affect what later ones are compared with.
 - When several edits add up to a pass, only the one that crosses the limit is marked.
 - A file with no saved result, with edits after its last one, or that never had a verdict, isn't
   flagged for that.
 - Under an unexplained result, every saved peak that differs is listed. If there are over 20 more
   peaks than were saved, the later unsaved ones are only counted.
-- `note` needs an author and some text, both in UTF-8. It takes the computer's time, and never clears
-  a flag. The author's name is taken on trust. A note in a listing may have no text.
-- `note` replaces the file with a longer copy in one step, so it needs to be able to write in the
-  file's folder, and a hard link keeps the old version. It refuses a damaged file.
+- `note` needs an author and some text, both in UTF-8, and never clears a flag. A note in a listing may
+  have no text.
+- `note` needs to be able to write in the file's folder, and a hard link keeps the old version.
 - A number in a limits file has only digits and a point. A sign, an exponent or a fourth place is a
   mistake, even if that place is 0. So is anything after a line's last field, even a `#` or a `|`.
 - A name is any word without a space or a tab, and its case matters, so `Total` is allowed.
 - If a limits file has several mistakes, the first line with one is named.
-- If `--limits` is given twice, the last is used.
 - A named peak is shown as "not in the total" by its name's share, and not by its own.
-- `pack` never replaces a file.
 - Control characters in a file's text are shown as U+FFFD.
