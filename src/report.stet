@@ -64,7 +64,6 @@ fn report_lines(run: Run, audit: Audit, moves: [Move], is_brief: Bool) -> List<T
     invariant has_headings(lines, omitted[..index])
     invariant left_out.map(number => number.bytes) == omitted_numbers(omitted[..index])
     invariant every line in lines { not is_doubt_flag(line) }
-    invariant have_plain_starts(lines)
 
     finding = audit.findings[index]
     if is_brief and tries.is_left_out(run.history, index, finding, movers) {

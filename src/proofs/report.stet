@@ -25,9 +25,6 @@ proof fn doubt_survives(lines: [Text], shown: [[u8]], audit: Audit, omitted: [Bo
   require shows_doubt(lines, audit)
   claim shows_doubt(shown, audit)
 
-  start_survives(lines, shown, "After all edits: ")
-  start_survives(lines, shown, cut_off_mark)
-  start_survives(lines, shown, doubt_mark(:standing))
   prove every at, line in lines {
     if shown[at].starts_with("!") { line.bytes.starts_with("!") }
   }
